@@ -1,0 +1,38 @@
+// The wipe test upload desk. A technician uploads a counter's output file, and it's kept on record.
+// NOTES.md lists the rules that must always hold.
+
+import settings
+import system
+import server/auth
+import server/config
+import server/http
+import server/saved_state
+import ./state { database }
+import ./uploads
+
+fn add_routes(edit router: http.Router<Text>) {
+  uploads.add_routes(edit router)
+  router.health("/healthz", () => true)
+}
+
+fn main() {
+  system.private_file_modes()  // so that this machine's other users can't read what it saves
+  host = settings.host("HOST") else "127.0.0.1"
+  port = settings.port("PORT") else 8080
+  tokens = config.tokens_from_env("TOKENS")
+  http_config = http.Config { max_body: 65_536 }
+
+  // Check the settings first, since opening the data may upgrade it, and that can't be undone.
+  http_config.validate(host)
+  with saved_state.Store = database.open() {
+    http.serve(
+      host,
+      port,
+      http_config,
+      request => auth.by_token(request.bearer(), tokens),
+      http.coded_errors,
+      add_routes,
+      store: database.upkeep(),
+    )
+  }
+}

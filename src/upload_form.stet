@@ -1,0 +1,26 @@
+// Reads the form that a technician sends: the counter's file, and the fields that go with it.
+import error
+import multipart
+import streams
+
+pub const max_form_bytes = 4 << 20
+pub const max_file_bytes = 1 << 20
+const max_file_name_bytes = 255
+
+pub data UploadForm { file_name: Text, file: List<u8>, fields: List<(Text, Text)> }
+
+pub fn read(content_type: Str?, body: [u8]) -> UploadForm {
+  var reader = multipart.form(content_type, max_files: 1), at: Size = 0
+  header = reader.next_file(() => streams.next_from(body, edit at))
+    else fail error.bad_request("the form has no counter file", code: "no_file")
+  file = reader.whole_file(body, edit at)
+  if file.size > max_file_bytes {
+    fail error.new(413, "the counter file is over 1 MiB", code: "file_too_large")
+  }
+
+  if header.client_file_name.size > max_file_name_bytes {
+    fail error.bad_request("the file's name is over 255 bytes", code: "bad_file_name")
+  }
+
+  UploadForm { file_name: header.client_file_name, file, fields: reader.finish().all }
+}
