@@ -22,19 +22,43 @@ fn upload(client: TestClient, file: Str) -> Reply {
   send_form(client, [:file("file", "run.csv", "text/csv", file)])
 }
 
-test "an upload outlasts a power failure" {
+test "an upload and its file outlast a power failure, and a colleague can read them" {
   with_server(() => {
-    expect upload(signed_in("ann"), "counts").status() == 201
+    saved = upload(signed_in("ann"), "counts")
+    expect saved.status() == 201
     power_loss()
     start([])
-    expect stored_rows("uploads").size == 1
+
+    (bo, id) = (signed_in("bo"), saved.text_at("id"))
+    expect bo.get("/uploads/{id}").body == saved.body
+    expect saved.text_at("uploaded_by") == "ann"
+    expect bo.get("/uploads/{id}/file").body == "counts"
+    expect bo.get("/uploads/other").status() == 404
+    expect bo.get("/uploads/other/file").status() == 404
   })
 }
 
-test "an upload needs a token" {
+test "uploads are listed newest first, a page at a time" {
   with_server(() => {
-    expect upload(anonymous(), "counts").status() == 401
-    expect upload(signed_in("eve"), "counts").status() == 401
+    ann = signed_in("ann")
+    ids = ["a", "b", "c"].map(file => upload(ann, file).text_at("id"))
+    first = ann.get("/uploads?limit=2")
+    expect first.text_at("uploads.0.id") == ids[2] and first.text_at("uploads.1.id") == ids[1]
+    second = ann.get("/uploads?limit=2&from={first.text_at("next")}")
+    expect second.int_at("uploads.size") == 1 and second.text_at("uploads.0.id") == ids[0]
+    expect second.json_at("next") == "null"
+  })
+}
+
+test "nothing can be uploaded or read without a token" {
+  with_server(() => {
+    id = upload(signed_in("ann"), "counts").text_at("id")
+    for stranger in [anonymous(), signed_in("eve")] {
+      expect upload(stranger, "counts").status() == 401
+      for path in ["/uploads", "/uploads/{id}", "/uploads/{id}/file"] {
+        expect stranger.get(path).status() == 401
+      }
+    }
   })
 }
 

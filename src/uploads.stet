@@ -1,5 +1,5 @@
 // The routes for uploads. Everyone who has a token works for one site, and shares its records.
-import json { Json }
+import error
 import streams
 import server/attachments
 import server/http { Created, Reply, Request, Response, SignedIn }
@@ -7,14 +7,17 @@ import server/rules
 import server/verbs { Verbs }
 import ./state { Upload, database }
 import ./upload_form
+import ./views
 
 pub fn add_routes(edit router: http.Router<Text>) {
   router.with(http.Options { max_body: upload_form.max_form_bytes }, group => {
     group.write("POST /uploads", add)
   })
-}
 
-data Saved is Json { id: Text, sha256: Text }
+  router.read("GET /uploads", list)
+  router.read("GET /uploads/:id", show)
+  router.stream("GET /uploads/:id/file", download)
+}
 
 fn add(caller: SignedIn<Text>, request: Request, body: http.Body) -> Response {
   form = upload_form.read(request.header("content-type"), body.bytes)
@@ -28,14 +31,43 @@ fn add(caller: SignedIn<Text>, request: Request, body: http.Body) -> Response {
     database,
     (state, tx, file) => {
       id = tx.new_id()
-      state.uploads.insert(id, Upload {
+      upload = Upload {
         uploaded_by: tx.user_id,
         uploaded_at: tx.now,
         file_name: form.file_name,
         file,
-      })
+      }
 
-      Created(Saved { id, sha256: file.sha256 }).respond()
+      state.uploads.insert(id, upload)
+      Created(views.summary(id, upload)).respond()
     },
+  )
+}
+
+type PageSize = Int where 1 <= it <= 200
+data Wanted is http.Query { from: Text = "", limit: PageSize = 50 }
+
+fn list(_: SignedIn<Text>, request: Request, wanted: Wanted) -> views.Page {
+  database.read(request, state => {
+    newest_first = state.uploads.all().reversed()
+    page =
+      newest_first.page(wanted.from, wanted.limit, (id, upload) => some(views.summary(id, upload)))
+    views.Page { uploads: page.items, next: page.next }
+  })
+}
+
+fn show(_: SignedIn<Text>, request: Request, id: Str) -> views.Summary {
+  database.read(request, state => views.summary(id, error.found(state.uploads.get(id))))
+}
+
+fn download(_: SignedIn<Text>, edit out: http.Stream, request: Request, id: Str) {
+  upload = database.read(request, state => error.found(state.uploads.get(id)))
+  attachments.send(
+    request,
+    database.upload_folder(),
+    upload.file,
+    "text/csv",
+    upload.file_name,
+    edit out,
   )
 }
