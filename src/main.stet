@@ -5,13 +5,16 @@ import settings
 import system
 import server/auth
 import server/config
-import server/http
+import server/http { SignedIn }
 import server/saved_state
+import server/verbs { Verbs }
 import ./state { database }
 import ./uploads
+import ./views
 
 fn add_routes(edit router: http.Router<Text>) {
   uploads.add_routes(edit router)
+  router.read("GET /nuclides", (_: SignedIn<Text>) => views.known_nuclides())
   router.health("/healthz", () => true)
 }
 

@@ -75,3 +75,10 @@ test "a form needs one file, of a size that's allowed" {
     expect stored_rows("uploads").is_empty()
   })
 }
+
+test "the nuclides are listed with their half-lives" {
+  with_server(() => {
+    listed = signed_in("ann").get("/nuclides")
+    expect listed.json_at("nuclides.0") == `{"symbol":"H-3","half_life_seconds":388789632}`
+  })
+}

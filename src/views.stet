@@ -1,5 +1,6 @@
 // What clients are sent. These types are apart from the stored ones, so that either can change.
 import json { Json }
+import ./nuclides { Nuclide }
 import ./state { Upload }
 
 pub data Summary is Json { id: Text, uploaded_by: Text, uploaded_at: Moment, file: FileView }
@@ -20,3 +21,7 @@ pub fn summary(id: Str, upload: Upload) -> Summary {
     },
   }
 }
+
+pub data Nuclides is Json { nuclides: List<Nuclide> }
+
+pub fn known_nuclides() -> Nuclides { Nuclides { nuclides: nuclides.all } }
