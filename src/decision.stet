@@ -1,0 +1,81 @@
+// Decides one wipe: flagged, cleared or unpaired.
+import ./counting { Count }
+import ./decay
+import ./nuclides { HalfLife }
+
+// A wipe, with all that's needed to decide it. `counted_at` is when its count began.
+pub data Wipe {
+  half_life: HalfLife,
+  collected_at: Moment,
+  counted_at: Moment,
+  count: Count,
+  background: Count?,
+}
+
+pub type Outcome = flagged(Figures) | cleared(Figures) | unpaired(WhyUnpaired)
+pub type WhyUnpaired = no_background | zero_counting_time | zero_background_time
+
+// The numbers behind a decision. All but the factor are in counts, over the wipe's counting time.
+pub data Figures { net: F64, decay_factor: F64, corrected_net: F64, threshold: F64 }
+
+pub type Undecidable = counted_before_collected | too_decayed
+
+pub spec fn Wipe.is_paired(self) -> Bool {
+  @count.seconds > 0 and @background is some(background) and background.seconds > 0
+}
+
+// Whether `outcome` is what the rules give this wipe.
+pub spec fn Wipe.deserves(self, outcome: Outcome) -> Bool {
+  match outcome {
+    :flagged(figures) => @has_figures(figures) and figures.corrected_net > figures.threshold
+    :cleared(figures) => @has_figures(figures) and figures.corrected_net <= figures.threshold
+    :unpaired(_) => not @is_paired()
+  }
+}
+
+spec fn Wipe.has_figures(self, figures: Figures) -> Bool {
+  @is_paired()
+    and @background is some(background)
+    and figures.threshold == counting.threshold(background, @count.seconds)
+    and figures.net == counting.net(@count, background)
+    and @decay_factor() == some(figures.decay_factor)
+    and figures.corrected_net >= figures.net
+    and (figures.net <= 0.0 or figures.corrected_net == figures.net * figures.decay_factor)
+}
+
+spec fn Wipe.decay_factor(self) -> F64? {
+  if @counted_at < @collected_at { return none }
+  decay.factor(@half_life, @counted_at - @collected_at, @count.duration())
+}
+
+pub fn decide(wipe: Wipe) -> Outcome {
+  claim (fails Undecidable.counted_before_collected) == (wipe.counted_at < wipe.collected_at)
+  claim if fails Undecidable.too_decayed { wipe.is_paired() and wipe.decay_factor() is none }
+  claim if succeeds { wipe.deserves(result) }
+
+  // Nobody is sent to scrub a surface whose wipe counted no faster than its background.
+  claim if succeeds and result is :flagged(_) {
+    wipe.background is some(background) and counting.is_above(wipe.count, background)
+  }
+
+  // No nuclide or collection time can clear a wipe that was over the threshold as it was counted.
+  claim if succeeds and result is :cleared(figures) { figures.net <= figures.threshold }
+
+  if wipe.counted_at < wipe.collected_at { fail Undecidable.counted_before_collected }
+  background = wipe.background else return :unpaired(:no_background)
+  if wipe.count.seconds == 0 { return :unpaired(:zero_counting_time) }
+  if background.seconds == 0 { return :unpaired(:zero_background_time) }
+
+  delay = wipe.counted_at - wipe.collected_at
+  decay_factor =
+    decay.factor(wipe.half_life, delay, wipe.count.duration()) else fail Undecidable.too_decayed
+  net = counting.net(wipe.count, background)
+  figures = Figures {
+    net,
+    decay_factor,
+    corrected_net: decay.correct(net, decay_factor),
+    threshold: counting.threshold(background, wipe.count.seconds),
+  }
+
+  if figures.corrected_net > figures.threshold { :flagged(figures) } else { :cleared(figures) }
+}
