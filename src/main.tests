@@ -18,13 +18,80 @@ fn send_form(client: TestClient, parts: [multipart.Part]) -> Reply {
     .call_with_bytes("POST", "/uploads", form.body)
 }
 
-fn upload(client: TestClient, file: Str) -> Reply {
-  send_form(client, [:file("file", "run.csv", "text/csv", file)])
+// Uploads a file of Tc-99m wipes that were collected at 02:00, unless `fields` says otherwise.
+fn upload(client: TestClient, file: Str, fields: [multipart.Part] = []) -> Reply {
+  var parts: List<multipart.Part> = [
+    :field("nuclide", "Tc-99m"),
+    :file("file", "run.csv", "text/csv", file),
+    :field("collected_at", "2027-03-01T02:00:00Z"),
+  ]
+
+  parts.extend(fields)
+  send_form(client, parts)
+}
+
+// W1 is over its threshold only once it's corrected. W2 counted more, but has a higher background.
+const round = """
+  id,kind,counts,seconds,counted_at,background
+  B1,background,100,60,2027-03-01T07:50:00Z,
+  B2,background,1200,600,2027-03-01T07:51:00Z,
+  W1,wipe,115,60,2027-03-01T08:00:00Z,B1
+  W2,wipe,125,60,2027-03-01T08:01:00Z,B2
+  W3,wipe,9000,60,2027-03-01T08:02:00Z,B3
+  W4,wipe,9000,0,2027-03-01T08:03:00Z,B1
+  """
+
+fn statuses(report: Reply) -> List<Text> {
+  List.filled_by(report.int_at("wipes.size"), i => report.text_at("wipes.{i}.status"))
+}
+
+fn figure(report: Reply, path: Str) -> Text {
+  (report.json_at(path).to_float() else panic("a figure is a number")).to_fixed(2)
+}
+
+test "each wipe is flagged, cleared or unpaired, by its own background" {
+  with_server(() => {
+    report = upload(signed_in("ann"), round, [:field("surface.W1", "Hot lab sink")])
+    expect statuses(report) == ["flagged", "cleared", "unpaired", "unpaired"]
+    expect ["flagged", "cleared", "unpaired"].map(status => report.int_at(status)) == [1, 1, 2]
+    expect report.text_at("wipes.0.surface") == "Hot lab sink"
+    expect ["net_counts", "decay_factor", "corrected_net_counts", "threshold"].map(
+      name => figure(report, "wipes.0.{name}")
+    ) == ["15.00", "2.00", "30.00", "23.26"]
+    expect figure(report, "wipes.1.threshold") == "18.90"
+    expect report.json_at("wipes.1.background") == `{"counts":1200,"seconds":600.000}`
+    expect report.text_at("wipes.2.reason") == "no_background"
+    expect report.text_at("wipes.3.reason") == "zero_counting_time"
+  })
+}
+
+test "a wipe's own nuclide or collection time changes its correction" {
+  with_server(() => {
+    ann = signed_in("ann")
+    expect statuses(upload(ann, round, [:field("nuclide.W1", "H-3")]))[0] == "cleared"
+    expect statuses(upload(ann, round, [:field("collected_at.W1", "2027-03-01T08:00:00Z")]))[0]
+      == "cleared"
+    expect statuses(upload(ann, round, [:field("nuclide.W2", "F-18")]))[1] == "flagged"
+  })
+}
+
+test "an upload that's refused says why, and nothing of it is kept" {
+  with_server(() => {
+    ann = signed_in("ann")
+    early = upload(ann, round, [:field("collected_at.W3", "2027-03-01T08:02:01Z")])
+    expect early.status() == 422 and early.text_at("error") == "counted_before_collected"
+    expect early.text_at("message").starts_with("the wipe W3 was counted at 2027-03-01T08:02:00")
+    late = upload(ann, round, [:field("collected_at.W1", "2026-03-01T02:00:00Z")])
+    expect late.text_at("error") == "too_decayed"
+    expect upload(ann, round, [:field("nuclide.W9", "H-3")]).text_at("error") == "bad_field"
+    expect upload(ann, round + "\nW5,wipe").text_at("error") == "bad_file"
+    expect stored_rows("uploads").is_empty()
+  })
 }
 
 test "an upload and its file outlast a power failure, and a colleague can read them" {
   with_server(() => {
-    saved = upload(signed_in("ann"), "counts")
+    saved = upload(signed_in("ann"), round)
     expect saved.status() == 201
     power_loss()
     start([])
@@ -32,7 +99,7 @@ test "an upload and its file outlast a power failure, and a colleague can read t
     (bo, id) = (signed_in("bo"), saved.text_at("id"))
     expect bo.get("/uploads/{id}").body == saved.body
     expect saved.text_at("uploaded_by") == "ann"
-    expect bo.get("/uploads/{id}/file").body == "counts"
+    expect bo.get("/uploads/{id}/file").body == round
     expect bo.get("/uploads/other").status() == 404
     expect bo.get("/uploads/other/file").status() == 404
   })
@@ -41,7 +108,7 @@ test "an upload and its file outlast a power failure, and a colleague can read t
 test "uploads are listed newest first, a page at a time" {
   with_server(() => {
     ann = signed_in("ann")
-    ids = ["a", "b", "c"].map(file => upload(ann, file).text_at("id"))
+    ids = [1, 2, 3].map(n => upload(ann, round + "\n".repeat(n)).text_at("id"))
     first = ann.get("/uploads?limit=2")
     expect first.text_at("uploads.0.id") == ids[2] and first.text_at("uploads.1.id") == ids[1]
     second = ann.get("/uploads?limit=2&from={first.text_at("next")}")
@@ -52,9 +119,9 @@ test "uploads are listed newest first, a page at a time" {
 
 test "nothing can be uploaded or read without a token" {
   with_server(() => {
-    id = upload(signed_in("ann"), "counts").text_at("id")
+    id = upload(signed_in("ann"), round).text_at("id")
     for stranger in [anonymous(), signed_in("eve")] {
-      expect upload(stranger, "counts").status() == 401
+      expect upload(stranger, round).status() == 401
       for path in ["/uploads", "/uploads/{id}", "/uploads/{id}/file"] {
         expect stranger.get(path).status() == 401
       }

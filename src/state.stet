@@ -2,8 +2,15 @@
 import server/attachments
 import server/saved_state { Tx }
 import server/store
+import ./survey { WipeResult }
 
-pub data Upload { uploaded_by: Text, uploaded_at: Moment, file_name: Text, file: attachments.File }
+pub data Upload {
+  uploaded_by: Text,
+  uploaded_at: Moment,
+  file_name: Text,
+  file: attachments.File,
+  wipes: List<WipeResult>,
+}
 
 pub type State {
   pub uploads: store.Table<Text, Upload> = store.Table(),  // by id, which is in order of arrival

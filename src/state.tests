@@ -8,6 +8,7 @@ fn upload_of(contents: Str) -> Upload {
     uploaded_at: Moment.epoch(),
     file_name: "run.csv",
     file: fake_file(contents),
+    wipes: [],
   }
 }
 

@@ -1,12 +1,17 @@
 // The routes for uploads. Everyone who has a token works for one site, and shares its records.
 import error
+import json
 import streams
 import server/attachments
 import server/http { Created, Reply, Request, Response, SignedIn }
 import server/rules
 import server/verbs { Verbs }
+import ./collection
+import ./counter_file
+import ./refusal { Refusal }
 import ./state { Upload, database }
-import ./upload_form
+import ./survey { WipeResult }
+import ./upload_form { UploadForm }
 import ./views
 
 pub fn add_routes(edit router: http.Router<Text>) {
@@ -21,6 +26,7 @@ pub fn add_routes(edit router: http.Router<Text>) {
 
 fn add(caller: SignedIn<Text>, request: Request, body: http.Body) -> Response {
   form = upload_form.read(request.header("content-type"), body.bytes)
+  wipes = assess(form) catch refusal { return refuse(refusal) }
   var at: Size = 0
   attachments.create(
     rules.caller(caller),
@@ -36,11 +42,25 @@ fn add(caller: SignedIn<Text>, request: Request, body: http.Body) -> Response {
         uploaded_at: tx.now,
         file_name: form.file_name,
         file,
+        wipes,
       }
 
       state.uploads.insert(id, upload)
-      Created(views.summary(id, upload)).respond()
+      Created(views.report(id, upload)).respond()
     },
+  )
+}
+
+fn assess(form: UploadForm) -> List<WipeResult> {
+  file = counter_file.parse(form.file)
+  survey.assess(file, collection.read_all(form.fields, file.wipes))
+}
+
+// This has the same shape as the server's other errors.
+fn refuse(refusal: Refusal) -> Response {
+  http.json(
+    422,
+    json.object().put("error", refusal.reason.name).put("message", refusal.message).finish(),
   )
 }
 
@@ -56,8 +76,8 @@ fn list(_: SignedIn<Text>, request: Request, wanted: Wanted) -> views.Page {
   })
 }
 
-fn show(_: SignedIn<Text>, request: Request, id: Str) -> views.Summary {
-  database.read(request, state => views.summary(id, error.found(state.uploads.get(id))))
+fn show(_: SignedIn<Text>, request: Request, id: Str) -> views.Report {
+  database.read(request, state => views.report(id, error.found(state.uploads.get(id))))
 }
 
 fn download(_: SignedIn<Text>, edit out: http.Stream, request: Request, id: Str) {

@@ -1,13 +1,50 @@
 // What clients are sent. These types are apart from the stored ones, so that either can change.
+import format { Flat }
 import json { Json }
+import ./counting { Count, Seconds }
+import ./decision { Figures, WhyUnpaired }
 import ./nuclides { Nuclide }
 import ./state { Upload }
+import ./survey { WipeResult }
 
-pub data Summary is Json { id: Text, uploaded_by: Text, uploaded_at: Moment, file: FileView }
+pub data Summary {
+  id: Text,
+  uploaded_by: Text,
+  uploaded_at: Moment,
+  file: FileView,
+  flagged: Int,
+  cleared: Int,
+  unpaired: Int,
+}
+
 pub data FileView { name: Text, bytes: Int, sha256: Text }
 
 pub data Page { uploads: List<Summary>, next: Text? }
 pub Page is Json { writes_null = true }
+
+pub data Report is Json { summary: Flat<Summary>, wipes: List<WipeView> }
+
+pub type Status = flagged | cleared | unpaired
+
+// An unpaired wipe has a `reason`, and any other has the four figures.
+pub data WipeView {
+  id: Text,
+  surface: Text,
+  status: Status,
+  reason: WhyUnpaired?,
+  net_counts: F64?,
+  decay_factor: F64?,
+  corrected_net_counts: F64?,
+  threshold: F64?,
+  nuclide: Text,
+  half_life_seconds: F64,
+  collected_at: Moment,
+  counted_at: Moment,
+  counts: Int,
+  seconds: Seconds,
+  background_id: Text?,
+  background: Count?,
+}
 
 pub fn summary(id: Str, upload: Upload) -> Summary {
   Summary {
@@ -19,6 +56,43 @@ pub fn summary(id: Str, upload: Upload) -> Summary {
       bytes: upload.file.blob.size,
       sha256: upload.file.sha256,
     },
+    flagged: upload.wipes.count(wipe => wipe.outcome is :flagged(_)),
+    cleared: upload.wipes.count(wipe => wipe.outcome is :cleared(_)),
+    unpaired: upload.wipes.count(wipe => wipe.outcome is :unpaired(_)),
+  }
+}
+
+pub fn report(id: Str, upload: Upload) -> Report {
+  Report { summary: Flat(summary(id, upload)), wipes: upload.wipes.map(wipe_view) }
+}
+
+fn wipe_view(saved: WipeResult) -> WipeView {
+  figures: Figures? = match saved.outcome {
+    :flagged(found) | :cleared(found) => found
+    :unpaired(_) => none
+  }
+
+  WipeView {
+    id: saved.id,
+    surface: saved.surface,
+    status: match saved.outcome {
+      :flagged(_) => :flagged
+      :cleared(_) => :cleared
+      :unpaired(_) => :unpaired
+    },
+    reason: if saved.outcome is :unpaired(why) { why } else { none },
+    net_counts: figures?.net,
+    decay_factor: figures?.decay_factor,
+    corrected_net_counts: figures?.corrected_net,
+    threshold: figures?.threshold,
+    nuclide: saved.nuclide,
+    half_life_seconds: saved.wipe.half_life,
+    collected_at: saved.wipe.collected_at,
+    counted_at: saved.wipe.counted_at,
+    counts: saved.wipe.count.counts,
+    seconds: saved.wipe.count.seconds,
+    background_id: saved.background_id,
+    background: saved.wipe.background,
   }
 }
 

@@ -1,0 +1,83 @@
+// Decides every wipe in a counter file.
+import ./collection { Collection }
+import ./counter_file { CounterFile, WipeRow }
+import ./decay
+import ./decision { Outcome, Undecidable, Wipe }
+import ./refusal { Refusal }
+
+// This is stored, and has all that the decision was made from, so that it can be checked later even
+// if a half-life is revised.
+pub data WipeResult {
+  id: Text,
+  surface: Text,
+  nuclide: Text,
+  background_id: Text?,
+  wipe: Wipe,
+  outcome: Outcome,
+}
+
+pub fn WipeResult.is_flagged(self) -> Bool { @outcome is :flagged(_) }
+
+// `collections` has one for each of the file's wipes, in the same order.
+pub fn assess(file: CounterFile, collections: [Collection]) -> List<WipeResult> {
+  require collections.size == file.wipes.size
+
+  claim if succeeds {
+    result.size == file.wipes.size
+      and every i in 0..result.size { result[i].is_for(file, file.wipes[i], collections[i]) }
+  }
+
+  var results = List<WipeResult>()
+  for i, row in file.wipes { results.push(assess_wipe(file, row, collections[i])) }
+  results
+}
+
+// Whether this is the right result for that row of the file.
+spec fn WipeResult.is_for(self, file: CounterFile, row: WipeRow, collected: Collection) -> Bool {
+  own_background = if row.background is some(id) { file.backgrounds.get(id) } else { none }
+  @id == row.id
+    and @surface == collected.surface
+    and @wipe.count == row.count
+    and @wipe.background == own_background
+    and @wipe.half_life == collected.nuclide.half_life_seconds
+    and @wipe.collected_at == collected.collected_at
+    and @wipe.counted_at == row.counted_at
+    and collected.collected_at <= row.counted_at
+    and @wipe.deserves(@outcome)
+}
+
+fn assess_wipe(file: CounterFile, row: WipeRow, collected: Collection) -> WipeResult {
+  claim if succeeds { result.is_for(file, row, collected) }
+
+  wipe = Wipe {
+    half_life: collected.nuclide.half_life_seconds,
+    collected_at: collected.collected_at,
+    counted_at: row.counted_at,
+    count: row.count,
+    background: file.background_of(row),
+  }
+
+  WipeResult {
+    id: row.id,
+    surface: collected.surface,
+    nuclide: collected.nuclide.symbol,
+    background_id: row.background,
+    wipe,
+    outcome: decision.decide(wipe) catch why { fail refusal_of(row.id, wipe, why) },
+  }
+}
+
+fn refusal_of(id: Str, wipe: Wipe, why: Undecidable) -> Refusal {
+  counted = "the wipe {id} was counted at {wipe.counted_at}"
+  collected = "it was collected at {wipe.collected_at}"
+  match why {
+    :counted_before_collected => Refusal {
+      reason: :counted_before_collected,
+      message: "{counted}, before {collected}",
+    }
+    :too_decayed => Refusal {
+      reason: :too_decayed,
+      message: "{counted}, over {decay.max_half_lives} half-lives after {collected}",
+    }
+  }
+}
