@@ -1,5 +1,6 @@
 // These tests run the real server on a simulated network, disk and clock.
 import multipart
+import tasks
 import server/scenarios { Reply, TestClient, anonymous, as_user, power_loss, start, stored_rows }
 
 with scenarios
@@ -102,6 +103,33 @@ test "an upload and its file outlast a power failure, and a colleague can read t
     expect bo.get("/uploads/{id}/file").body == round
     expect bo.get("/uploads/other").status() == 404
     expect bo.get("/uploads/other/file").status() == 404
+  })
+}
+
+test "a form that's sent again gets the first record, and a corrected one gets its own" {
+  with_server(() => {
+    (ann, bo) = (signed_in("ann"), signed_in("bo"))
+    first = upload(ann, round)
+    again = upload(bo, round)
+    expect again.status() == 200 and again.body == first.body
+
+    corrected = upload(ann, round, [:field("nuclide.W1", "H-3")])
+    expect corrected.status() == 201
+    expect ann.get("/uploads").int_at("uploads.size") == 2
+    expect ann.get("/uploads/{first.text_at("id")}").body == first.body
+    for saved in [first, corrected] {
+      expect ann.get("/uploads/{saved.text_at("id")}/file").body == round
+    }
+  })
+}
+
+test "when two technicians send the same form at once, it's recorded once" {
+  with_server(() => {
+    people = [signed_in("ann"), signed_in("bo")]
+    replies = simulate(only: [], () => tasks.map_index(2, i => upload(people[i], round)))
+    expect replies.map(reply => reply.status()).sorted() == [200, 201]
+    expect replies[0].body == replies[1].body
+    expect people[0].get("/uploads/{replies[0].text_at("id")}/file").body == round
   })
 }
 

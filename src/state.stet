@@ -12,13 +12,31 @@ pub data Upload {
   wipes: List<WipeResult>,
 }
 
+pub data UploadIndexes { sha256: store.Index<Text> }
+
+pub UploadIndexes is store.Indexes<Text, Upload> {
+  fn add_keys(edit self, _id: Text, upload: Upload) { @sha256.add(upload.file.sha256) }
+}
+
 pub type State {
-  pub uploads: store.Table<Text, Upload> = store.Table(),  // by id, which is in order of arrival
+  // The key is the upload's id, and ids are in order of arrival.
+  pub uploads: store.Table<Text, Upload, store.InMemory, UploadIndexes> = store.Table(),
 }
 
 pub State is store.Tables
 
 pub const database = saved_state.Database<State>.new()
+
+// Finds an upload of the same file that has the same results, as when a client sends a form again
+// because it got no reply.
+pub fn State.find_same(self, upload: Upload) -> (Text, Upload)? {
+  for row in @uploads.all_with_key(it => it.sha256, upload.file.sha256) {
+    earlier = row.value()
+    if earlier.wipes == upload.wipes { return (row.key(), earlier) }
+  }
+
+  none
+}
 
 pub State is saved_state.Stored {
   keeps_files = true

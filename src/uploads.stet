@@ -5,11 +5,12 @@ import streams
 import server/attachments
 import server/http { Created, Reply, Request, Response, SignedIn }
 import server/rules
+import server/saved_state { Tx }
 import server/verbs { Verbs }
 import ./collection
 import ./counter_file
 import ./refusal { Refusal }
-import ./state { Upload, database }
+import ./state { State, Upload, database }
 import ./survey { WipeResult }
 import ./upload_form { UploadForm }
 import ./views
@@ -36,19 +37,25 @@ fn add(caller: SignedIn<Text>, request: Request, body: http.Body) -> Response {
     () => streams.next_from(form.file, edit at),
     database,
     (state, tx, file) => {
-      id = tx.new_id()
-      upload = Upload {
+      record(edit state, edit tx, Upload {
         uploaded_by: tx.user_id,
         uploaded_at: tx.now,
         file_name: form.file_name,
         file,
         wipes,
-      }
-
-      state.uploads.insert(id, upload)
-      Created(views.report(id, upload)).respond()
+      })
     },
   )
+}
+
+fn record(edit state: State, edit tx: Tx, upload: Upload) -> Response {
+  if state.find_same(upload) is some((id, earlier)) {
+    return http.json_of(200, views.report(id, earlier))
+  }
+
+  id = tx.new_id()
+  state.uploads.insert(id, upload)
+  Created(views.report(id, upload)).respond()
 }
 
 fn assess(form: UploadForm) -> List<WipeResult> {
