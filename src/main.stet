@@ -1,4 +1,5 @@
-// The wipe test upload desk. A technician uploads a counter's output file, and it's kept on record.
+// The wipe test upload desk. A technician uploads a counter's output file, each wipe in it is
+// flagged, cleared or unpaired, and the safety officer is mailed the flagged surfaces.
 // NOTES.md lists the rules that must always hold.
 
 import settings
@@ -8,14 +9,18 @@ import server/config
 import server/http { SignedIn }
 import server/saved_state
 import server/verbs { Verbs }
+import ./alerts { Mailer }
 import ./state { database }
 import ./uploads
 import ./views
 
-fn add_routes(edit router: http.Router<Text>) {
+fn add_routes(edit router: http.Router<Text>, mailer: Mailer) {
+  from mailer
+
   uploads.add_routes(edit router)
   router.read("GET /nuclides", (_: SignedIn<Text>) => views.known_nuclides())
   router.health("/healthz", () => true)
+  router.background(() => mailer.run())
 }
 
 fn main() {
@@ -23,6 +28,7 @@ fn main() {
   host = settings.host("HOST") else "127.0.0.1"
   port = settings.port("PORT") else 8080
   tokens = config.tokens_from_env("TOKENS")
+  mailer = Mailer.from_settings()
   http_config = http.Config { max_body: 65_536 }
 
   // Check the settings first, since opening the data may upgrade it, and that can't be undone.
@@ -34,7 +40,7 @@ fn main() {
       http_config,
       request => auth.by_token(request.bearer(), tokens),
       http.coded_errors,
-      add_routes,
+      router => add_routes(edit router, mailer),
       store: database.upkeep(),
     )
   }

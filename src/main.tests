@@ -1,12 +1,22 @@
 // These tests run the real server on a simulated network, disk and clock.
 import multipart
 import tasks
-import server/scenarios { Reply, TestClient, anonymous, as_user, power_loss, start, stored_rows }
+import server/scenarios {
+  Reply, TestClient, anonymous, as_user, becomes_true, checkpoint, consistently, day, last_as_reply,
+  mail_relay_address, power_loss, set_peer, start, stored_rows, wait,
+}
 
 with scenarios
 
 fn with_server(scene: fn()) {
-  scenarios.run(main, settings: ["TOKENS=ann:ann-0123456789abcdef,bo:bo-0123456789abcdef"], scene)
+  settings: List<Text> = [
+    "TOKENS=ann:ann-0123456789abcdef,bo:bo-0123456789abcdef",
+    "SMTP={mail_relay_address("smtp")}",
+    "MAIL_FROM=desk@example.com",
+    "OFFICER_EMAIL=officer@example.com",
+  ]
+
+  scenarios.run(main, settings: settings, scene)
 }
 
 fn signed_in(name: Str) -> TestClient {
@@ -48,6 +58,11 @@ fn statuses(report: Reply) -> List<Text> {
 
 fn figure(report: Reply, path: Str) -> Text {
   (report.json_at(path).to_float() else panic("a figure is a number")).to_fixed(2)
+}
+
+// All of a report but the state of its mail, which moves on by itself.
+fn record_in(report: Reply) -> List<Text> {
+  ["id", "uploaded_by", "uploaded_at", "file", "wipes"].map(field => report.json_at(field))
 }
 
 test "each wipe is flagged, cleared or unpaired, by its own background" {
@@ -98,7 +113,7 @@ test "an upload and its file outlast a power failure, and a colleague can read t
     start([])
 
     (bo, id) = (signed_in("bo"), saved.text_at("id"))
-    expect bo.get("/uploads/{id}").body == saved.body
+    expect record_in(bo.get("/uploads/{id}")) == record_in(saved)
     expect saved.text_at("uploaded_by") == "ann"
     expect bo.get("/uploads/{id}/file").body == round
     expect bo.get("/uploads/other").status() == 404
@@ -111,12 +126,12 @@ test "a form that's sent again gets the first record, and a corrected one gets i
     (ann, bo) = (signed_in("ann"), signed_in("bo"))
     first = upload(ann, round)
     again = upload(bo, round)
-    expect again.status() == 200 and again.body == first.body
+    expect again.status() == 200 and record_in(again) == record_in(first)
 
     corrected = upload(ann, round, [:field("nuclide.W1", "H-3")])
     expect corrected.status() == 201
     expect ann.get("/uploads").int_at("uploads.size") == 2
-    expect ann.get("/uploads/{first.text_at("id")}").body == first.body
+    expect record_in(ann.get("/uploads/{first.text_at("id")}")) == record_in(first)
     for saved in [first, corrected] {
       expect ann.get("/uploads/{saved.text_at("id")}/file").body == round
     }
@@ -128,7 +143,7 @@ test "when two technicians send the same form at once, it's recorded once" {
     people = [signed_in("ann"), signed_in("bo")]
     replies = simulate(only: [], () => tasks.map_index(2, i => upload(people[i], round)))
     expect replies.map(reply => reply.status()).sorted() == [200, 201]
-    expect replies[0].body == replies[1].body
+    expect record_in(replies[0]) == record_in(replies[1])
     expect people[0].get("/uploads/{replies[0].text_at("id")}/file").body == round
   })
 }
@@ -175,5 +190,69 @@ test "the nuclides are listed with their half-lives" {
   with_server(() => {
     listed = signed_in("ann").get("/nuclides")
     expect listed.json_at("nuclides.0") == `{"symbol":"H-3","half_life_seconds":388789632}`
+  })
+}
+
+test "the officer gets one mail, which lists the flagged surfaces and no others" {
+  with_server(() => {
+    (ann, since) = (signed_in("ann"), checkpoint())
+    file = round + "\nW5,wipe,5100,60,2027-03-01T08:00:00Z,B1"
+    fields: List<multipart.Part> = [
+      :field("surface.W1", "Hot lab sink"),
+      :field("nuclide.W5", "C-14"),
+    ]
+    saved = upload(ann, file, fields)
+    expect saved.text_at("mail") == "waiting"
+    expect becomes_true(10s, () => mail_status(saved) == "sent")
+    expect upload(ann, file, fields).status() == 200
+    expect consistently(1m, () => since.outgoing_calls("MAIL").size == 1)
+
+    sent = last_as_reply(since.outgoing_calls("MAIL officer@example.com"))
+    expect sent.header("subject") == "Wipe tests: 2 surfaces flagged"
+    expect sent.body.lines().join("\n") == """
+      These surfaces are flagged as contaminated.
+
+      - Hot lab sink (wipe W1, Tc-99m, collected 2027-03-01T02:00:00.000Z)
+        30.00 corrected net counts, over a threshold of 23.26
+
+      - W5 (wipe W5, C-14, collected 2027-03-01T02:00:00.000Z)
+        5000.00 corrected net counts, over a threshold of 23.26
+
+      Unpaired, and so neither flagged nor cleared: 2 wipes.
+      Uploaded by ann at {saved.text_at("uploaded_at")}.
+      All of the results are at /uploads/{saved.text_at("id")}
+      """
+  })
+}
+
+fn mail_status(saved: Reply) -> Text {
+  signed_in("ann").get("/uploads/{saved.text_at("id")}").text_at("mail")
+}
+
+test "an upload with nothing flagged sends no mail" {
+  with_server(() => {
+    (ann, since) = (signed_in("ann"), checkpoint())
+    clean = upload(ann, round, [:field("nuclide.W1", "H-3")])
+    flagged = upload(ann, round)
+    expect becomes_true(10s, () => mail_status(flagged) == "sent")
+    expect consistently(1m, () => since.outgoing_calls("MAIL").size == 1)
+    expect mail_status(clean) == "not_needed"
+  })
+}
+
+test "an alert outlasts a week of refusals or an outage, and goes to the corrected address" {
+  with_server(() => {
+    set_peer("smtp", each(:down, :status(550), :status(400)))
+    saved = upload(signed_in("ann"), round)
+    wait(day * 7, jumps: 10)
+    expect mail_status(saved) == "waiting"
+
+    power_loss()
+    set_peer("smtp", :ok)
+    since = checkpoint()
+    start(["OFFICER_EMAIL=deputy@example.com"])
+    wait(15m, jumps: 10)
+    expect mail_status(saved) == "sent"
+    expect since.outgoing_calls("MAIL deputy@example.com").size == 1
   })
 }

@@ -1,5 +1,6 @@
 // The stored data, and the rules that every change to it has to pass.
 import server/attachments
+import server/jobs
 import server/saved_state { Tx }
 import server/store
 import ./survey { WipeResult }
@@ -12,6 +13,12 @@ pub data Upload {
   wipes: List<WipeResult>,
 }
 
+pub fn Upload.needs_alert(self) -> Bool { @wipes.any(wipe => wipe.is_flagged()) }
+
+// The mails that the safety officer is still owed. A job's owner and value are both an upload's id.
+pub data AlertQueue {}
+pub AlertQueue is jobs.Queue { name = "alerts" }
+
 pub data UploadIndexes { sha256: store.Index<Text> }
 
 pub UploadIndexes is store.Indexes<Text, Upload> {
@@ -21,6 +28,9 @@ pub UploadIndexes is store.Indexes<Text, Upload> {
 pub type State {
   // The key is the upload's id, and ids are in order of arrival.
   pub uploads: store.Table<Text, Upload, store.InMemory, UploadIndexes> = store.Table(),
+
+  // When the relay accepted each upload's alert, by the upload's id.
+  pub mailed_at: store.Table<Text, Moment> = store.Table(),
 }
 
 pub State is store.Tables
@@ -40,12 +50,20 @@ pub fn State.find_same(self, upload: Upload) -> (Text, Upload)? {
 
 pub State is saved_state.Stored {
   keeps_files = true
+  keeps_jobs = true
 
   fn rules(before: State, after: State, edit tx: Tx) {
-    State { uploads } = after  // A new table won't compile until it's listed here.
+    State { uploads, mailed_at: _ } = after  // A new table won't compile until it's listed here.
 
     is_untouched = uploads.all_old_rows(before.uploads, _ => false)
     stays_on_record = tx.keeps_rule("an upload is never edited or removed", is_untouched)
     proved require stays_on_record
+
+    is_queued = uploads.all_changes(before.uploads, (id, _, saved) => {
+      upload = saved else return true
+      upload.needs_alert() == (AlertQueue {}.count_for(tx, id) > 0)
+    })
+
+    tx.guard_rule("an upload is saved with an alert just when it has a flagged wipe", is_queued)
   }
 }

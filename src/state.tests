@@ -1,6 +1,8 @@
 // These tests break each rule in `State.rules` on purpose. The routes never do, so nothing else
 // would notice if a rule were weakened.
 import server/attachments { fake_file }
+import ./collection
+import ./counter_file
 
 fn upload_of(contents: Str) -> Upload {
   Upload {
@@ -26,4 +28,27 @@ test "an upload is never edited or removed" {
   expect is_allowed((state, _) => state.uploads.insert("second", upload_of("b")))
   expect not is_allowed((state, _) => state.uploads.put("first", upload_of("b")))
   expect not is_allowed((state, _) => state.uploads.remove("first"))
+}
+
+// An upload of one wipe, which is flagged if it has any counts.
+fn upload_with_counts(counts: Int) -> Upload {
+  at = "2027-03-01T08:00:00Z"
+  file = counter_file.parse("""
+    id,kind,counts,seconds,counted_at,background
+    B1,background,0,60,{at},
+    W1,wipe,{counts},60,{at},B1
+    """)
+  collections = collection.read_all([("nuclide", "H-3"), ("collected_at", at)], file.wipes)
+  Upload { ..upload_of("b"), wipes: survey.assess(file, collections) }
+}
+
+test "an upload is saved with an alert just when it has a flagged wipe" {
+  (is_flagged, has_alert) = (each(true, false), each(true, false))
+  upload = upload_with_counts(if is_flagged { 50 } else { 0 })
+  allowed = is_allowed((state, tx) => {
+    state.uploads.insert("second", upload)
+    if has_alert { AlertQueue {}.add(edit tx, "second", "second") }
+  })
+
+  expect allowed == (is_flagged == has_alert)
 }

@@ -4,13 +4,14 @@ import json
 import streams
 import server/attachments
 import server/http { Created, Reply, Request, Response, SignedIn }
+import server/jobs { Queue }
 import server/rules
 import server/saved_state { Tx }
 import server/verbs { Verbs }
 import ./collection
 import ./counter_file
 import ./refusal { Refusal }
-import ./state { State, Upload, database }
+import ./state { AlertQueue, State, Upload, database }
 import ./survey { WipeResult }
 import ./upload_form { UploadForm }
 import ./views
@@ -50,12 +51,13 @@ fn add(caller: SignedIn<Text>, request: Request, body: http.Body) -> Response {
 
 fn record(edit state: State, edit tx: Tx, upload: Upload) -> Response {
   if state.find_same(upload) is some((id, earlier)) {
-    return http.json_of(200, views.report(id, earlier))
+    return http.json_of(200, views.report(state, id, earlier))
   }
 
   id = tx.new_id()
   state.uploads.insert(id, upload)
-  Created(views.report(id, upload)).respond()
+  if upload.needs_alert() { AlertQueue {}.add(edit tx, id, id) }
+  Created(views.report(state, id, upload)).respond()
 }
 
 fn assess(form: UploadForm) -> List<WipeResult> {
@@ -77,14 +79,17 @@ data Wanted is http.Query { from: Text = "", limit: PageSize = 50 }
 fn list(_: SignedIn<Text>, request: Request, wanted: Wanted) -> views.Page {
   database.read(request, state => {
     newest_first = state.uploads.all().reversed()
-    page =
-      newest_first.page(wanted.from, wanted.limit, (id, upload) => some(views.summary(id, upload)))
+    page = newest_first.page(
+      wanted.from,
+      wanted.limit,
+      (id, upload) => some(views.summary(state, id, upload)),
+    )
     views.Page { uploads: page.items, next: page.next }
   })
 }
 
 fn show(_: SignedIn<Text>, request: Request, id: Str) -> views.Report {
-  database.read(request, state => views.report(id, error.found(state.uploads.get(id))))
+  database.read(request, state => views.report(state, id, error.found(state.uploads.get(id))))
 }
 
 fn download(_: SignedIn<Text>, edit out: http.Stream, request: Request, id: Str) {

@@ -4,7 +4,7 @@ import json { Json }
 import ./counting { Count, Seconds }
 import ./decision { Figures, WhyUnpaired }
 import ./nuclides { Nuclide }
-import ./state { Upload }
+import ./state { State, Upload }
 import ./survey { WipeResult }
 
 pub data Summary {
@@ -15,7 +15,11 @@ pub data Summary {
   flagged: Int,
   cleared: Int,
   unpaired: Int,
+  mail: MailStatus,
+  mailed_at: Moment?,
 }
+
+pub type MailStatus = not_needed | waiting | sent
 
 pub data FileView { name: Text, bytes: Int, sha256: Text }
 
@@ -46,7 +50,8 @@ pub data WipeView {
   background: Count?,
 }
 
-pub fn summary(id: Str, upload: Upload) -> Summary {
+pub fn summary(state: State, id: Str, upload: Upload) -> Summary {
+  mailed_at = state.mailed_at.get(id)
   Summary {
     id,
     uploaded_by: upload.uploaded_by,
@@ -59,11 +64,19 @@ pub fn summary(id: Str, upload: Upload) -> Summary {
     flagged: upload.wipes.count(wipe => wipe.outcome is :flagged(_)),
     cleared: upload.wipes.count(wipe => wipe.outcome is :cleared(_)),
     unpaired: upload.wipes.count(wipe => wipe.outcome is :unpaired(_)),
+    mail: if mailed_at is not none {
+      :sent
+    } else if upload.needs_alert() {
+      :waiting
+    } else {
+      :not_needed
+    },
+    mailed_at,
   }
 }
 
-pub fn report(id: Str, upload: Upload) -> Report {
-  Report { summary: Flat(summary(id, upload)), wipes: upload.wipes.map(wipe_view) }
+pub fn report(state: State, id: Str, upload: Upload) -> Report {
+  Report { summary: Flat(summary(state, id, upload)), wipes: upload.wipes.map(wipe_view) }
 }
 
 fn wipe_view(saved: WipeResult) -> WipeView {

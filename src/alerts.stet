@@ -1,0 +1,85 @@
+// Mails the safety officer the flagged surfaces of each upload that has any.
+import error
+import settings
+import smtp
+import server/jobs { Queue }
+import server/mail
+import server/saved_state { Tx }
+import ./decision { Figures }
+import ./state { AlertQueue, State, Upload, database }
+import ./survey { WipeResult }
+
+pub type Mailer { relay: mail.Relay, sender: smtp.Address, officer: smtp.Address }
+
+pub fn Mailer.from_settings() -> Mailer {
+  relay = mail.relay("SMTP")
+  Mailer {
+    relay: if settings.has("SMTP_LOGIN") { relay.with_login_from_env("SMTP_LOGIN") } else { relay },
+    sender: address_in("MAIL_FROM"),
+    officer: address_in("OFFICER_EMAIL"),
+  }
+}
+
+fn address_in(name: Literal) -> smtp.Address {
+  settings.parsed(name, smtp.Address.parse, "an email address")
+    else fail settings.invalid(name, "it isn't set")
+}
+
+// Sends the queued alerts until the server stops. None is ever given up, since the surfaces stay
+// contaminated however long the relay is down.
+pub fn Mailer.run(self) {
+  options = jobs.Options { give_up: :not_ever }
+  AlertQueue {}.run(database, :one_peer, job => @send(job), mark_sent, options)
+}
+
+fn Mailer.send(self, job: jobs.Job<Text>) {
+  claim if succeeds { mail.try_send_smtp returned :done(_) }
+
+  upload = database.state().uploads.get(job.value) else panic("an upload is never removed")
+  message = smtp.Mail {
+    sender: smtp.Mailbox { name: "Wipe Test Upload Desk", address: @sender },
+    to: [smtp.Mailbox { name: "", address: @officer }],
+    subject: subject(upload),
+    text: text(job.value, upload),
+  }
+
+  verdict = mail.try_send_smtp(@relay, job.idempotency_key, message)
+
+  // Try again even if the relay calls its refusal final, so that the alert goes out once a wrong
+  // address has been corrected.
+  if verdict is :give_up(refusal, _) { fail error.other("the relay refused an alert: {refusal}") }
+  jobs.require_sent(verdict)
+}
+
+fn mark_sent(edit state: State, edit tx: Tx, upload_id: Text, _sent: ()) {
+  state.mailed_at.put(upload_id, tx.now)
+}
+
+fn subject(upload: Upload) -> Text {
+  flagged = upload.wipes.count(wipe => wipe.is_flagged())
+  "Wipe tests: {flagged.with_noun("surface", "surfaces")} flagged"
+}
+
+fn text(upload_id: Str, upload: Upload) -> Text {
+  var body = "These surfaces are flagged as contaminated.\n\n"
+  for wipe in upload.wipes {
+    if wipe.outcome is :flagged(figures) { body.add(describe(wipe, figures)) }
+  }
+
+  unpaired = upload.wipes.count(wipe => wipe.outcome is :unpaired(_))
+  if unpaired > 0 {
+    body.add(
+      "Unpaired, and so neither flagged nor cleared: {unpaired.with_noun("wipe", "wipes")}.\n"
+    )
+  }
+
+  body.add("Uploaded by {upload.uploaded_by} at {upload.uploaded_at}.\n")
+  body.add("All of the results are at /uploads/{upload_id}\n")
+  body
+}
+
+fn describe(flagged: WipeResult, figures: Figures) -> Text {
+  "- {flagged.surface} (wipe {flagged.id}, {flagged.nuclide}, collected {flagged.wipe.collected_at})\n"
+    + "  {figures.corrected_net.to_fixed(2)} corrected net counts, "
+    + "over a threshold of {figures.threshold.to_fixed(2)}\n\n"
+}
