@@ -1,6 +1,8 @@
 // These tests run the real server on a simulated network, disk and clock.
 import multipart
 import tasks
+import server/access_test { Customer }
+import server/request_search
 import server/scenarios {
   Reply, TestClient, anonymous, as_user, becomes_true, checkpoint, consistently, day, last_as_reply,
   mail_relay_address, power_loss, set_peer, start, stored_rows, wait,
@@ -9,8 +11,9 @@ import server/scenarios {
 with scenarios
 
 fn with_server(scene: fn()) {
+  technicians = ["ann", "bo", access_test.names[0], access_test.names[1]]
   settings: List<Text> = [
-    "TOKENS=ann:ann-0123456789abcdef,bo:bo-0123456789abcdef",
+    "TOKENS={technicians.map(name => "{name}:{token_of(name)}").join(",")}",
     "SMTP={mail_relay_address("smtp")}",
     "MAIL_FROM=desk@example.com",
     "OFFICER_EMAIL=officer@example.com",
@@ -19,8 +22,10 @@ fn with_server(scene: fn()) {
   scenarios.run(main, settings: settings, scene)
 }
 
+fn token_of(name: Str) -> Text { "{name}-0123456789abcdef" }
+
 fn signed_in(name: Str) -> TestClient {
-  as_user(name).with_header("authorization", "Bearer {name}-0123456789abcdef")
+  as_user(name).with_header("authorization", "Bearer {token_of(name)}")
 }
 
 fn send_form(client: TestClient, parts: [multipart.Part]) -> Reply {
@@ -255,4 +260,44 @@ test "an alert outlasts a week of refusals or an outage, and goes to the correct
     expect mail_status(saved) == "sent"
     expect since.outgoing_calls("MAIL deputy@example.com").size == 1
   })
+}
+
+// This runs many times, each with a different crash, disk fault or relay fault inside `simulate`.
+test "whatever fails, an upload is recorded once with its file, and the officer is told" {
+  set_time_limit(5m)
+  with_server(() => {
+    (ann, since) = (signed_in("ann"), checkpoint())
+    first = simulate(() => {
+      reply = upload(ann, round)
+      wait(1s)  // The alert is sent in this time.
+      reply
+    })
+
+    // A client that got no reply can't tell if its upload was saved, so it sends it again.
+    saved = upload(ann, round)
+    if first.end is :status(201) { expect record_in(saved) == record_in(first) }
+    expect ann.get("/uploads").int_at("uploads.size") == 1
+    expect ann.get("/uploads/{saved.text_at("id")}/file").body == round
+
+    // The mail may arrive twice, but then with one id, so that a mailbox can hide the second.
+    expect becomes_true(30m, () => mail_status(saved) == "sent")
+    ids = since.outgoing_calls("MAIL officer@example.com").map(sent => sent.header("message-id"))
+    expect ids.first() is some(id) and ids.all(other => other == id)
+  })
+}
+
+// The next two tests find each route by themselves, and copy this upload.
+fn set_up_technician(name: Str) -> Customer {
+  technician = signed_in(name)
+  expect upload(technician, round, [:field("surface.W1", "The bench of {name}")]).status() == 201
+  Customer { people: [technician] }
+}
+
+test "no route shows the site's records to a stranger" {
+  set_time_limit(5m)
+  access_test.run(with_server, set_up_technician, [:shared("/*")])
+}
+
+test "no sequence of requests breaks a rule or gets a 500" (seed: request_search.Seed) {
+  request_search.run(with_server, seed, set_up_technician)
 }
