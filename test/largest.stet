@@ -1,0 +1,88 @@
+// Sends the built server the largest upload that its limits allow, with every wipe flagged, and
+// reads it back after a kill. It runs in an empty folder, with PROGRAM, PORT and URL set.
+import exec
+import json { Json }
+import multipart
+import settings
+import tasks
+import web
+
+const token = "ann-0123456789abcdef"
+const wipe_count = 1_999  // With their background, that's the most rows that a file may have.
+const file_bytes = 1 << 20
+
+data Report is Json { id: Text, flagged: Int, mail: Text, wipes: List<Wipe> }
+data Wipe is Json { id: Text, surface: Text, status: Text, corrected_net_counts: F64 }
+
+// Starts the server, and waits until it says that it's ready.
+fn start() -> exec.Child {
+  program = settings.program("PROGRAM") else panic("PROGRAM isn't set")
+  options = exec.Start {
+    output: :pipe,
+    overrides: exec.any_environment(),
+    env: [
+      exec.Variable { name: "TOKENS", value: "ann:{token}" },
+      exec.Variable { name: "SMTP", value: "log" },
+      exec.Variable { name: "MAIL_FROM", value: "desk@example.com" },
+      exec.Variable { name: "OFFICER_EMAIL", value: "officer@example.com" },
+    ],
+  }
+
+  :started(server) = exec.start(program, options) else panic("the server didn't start")
+  if Exec.stream(server, :output)?.next() is none { panic("the server didn't start") }
+  server
+}
+
+fn wipe_id(number: Int) -> Text { number.zero_pad(64) }
+
+fn largest_file() -> Text {
+  (background, at) = ("B".repeat(64), "2027-03-01T08:00:00Z")
+  var file = "id,kind,counts,seconds,counted_at,background,remarks\n"
+  for number in 0..wipe_count {
+    file.add("{wipe_id(number)},wipe,4294967295,60,{at},{background},{"x".repeat(340)}\n")
+  }
+
+  file.add("{background},background,100,1000000,{at},,")
+  file + "x".repeat(file_bytes - file.size)
+}
+
+// Each wipe has all three of its own fields, and is counted nearly 900 half-lives late.
+fn largest_form(file: Str) -> multipart.EncodedForm {
+  var fields: List<(Text, Text)> = [("nuclide", "H-3"), ("collected_at", "2027-03-01T07:00:00Z")]
+  for number in 0..wipe_count {
+    id = wipe_id(number)
+    fields.push(("surface.{id}", number.zero_pad(200)))
+    fields.push(("nuclide.{id}", "Tc-99m"))
+    fields.push(("collected_at.{id}", "2026-07-19T08:00:00.000000+00:00"))
+  }
+
+  var parts: List<multipart.Part> = [:file("file", "n".repeat(255), "text/csv", file)]
+  for (name, value) in fields { parts.push(:field(name, value)) }
+  multipart.encode(parts)
+}
+
+fn main() {
+  url = settings.url("URL") else panic("URL isn't set")
+  api = web.Client { site: web.site(url), auth: web.bearer_from_secret(token, url) }
+  var server = start()
+  file = largest_file()
+  form = largest_form(file)
+  saved = api.post("/uploads", :bytes(form.content_type, form.body)).parse_json<Report>()
+  if saved.flagged != wipe_count { panic("{saved.flagged} wipes were flagged") }
+
+  _ = exec.stop(server, :kill, 0s)
+  server = start()
+  if api.get_json<Report>("/uploads/{saved.id}").wipes != saved.wipes {
+    panic("the results changed")
+  }
+
+  if api.get("/uploads/{saved.id}/file").text() != file { panic("the file changed") }
+
+  deadline = Clock.monotonic() + 30s
+  while api.get_json<Report>("/uploads/{saved.id}").mail != "sent" {
+    if Clock.monotonic() > deadline { panic("the alert wasn't sent") }
+    _ = tasks.sleep(100ms)
+  }
+
+  if exec.stop(server, :term, 10s) is not :exited(0) { panic("the server didn't stop cleanly") }
+}
