@@ -37,6 +37,8 @@ spec fn WipeResult.is_for(self, file: CounterFile, row: WipeRow, collected: Coll
   own_background = if row.background is some(id) { file.backgrounds.get(id) } else { none }
   @id == row.id
     and @surface == collected.surface
+    and @nuclide == collected.nuclide.symbol
+    and @background_id == row.background
     and @wipe.count == row.count
     and @wipe.background == own_background
     and @wipe.half_life == collected.nuclide.half_life_seconds
