@@ -12,6 +12,9 @@
   since SPEC.md also says that each wipe in a file ends up flagged, cleared or unpaired.
 - **Which threshold, and which file format?** SPEC.md names neither. The threshold is Currie's
   critical level at 95%, which is 0 for a background of no counts. The file is CSV.
+- **Are the half-lives the ones that the site uses?** Those in src/nuclides.stet were entered with no
+  reference at hand, so a safety officer should check them. Any other nuclide is refused, and a
+  nuclide that's fed by a parent is taken to decay by itself.
 
 ## Rules that must always hold
 1. A surface is flagged when its wipe's decay-corrected net count exceeds the threshold from that
@@ -22,3 +25,21 @@
 5. Each wipe in the file gets one result: flagged, cleared or unpaired.
 6. The safety officer is mailed every flagged surface.
 7. A result stays on record, unchanged, with the file that it came from.
+
+## Other rules
+- Several wipes may share a background. One that names a missing row, or another wipe, is unpaired,
+  and so is one whose background has a counting time of zero. Ids are case-sensitive.
+- A row that can't be read, an id that's used twice, or a file with no wipes refuses the upload.
+- So does a field that's unknown, sent twice, or for a wipe that isn't in the file. A blank field
+  counts as not sent. Unpaired wipes need a nuclide and a collection time too.
+- A paired wipe that's counted over 900 half-lives after its collection refuses the upload, since
+  its corrected count might not fit in a number.
+- A refusal names only the first problem.
+- The same file with the same surfaces, nuclides and times is one record and one mail, whoever sends
+  it. With any of those changed it's a new record, and the earlier one stays.
+- An upload with no flagged wipe sends no mail, even if some are unpaired.
+- A mail is tried until the relay accepts it, and goes to the address that's set at that time. After
+  a crash it may arrive twice.
+- A file may have 1 MiB, 2,000 rows and 1,000 columns, and each token's holder may store 1 GiB in
+  100,000 files. An id may have 64 bytes, a surface 200 and a file's name 255. A count is at most
+  4,294,967,295, and a counting time at most 1,000,000 s, to the millisecond.
