@@ -59,6 +59,7 @@ test "a field that's wrong is refused by its name" {
     ("surface.W1=Sink\nFloor", "surface.W1 must be"),
     ("surface.W1={"x".repeat(201)}", "surface.W1 must be"),
     ("collected_at.W1=2027-03-01T08:00:00", "collected_at.W1 must be a time"),
+    ("collected_at.W1=-30000-03-01T08:00:00Z", "collected_at.W1 must be a time"),
   )
   expect why_refused(["nuclide=H-3", "collected_at={eight}", field]).starts_with(message)
 }

@@ -45,6 +45,7 @@ test "a row that can't be read refuses the file, and the message says where" {
     ("W2,wipe,1,0.0001,{at},", "seconds"),
     ("W2,wipe,1,,{at},", "seconds"),
     ("W2,wipe,1,60,2027-03-01T08:00:00,", "counted_at"),
+    ("W2,wipe,1,60,+12027-03-01T08:00:00Z,", "counted_at"),
     ("W2,wipe,1,60", "cells"),
   )
   message = why_refused(header + "W1,wipe,1,60,{at},\n" + row)

@@ -9,7 +9,11 @@ pub type CountingTime = Seconds where 0 <= it <= 1_000_000
 // What the counter read for one vial, which is a wipe or a background.
 pub data Count { counts: Counts, seconds: CountingTime }
 
-pub fn Count.duration(self) -> Duration { Duration.from_ms(@seconds.units) }
+pub fn Count.duration(self) -> Duration {
+  claim result.micros() == @seconds.units * 1_000
+
+  Duration.from_ms(@seconds.units)
+}
 
 // Whether the wipe counted at a higher rate than its background did.
 pub spec fn is_above(wipe: Count, background: Count) -> Bool {
@@ -21,6 +25,12 @@ pub fn net(wipe: Count, background: Count) -> F64 {
   proved require background.seconds > 0
 
   claim (result > 0.0) == is_above(wipe, background)
+
+  // Adding the background's share back gives what the counter read.
+  claim {
+    share = F64(background.counts) * F64(wipe.seconds.units) / F64(background.seconds.units)
+    (result + share - F64(wipe.counts)).abs() <= 1e-12 * (F64(wipe.counts) + share) + 1e-12
+  }
 
   // Subtract in integers, so that equal rates give exactly zero. A rounding error could otherwise
   // be decay-corrected into a flag.

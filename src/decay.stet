@@ -16,9 +16,31 @@ pub type Factor = F64 where 1.0 <= it <= 1e272
 pub fn factor(half_life: HalfLife, delay: Duration, counting_time: Duration) -> Factor? {
   proved require delay >= 0s and counting_time >= 0s
 
-  half_lives = (delay + counting_time / 2).float_seconds() / half_life
+  claim {
+    passed = half_lives_passed(half_life, delay, counting_time)
+    if result is some(found) { passed <= 900.0 and found == passed.exp2() } else { passed > 900.0 }
+  }
+
+  half_lives = half_lives_passed(half_life, delay, counting_time)
   if half_lives > max_half_lives { return none }
   half_lives.exp2()
+}
+
+fn half_lives_passed(half_life: HalfLife, delay: Duration, counting_time: Duration) -> F64 {
+  proved require delay >= 0s and counting_time >= 0s
+
+  claim result >= 0.0
+
+  // That many half-lives reach the middle of the count, to within a microsecond. A Duration stops
+  // at 36,000 years, but the times that are read have years of four digits.
+  claim {
+    seconds = F64(delay.micros()) / 1e6 + F64(counting_time.micros()) / 2e6
+    if seconds <= 1e12 {
+      (result * half_life - seconds).abs() <= 1e-12 * seconds + 1e-6
+    }
+  }
+
+  (delay + counting_time / 2).float_seconds() / half_life
 }
 
 // A net count below zero is noise and not activity, and multiplying it would lower it, so it's left
@@ -26,6 +48,7 @@ pub fn factor(half_life: HalfLife, delay: Duration, counting_time: Duration) -> 
 pub fn correct(net: F64, by: Factor) -> F64 {
   require not net.is_nan()
 
+  claim result == if net > 0.0 { net * by } else { net }
   claim result >= net
   claim (result > 0.0) == (net > 0.0)
 

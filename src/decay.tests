@@ -1,3 +1,5 @@
+import ./nuclides
+
 const hour = 3_600.0
 
 expect factor(hour, 0s, 0s) == some(1.0)
@@ -28,4 +30,56 @@ test "the factor makes up for the decay during a count" {
   decayed = 2.0.ln() * F64(minutes) / 60.0
   exact = decayed / (1.0 - (-decayed).exp())
   expect factor(hour, 0s, 1m * minutes) is some(found) and exact <= found <= exact * 1.021
+}
+
+// 2 to the power of x, by doubling for its whole part and by square roots for its binary digits.
+fn plain_power_of_two(x: F64) -> F64 {
+  var power = 1.0, left = x
+  while left >= 1.0 {
+    power *= 2.0
+    left -= 1.0
+  }
+
+  var root = 2.0
+  for _ in 0..52 {
+    root = root.sqrt()
+    left *= 2.0
+    if left >= 1.0 {
+      power *= root
+      left -= 1.0
+    }
+  }
+
+  power
+}
+
+fn expect_plain_factor(half_life: HalfLife, delay_ms: Int, counting_ms: Int) {
+  half_lives = (F64(delay_ms) + F64(counting_ms) / 2.0) / 1_000.0 / half_life
+  found = factor(half_life, 1ms * delay_ms, 1ms * counting_ms)
+  if half_lives > 900.0 {
+    expect found is none
+  } else {
+    expect found is some(it) and (it / plain_power_of_two(half_lives) - 1.0).abs() <= 1e-11
+  }
+}
+
+// The proofs don't know what `exp2` returns, so the next two tests check that.
+test "each nuclide's factor doubles every half-life, from a microsecond to the last one allowed" {
+  for known in nuclides.all {
+    expect factor(known.half_life_seconds, 1us, 0s) is some(least) and least >= 1.0
+    for half_lives in [0.0, 1e-6, 0.37, 1.0, 2.5, 10.01, 63.9, 512.3, 899.0, 900.1] {
+      // No two times that can be read are further apart than 10,000 years.
+      delay_ms = min(half_lives * known.half_life_seconds * 1_000.0, 3.2e14).to_int()
+        else panic("that's a small number")
+      expect_plain_factor(known.half_life_seconds, delay_ms, 60_000)
+    }
+  }
+}
+
+test "any factor agrees with one that's worked out from square roots" (
+  half_life_seconds: u16,
+  delay_ms: u32,
+  counting_ms: u16,
+) {
+  expect_plain_factor(1.0 + F64(half_life_seconds), delay_ms, counting_ms)
 }
