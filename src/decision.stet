@@ -26,11 +26,25 @@ pub spec fn Wipe.is_paired(self) -> Bool {
 
 // Whether `outcome` is what the rules give this wipe.
 pub spec fn Wipe.deserves(self, outcome: Outcome) -> Bool {
-  match outcome {
+  @collected_at <= @counted_at and match outcome {
     :flagged(figures) => @has_figures(figures) and figures.corrected_net > figures.threshold
     :cleared(figures) => @has_figures(figures) and figures.corrected_net <= figures.threshold
-    :unpaired(_) => not @is_paired()
+    :unpaired(:no_background) => @background is none
+    :unpaired(:zero_counting_time) => @background is not none and @count.seconds == 0
+    :unpaired(:zero_background_time) => {
+      @background is some(background) and background.seconds == 0 and @count.seconds > 0
+    }
   }
+}
+
+// The rules leave no choice of status, reason or figures.
+pub proof fn only_one_outcome_is_deserved(wipe: Wipe, one: Outcome, other: Outcome) {
+  claim if wipe.deserves(one) and wipe.deserves(other) { one == other }
+}
+
+// Whether the rules give this wipe any outcome.
+pub spec fn Wipe.is_decidable(self) -> Bool {
+  @collected_at <= @counted_at and (not @is_paired() or @decay_factor() is not none)
 }
 
 spec fn Wipe.has_figures(self, figures: Figures) -> Bool {
@@ -39,8 +53,8 @@ spec fn Wipe.has_figures(self, figures: Figures) -> Bool {
     and figures.threshold == counting.threshold(background, @count.seconds)
     and figures.net == counting.net(@count, background)
     and @decay_factor() == some(figures.decay_factor)
-    and figures.corrected_net >= figures.net
-    and (figures.net <= 0.0 or figures.corrected_net == figures.net * figures.decay_factor)
+    and figures.corrected_net
+      == if figures.net > 0.0 { figures.net * figures.decay_factor } else { figures.net }
 }
 
 spec fn Wipe.decay_factor(self) -> F64? {
@@ -51,7 +65,12 @@ spec fn Wipe.decay_factor(self) -> F64? {
 pub fn decide(wipe: Wipe) -> Outcome {
   claim (fails Undecidable.counted_before_collected) == (wipe.counted_at < wipe.collected_at)
   claim if fails Undecidable.too_decayed { wipe.is_paired() and wipe.decay_factor() is none }
+  claim succeeds == wipe.is_decidable()
   claim if succeeds { wipe.deserves(result) }
+  claim if succeeds { (result is :unpaired(_)) == not wipe.is_paired() }
+  claim if succeeds and result is :flagged(figures) | :cleared(figures) {
+    figures.corrected_net >= figures.net
+  }
 
   // Nobody is sent to scrub a surface whose wipe counted no faster than its background.
   claim if succeeds and result is :flagged(_) {

@@ -38,6 +38,13 @@ test "a wipe with no background, or no counting time, is unpaired however hot it
   expect decide(Wipe { ..hot, background: untimed }) is :unpaired(:zero_background_time)
 }
 
+test "a wipe that's unpaired for several reasons is given the first" {
+  untimed = Count { counts: 5, seconds: 0 }
+  wipe = Wipe { ..wipe_of(0), count: untimed }
+  expect decide(Wipe { ..wipe, background: none }) is :unpaired(:no_background)
+  expect decide(Wipe { ..wipe, background: untimed }) is :unpaired(:zero_counting_time)
+}
+
 test "a wipe that was counted before it was collected is refused, even if it's unpaired" {
   early = wipe_of(100, -1us)
   expect decide(early) fails :counted_before_collected

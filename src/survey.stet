@@ -22,6 +22,7 @@ pub fn WipeResult.is_flagged(self) -> Bool { @outcome is :flagged(_) }
 pub fn assess(file: CounterFile, collections: [Collection]) -> List<WipeResult> {
   require collections.size == file.wipes.size
 
+  claim succeeds == every i, row in file.wipes { wipe_in(file, row, collections[i]).is_decidable() }
   claim if succeeds {
     result.size == file.wipes.size
       and every i in 0..result.size { result[i].is_for(file, file.wipes[i], collections[i]) }
@@ -34,21 +35,28 @@ pub fn assess(file: CounterFile, collections: [Collection]) -> List<WipeResult> 
 
 // Whether this is the right result for that row of the file.
 spec fn WipeResult.is_for(self, file: CounterFile, row: WipeRow, collected: Collection) -> Bool {
-  own_background = if row.background is some(id) { file.backgrounds.get(id) } else { none }
   @id == row.id
     and @surface == collected.surface
     and @nuclide == collected.nuclide.symbol
     and @background_id == row.background
-    and @wipe.count == row.count
-    and @wipe.background == own_background
-    and @wipe.half_life == collected.nuclide.half_life_seconds
-    and @wipe.collected_at == collected.collected_at
-    and @wipe.counted_at == row.counted_at
+    and identical(@wipe, wipe_in(file, row, collected))
     and collected.collected_at <= row.counted_at
     and @wipe.deserves(@outcome)
 }
 
+// The wipe that a row and its fields describe.
+spec fn wipe_in(file: CounterFile, row: WipeRow, collected: Collection) -> Wipe {
+  Wipe {
+    half_life: collected.nuclide.half_life_seconds,
+    collected_at: collected.collected_at,
+    counted_at: row.counted_at,
+    count: row.count,
+    background: if row.background is some(id) { file.backgrounds.get(id) } else { none },
+  }
+}
+
 fn assess_wipe(file: CounterFile, row: WipeRow, collected: Collection) -> WipeResult {
+  claim succeeds == wipe_in(file, row, collected).is_decidable()
   claim if succeeds { result.is_for(file, row, collected) }
 
   wipe = Wipe {
