@@ -28,6 +28,17 @@ Row is csv.Csv
 // A row that can't be read refuses the whole file, since skipping it could lose a contaminated
 // wipe.
 pub fn parse(bytes: [u8]) -> CounterFile {
+  // No row is dropped, and none is made up.
+  claim if succeeds {
+    result.wipes.size + result.backgrounds.size == filled_rows(after_header(bytes))
+  }
+
+  claim if succeeds {
+    bytes.utf8() is some(text) and if read_rows(text) returns rows { result.is_made_of(rows) }
+  }
+
+  claim if succeeds { result.wipes.size > 0 }
+
   text = bytes.utf8() else fail bad_file("the file isn't UTF-8 text")
   rows = read_rows(text) catch e {
     match e {
@@ -37,8 +48,18 @@ pub fn parse(bytes: [u8]) -> CounterFile {
     }
   }
 
+  from_rows(rows)
+}
+
+fn from_rows(rows: [Row]) -> CounterFile {
+  claim succeeds == (has_unique_ids(rows) and rows.any(row => row.kind == :wipe))
+  claim if succeeds { result.is_made_of(rows) and result.wipes.size > 0 }
+
   var file = CounterFile { wipes: [], backgrounds: Map() }, ids = Set<Text>()
-  for row in rows {
+  for done, row in rows {
+    invariant file.is_made_of(rows[..done]) and has_unique_ids(rows[..done])
+    invariant every id: Text { ids.has(id) == rows[..done].any(earlier => earlier.id == id) }
+
     if ids.has(row.id) { fail bad_file("two rows have the id {row.id}") }
     ids.add(row.id)
     count = Count { counts: row.counts, seconds: row.seconds }
@@ -57,10 +78,57 @@ pub fn parse(bytes: [u8]) -> CounterFile {
   file
 }
 
+spec fn has_unique_ids(rows: [Row]) -> Bool {
+  every i in 0..rows.size {
+    every j in 0..i { rows[i].id != rows[j].id }
+  }
+}
+
+// Whether the wipes are just the rows of that kind, in order, and the backgrounds just the others.
+spec fn CounterFile.is_made_of(self, rows: [Row]) -> Bool {
+  @wipes == rows.filter(row => row.kind == :wipe).map(row => row.as_wipe())
+    and @wipes.size + @backgrounds.size == rows.size
+    and every row in rows {
+      if row.kind == :background { @backgrounds.get(row.id) == row.count() }
+    }
+    and every id, _ in @backgrounds {
+      any row in rows { row.kind == :background and row.id == id }
+    }
+}
+
+spec fn Row.count(self) -> Count { Count { counts: @counts, seconds: @seconds } }
+
+spec fn Row.as_wipe(self) -> WipeRow {
+  WipeRow { id: @id, count: @count(), counted_at: @counted_at, background: @background }
+}
+
+// How many rows of this CSV text have anything in them.
+spec fn filled_rows(text: [u8]) -> Int { count_filled(csv.table_of(text, ',')) }
+
+spec fn count_filled(table: [List<List<u8>>]) -> Int {
+  if table.size == 0 { return 0 }
+  Int(not is_blank_row(table[0])) + count_filled(table[1..])
+}
+
+spec fn is_blank_row(cells: [List<u8>]) -> Bool {
+  every cell in cells {
+    every char in utf8_chars(cell) { is_blank_char(char) }
+  }
+}
+
+spec fn after_header(text: [u8]) -> List<u8> {
+  csv.after_records(csv.without_bom(text, true), ',', false, 1)
+}
+
 fn read_rows(text: Str) -> List<Row> {
+  claim if succeeds { result.size == filled_rows(after_header(text)) }
+
   var reader = csv.named_reader(text, ',', max_cells: max_columns), rows = List<Row>()
   reader.rename_columns(name => name.trim().lower_ascii())
   while reader.next() {
+    invariant rows.size + filled_rows(reader.remaining()) == filled_rows(after_header(text))
+    invariant reader.separator_byte() == ',' and not reader.is_exact()
+
     // A spreadsheet may leave rows of bare commas.
     if reader.row.all(cell => cell.is_blank()) { continue }
     if rows.size == max_rows { fail bad_file("the file has more than {max_rows} rows") }

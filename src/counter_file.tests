@@ -1,3 +1,5 @@
+import random
+
 const header = "id,kind,counts,seconds,counted_at,background\n"
 const at = "2027-03-01T08:00:00Z"
 
@@ -69,3 +71,83 @@ test "a file may have 2,000 rows" {
 }
 
 test "any text after the header is read or refused" (rest: Text) { _ = why_refused(header + rest) }
+
+// A row to write. Its id is its position, and `names` is the position of its background.
+data Vial {
+  is_wipe: Bool,
+  count: Count,
+  counted_ms: u32,
+  names: Position?,
+  then: Gap,
+  remark: Text,
+}
+
+type Position = Int where 0 <= it <= 5
+type Gap = nothing_more | empty_line | bare_commas
+
+// The ids are alike, and some need quotes.
+fn id_at(position: Int) -> Text { ["V", "v", "V,", "\"V\" é"][position % 4] + "{position / 4}" }
+
+fn Vial.counted_at(self) -> Moment { Moment.from_ms(1_800_000_000_000 + Int(@counted_ms)) }
+
+// Writes the vials as CSV, with the columns in an order that `seed` picks.
+fn write_file(vials: [Vial], seed: u64, line_ending: csv.LineEnding) -> Text {
+  var order: List<Int> = [0, 1, 2, 3, 4, 5, 6], rng = random.new(seed)
+  rng.shuffle(edit order)
+  var out = csv.Writer.for_programs(',', line_ending), text = ""
+  names: List<Text> = ["id", "kind", "counts", "seconds", "counted_at", "background", "remark"]
+  out.write_row(order.map(column => names[column]))
+  for i, vial in vials {
+    cells: List<Text> = [
+      id_at(i),
+      if vial.is_wipe { "wipe" } else { "background" },
+      "{vial.count.counts}",
+      "{vial.count.seconds}",
+      "{vial.counted_at()}",
+      vial.names.map(named => id_at(named)) else "",
+      vial.remark,
+    ]
+
+    out.write_row(order.map(column => cells[column]))
+    text.add(out.take_text())
+    text.add(match vial.then {
+      :nothing_more => ""
+      :empty_line => line_ending.text()
+      :bare_commas => ", ,,,,,{line_ending.text()}"
+    })
+  }
+
+  text
+}
+
+test "each wipe that's written is read back with its own cells and its own background" (
+  first: Vial,
+  others: List<Vial>,
+  seed: u64,
+  line_ending: csv.LineEnding,
+) {
+  var vials: List<Vial> = [Vial { ..first, is_wipe: true }]
+  vials.extend(others)
+  file = parse(write_file(vials, seed, line_ending))
+  var wipes_seen = 0
+  for i, vial in vials {
+    if not vial.is_wipe { continue }
+    found = file.wipes[wipes_seen]
+    wipes_seen += 1
+    expect found.id == id_at(i) and found.count == vial.count
+    expect found.counted_at == vial.counted_at()
+    expect file.background_of(found) == match vial.names {
+      some(named) if named < vials.size and not vials[named].is_wipe => some(vials[named].count)
+      else => none
+    }
+  }
+
+  expect file.wipes.size == wipes_seen
+}
+
+test "a row with anything in it is never skipped" {
+  column = each(0..7)
+  row = List.filled_by(7, i => if i == column { "1" } else { "" }).join(",")
+  file = "id,kind,counts,seconds,counted_at,background,cpm\nW1,wipe,1,60,{at},,1\n{row}"
+  expect why_refused(file).contains("line 3")
+}
