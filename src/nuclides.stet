@@ -61,5 +61,10 @@ pub const all: List<Nuclide> = [
 
 // Finds a nuclide by its symbol, such as Tc-99m, whatever the case of its letters.
 pub fn find(symbol: Str) -> Nuclide? {
+  claim match result {
+    some(found) => all.has(found) and found.symbol.equals_no_case_ascii(symbol)
+    none => not all.any(known => known.symbol.equals_no_case_ascii(symbol))
+  }
+
   copy (try all.first_where(known => known.symbol.equals_no_case_ascii(symbol)))
 }
