@@ -14,6 +14,10 @@ pub fn read_all(sent: [(Text, Text)], wipes: [WipeRow]) -> List<Collection> {
     result.size == wipes.size and every i, wipe in wipes { result[i].is_as_sent(sent, wipe.id) }
   }
 
+  claim if succeeds {
+    every collected in result { nuclides.all.has(collected.nuclide) }
+  }
+
   // No field is skipped, or hidden by another of the same name.
   claim if succeeds {
     has_unique_names(sent) and every field in sent {

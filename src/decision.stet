@@ -20,12 +20,13 @@ pub data Figures { net: F64, decay_factor: F64, corrected_net: F64, threshold: F
 
 pub type Undecidable = counted_before_collected | too_decayed
 
-pub spec fn Wipe.is_paired(self) -> Bool {
+pub fn Wipe.is_paired(self) -> Bool {
   @count.seconds > 0 and @background is some(background) and background.seconds > 0
 }
 
-// Whether `outcome` is what the rules give this wipe.
-pub spec fn Wipe.deserves(self, outcome: Outcome) -> Bool {
+// Whether `outcome` is what the rules give this wipe. The claims on `decide` and the rule on saved
+// results both check against this, so keep it apart from `decide`.
+pub fn Wipe.deserves(self, outcome: Outcome) -> Bool {
   @collected_at <= @counted_at and match outcome {
     :flagged(figures) => @has_figures(figures) and figures.corrected_net > figures.threshold
     :cleared(figures) => @has_figures(figures) and figures.corrected_net <= figures.threshold
@@ -47,7 +48,7 @@ pub spec fn Wipe.is_decidable(self) -> Bool {
   @collected_at <= @counted_at and (not @is_paired() or @decay_factor() is not none)
 }
 
-spec fn Wipe.has_figures(self, figures: Figures) -> Bool {
+fn Wipe.has_figures(self, figures: Figures) -> Bool {
   @is_paired()
     and @background is some(background)
     and figures.threshold == counting.threshold(background, @count.seconds)
@@ -57,7 +58,7 @@ spec fn Wipe.has_figures(self, figures: Figures) -> Bool {
       == if figures.net > 0.0 { figures.net * figures.decay_factor } else { figures.net }
 }
 
-spec fn Wipe.decay_factor(self) -> F64? {
+fn Wipe.decay_factor(self) -> F64? {
   if @counted_at < @collected_at { return none }
   decay.factor(@half_life, @counted_at - @collected_at, @count.duration())
 }

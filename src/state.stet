@@ -59,6 +59,15 @@ pub State is saved_state.Stored {
     stays_on_record = tx.keeps_rule("an upload is never edited or removed", is_untouched)
     proved require stays_on_record
 
+    // Only a new upload is checked, so older ones may stay if a half-life or a formula is revised.
+    is_sound = uploads.all_changes(before.uploads, (_, _, saved) => {
+      upload = saved else return true
+      upload.wipes.size > 0 and upload.wipes.all(wipe => wipe.is_sound())
+    })
+
+    has_sound_results = tx.keeps_rule("an upload has wipes, which deserve their outcomes", is_sound)
+    proved require has_sound_results
+
     is_queued = uploads.all_changes(before.uploads, (id, _, saved) => {
       upload = saved else return true
       upload.needs_alert() == (AlertQueue {}.count_for(tx, id) > 0)

@@ -3,25 +3,42 @@
 import server/attachments { fake_file }
 import ./collection
 import ./counter_file
+import ./decision { Figures, Wipe }
 
-fn upload_of(contents: Str) -> Upload {
+// An upload of one wipe, which is flagged if it has any counts.
+fn upload_of(contents: Str, counts: Int = 0) -> Upload {
+  at = "2027-03-01T08:00:00Z"
+  file = counter_file.parse("""
+    id,kind,counts,seconds,counted_at,background
+    B1,background,0,60,{at},
+    W1,wipe,{counts},60,{at},B1
+    """)
+  collections = collection.read_all([("nuclide", "F-18"), ("collected_at", at)], file.wipes)
   Upload {
     uploaded_by: "ann",
     uploaded_at: Moment.epoch(),
     file_name: "run.csv",
     file: fake_file(contents),
-    wipes: [],
+    wipes: survey.assess(file, collections),
   }
 }
 
-// Whether the rules allow this change to a State that holds the upload "first".
-fn is_allowed(change: fn(edit State, edit Tx)) -> Bool {
+// The rule that this change breaks, if any, in a State that holds the clean upload "first".
+fn rule_broken_by(change: fn(edit State, edit Tx)) -> Text? {
   var before = State {}
   before.uploads.insert("first", upload_of("a"))
   var after = copy before, tx = saved_state.fake_tx("ann", Moment.epoch())
   change(edit after, edit tx)
   saved_state.run_rules(before, after, edit tx)
-  tx.broken_rule is none
+  tx.broken_rule.map(rule => Text(rule.text()))
+}
+
+fn is_allowed(change: fn(edit State, edit Tx)) -> Bool { rule_broken_by(change) is none }
+
+// Adds an upload as the route does, with an alert if it needs one.
+fn add(edit state: State, edit tx: Tx, upload: Upload) {
+  state.uploads.insert("second", upload)
+  if upload.needs_alert() { AlertQueue {}.add(edit tx, "second", "second") }
 }
 
 test "an upload is never edited or removed" {
@@ -30,21 +47,55 @@ test "an upload is never edited or removed" {
   expect not is_allowed((state, _) => state.uploads.remove("first"))
 }
 
-// An upload of one wipe, which is flagged if it has any counts.
-fn upload_with_counts(counts: Int) -> Upload {
-  at = "2027-03-01T08:00:00Z"
-  file = counter_file.parse("""
-    id,kind,counts,seconds,counted_at,background
-    B1,background,0,60,{at},
-    W1,wipe,{counts},60,{at},B1
-    """)
-  collections = collection.read_all([("nuclide", "H-3"), ("collected_at", at)], file.wipes)
-  Upload { ..upload_of("b"), wipes: survey.assess(file, collections) }
+test "a result that its wipe doesn't deserve isn't saved" {
+  (hot, clean) = (upload_of("b", 50).wipes[0], upload_of("b").wipes[0])
+  :flagged(figures) = hot.outcome else panic("that wipe is flagged")
+  :cleared(clean_figures) = clean.outcome else panic("that wipe is cleared")
+  alone = WipeResult {
+    ..hot,
+    wipe: Wipe { ..hot.wipe, background: none },
+    outcome: :unpaired(:no_background),
+  }
+
+  right = [hot, clean, alone]
+  expect is_allowed((state, tx) => add(edit state, edit tx, Upload {
+    ..upload_of("b"),
+    wipes: right,
+  }))
+
+  wrong = each(
+    WipeResult { ..hot, outcome: :cleared(figures) },
+    WipeResult { ..hot, outcome: :cleared(Figures { ..figures, threshold: 99.0 }) },
+    WipeResult {
+      ..hot,
+      outcome: :flagged(Figures { ..figures, decay_factor: 1.0, corrected_net: 50.0 }),
+    },
+    WipeResult { ..hot, outcome: :flagged(Figures { ..figures, corrected_net: 51.0 }) },
+    WipeResult { ..hot, outcome: :cleared(clean_figures) },
+    WipeResult { ..hot, outcome: :unpaired(:no_background) },
+    WipeResult { ..hot, nuclide: "H-3" },
+    WipeResult { ..hot, background_id: none },
+    WipeResult { ..clean, outcome: :flagged(clean_figures) },
+    WipeResult { ..clean, outcome: :cleared(Figures { ..clean_figures, corrected_net: -1.0 }) },
+    WipeResult { ..alone, outcome: hot.outcome },
+    WipeResult { ..alone, outcome: :unpaired(:zero_counting_time) },
+    WipeResult { ..alone, wipe: Wipe { ..alone.wipe, collected_at: alone.wipe.counted_at + 1us } },
+  )
+  upload = Upload { ..upload_of("b"), wipes: [hot, wrong, clean] }
+  expect rule_broken_by((state, tx) => add(edit state, edit tx, upload))
+    == "an upload has wipes, which deserve their outcomes"
+}
+
+test "an upload with no wipes isn't saved" {
+  expect not is_allowed((state, tx) => add(edit state, edit tx, Upload {
+    ..upload_of("b"),
+    wipes: [],
+  }))
 }
 
 test "an upload is saved with an alert just when it has a flagged wipe" {
   (is_flagged, has_alert) = (each(true, false), each(true, false))
-  upload = upload_with_counts(if is_flagged { 50 } else { 0 })
+  upload = upload_of("b", if is_flagged { 50 } else { 0 })
   allowed = is_allowed((state, tx) => {
     state.uploads.insert("second", upload)
     if has_alert { AlertQueue {}.add(edit tx, "second", "second") }

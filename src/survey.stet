@@ -3,6 +3,7 @@ import ./collection { Collection }
 import ./counter_file { CounterFile, WipeRow }
 import ./decay
 import ./decision { Outcome, Undecidable, Wipe }
+import ./nuclides
 import ./refusal { Refusal }
 
 // This is stored, and has all that the decision was made from, so that it can be checked later even
@@ -18,6 +19,15 @@ pub data WipeResult {
 
 pub fn WipeResult.is_flagged(self) -> Bool { @outcome is :flagged(_) }
 
+// Whether this result follows from what it records, and from today's half-lives.
+pub fn WipeResult.is_sound(self) -> Bool {
+  @wipe.deserves(@outcome)
+    and nuclides.all.any(known => {
+      known.symbol == @nuclide and known.half_life_seconds == @wipe.half_life
+    })
+    and (@background_id is not none or @wipe.background is none)
+}
+
 // `collections` has one for each of the file's wipes, in the same order.
 pub fn assess(file: CounterFile, collections: [Collection]) -> List<WipeResult> {
   require collections.size == file.wipes.size
@@ -26,6 +36,10 @@ pub fn assess(file: CounterFile, collections: [Collection]) -> List<WipeResult> 
   claim if succeeds {
     result.size == file.wipes.size
       and every i in 0..result.size { result[i].is_for(file, file.wipes[i], collections[i]) }
+  }
+
+  claim if succeeds and every collected in collections { nuclides.all.has(collected.nuclide) } {
+    every wipe in result { wipe.is_sound() }
   }
 
   var results = List<WipeResult>()
@@ -58,6 +72,7 @@ spec fn wipe_in(file: CounterFile, row: WipeRow, collected: Collection) -> Wipe 
 fn assess_wipe(file: CounterFile, row: WipeRow, collected: Collection) -> WipeResult {
   claim succeeds == wipe_in(file, row, collected).is_decidable()
   claim if succeeds { result.is_for(file, row, collected) }
+  claim if succeeds and nuclides.all.has(collected.nuclide) { result.is_sound() }
 
   wipe = Wipe {
     half_life: collected.nuclide.half_life_seconds,

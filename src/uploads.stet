@@ -28,7 +28,7 @@ pub fn add_routes(edit router: http.Router<Text>) {
 
 fn add(caller: SignedIn<Text>, request: Request, body: http.Body) -> Response {
   form = upload_form.read(request.header("content-type"), body.bytes)
-  wipes = assess(form) catch refusal { return refuse(refusal) }
+  assessed = assess(form) catch refusal { return refuse(refusal) }
   var at: Size = 0
   attachments.create(
     rules.caller(caller),
@@ -37,19 +37,25 @@ fn add(caller: SignedIn<Text>, request: Request, body: http.Body) -> Response {
     upload_form.max_file_bytes,
     () => streams.next_from(form.file, edit at),
     database,
-    (state, tx, file) => {
-      record(edit state, edit tx, Upload {
-        uploaded_by: tx.user_id,
-        uploaded_at: tx.now,
-        file_name: form.file_name,
-        file,
-        wipes,
-      })
-    },
+    (state, tx, file) => record(edit state, edit tx, form.file_name, file, assessed),
   )
 }
 
-fn record(edit state: State, edit tx: Tx, upload: Upload) -> Response {
+fn record(
+  edit state: State,
+  edit tx: Tx,
+  file_name: Str,
+  file: attachments.File,
+  assessed: Assessed,
+) -> Response {
+  upload = Upload {
+    uploaded_by: tx.user_id,
+    uploaded_at: tx.now,
+    file_name,
+    file,
+    wipes: assessed.wipes,
+  }
+
   if state.find_same(upload) is some((id, earlier)) {
     return http.json_of(200, views.report(state, id, earlier))
   }
@@ -60,9 +66,13 @@ fn record(edit state: State, edit tx: Tx, upload: Upload) -> Response {
   Created(views.report(state, id, upload)).respond()
 }
 
-fn assess(form: UploadForm) -> List<WipeResult> {
+// A form's results. The claim takes what's known of them into the change that saves them.
+type Assessed { wipes: List<WipeResult> }
+  claim @wipes.size > 0 and every wipe in @wipes { wipe.is_sound() }
+
+fn assess(form: UploadForm) -> Assessed {
   file = counter_file.parse(form.file)
-  survey.assess(file, collection.read_all(form.fields, file.wipes))
+  Assessed { wipes: survey.assess(file, collection.read_all(form.fields, file.wipes)) }
 }
 
 // This has the same shape as the server's other errors.
