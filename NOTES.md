@@ -23,7 +23,8 @@
 3. A wipe that was counted before it was collected is refused.
 4. A wipe with no background, or a counting time of zero, is unpaired: never flagged or cleared.
 5. Each wipe in the file gets one result: flagged, cleared or unpaired.
-6. The safety officer is mailed every flagged surface.
+6. The safety officer is mailed every flagged surface, and a mail shows as sent only once the relay
+   has accepted it.
 7. A result stays on record, unchanged, with the file that it came from.
 
 ## Other rules

@@ -32,8 +32,13 @@ pub fn Mailer.run(self) {
   AlertQueue {}.run(database, :one_peer, job => @send(job), mark_sent, options)
 }
 
-fn Mailer.send(self, job: jobs.Job<Text>) {
-  claim if succeeds { mail.try_send_smtp returned :done(_) }
+// Shows that the relay has accepted an upload's alert.
+pub type Receipt { pub readonly upload_id: Text }
+
+fn Mailer.send(self, job: jobs.Job<Text>) -> Receipt {
+  claim if succeeds {
+    mail.try_send_smtp returned :done(_) and result.upload_id == job.value
+  }
 
   upload = database.state().uploads.get(job.value) else panic("an upload is never removed")
   message = smtp.Mail {
@@ -49,10 +54,11 @@ fn Mailer.send(self, job: jobs.Job<Text>) {
   // address has been corrected.
   if verdict is :give_up(refusal, _) { fail error.other("the relay refused an alert: {refusal}") }
   jobs.require_sent(verdict)
+  Receipt { upload_id: job.value }
 }
 
-fn mark_sent(edit state: State, edit tx: Tx, upload_id: Text, _sent: ()) {
-  state.mailed_at.put(upload_id, tx.now)
+fn mark_sent(edit state: State, edit tx: Tx, _upload_id: Text, receipt: Receipt) {
+  state.mark_mailed(tx, receipt)
 }
 
 fn subject(upload: Upload) -> Text {

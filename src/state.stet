@@ -3,6 +3,7 @@ import server/attachments
 import server/jobs
 import server/saved_state { Tx }
 import server/store
+import ./alerts { Receipt }
 import ./survey { WipeResult }
 
 pub data Upload {
@@ -30,7 +31,7 @@ pub type State {
   pub uploads: store.Table<Text, Upload, store.InMemory, UploadIndexes> = store.Table(),
 
   // When the relay accepted each upload's alert, by the upload's id.
-  pub mailed_at: store.Table<Text, Moment> = store.Table(),
+  pub readonly mailed_at: store.Table<Text, Moment> = store.Table(),
 }
 
 pub State is store.Tables
@@ -48,12 +49,22 @@ pub fn State.find_same(self, upload: Upload) -> (Text, Upload)? {
   none
 }
 
+// Only src/alerts can make a Receipt, which it does once the relay has accepted the mail.
+pub fn State.mark_mailed(edit self, tx: Tx, receipt: Receipt) {
+  claim @mailed_at.row(receipt.upload_id) == tx.now
+  claim @mailed_at.differs_only_at(old @mailed_at, receipt.upload_id)
+
+  upload = @uploads.get(receipt.upload_id) else panic("an upload is never removed")
+  if not upload.needs_alert() { panic("only an upload with a flagged wipe has an alert") }
+  @mailed_at.insert(receipt.upload_id, tx.now)
+}
+
 pub State is saved_state.Stored {
   keeps_files = true
   keeps_jobs = true
 
   fn rules(before: State, after: State, edit tx: Tx) {
-    State { uploads, mailed_at: _ } = after  // A new table won't compile until it's listed here.
+    State { uploads, mailed_at } = after  // A new table won't compile until it's listed here.
 
     is_untouched = uploads.all_old_rows(before.uploads, _ => false)
     stays_on_record = tx.keeps_rule("an upload is never edited or removed", is_untouched)
@@ -70,9 +81,29 @@ pub State is saved_state.Stored {
 
     is_queued = uploads.all_changes(before.uploads, (id, _, saved) => {
       upload = saved else return true
-      upload.needs_alert() == (AlertQueue {}.count_for(tx, id) > 0)
+      queued = AlertQueue {}.count_for(tx, id)
+      if not upload.needs_alert() { return queued == 0 }
+      job = AlertQueue {}.first_for(tx, id) catch _ { return false }
+      queued == 1 and job?.value == id
     })
 
     tx.guard_rule("an upload is saved with an alert just when it has a flagged wipe", is_queued)
+
+    is_marked_once = mailed_at.all_changes(before.mailed_at, (id, earlier, marked) => {
+      earlier is none
+        and marked == tx.now
+        and uploads.get(id) is some(upload)
+        and upload.needs_alert()
+    })
+
+    marks_are_fixed =
+      tx.keeps_rule("an alert that's needed is marked as sent once, and stays so", is_marked_once)
+    proved require marks_are_fixed
+
+    // The queue drops a job in the change that saves its answer, and package.stet allows no other
+    // way to drop one.
+    is_done =
+      mailed_at.all_changes(before.mailed_at, (id, _, _) => AlertQueue {}.count_for(tx, id) == 0)
+    tx.guard_rule("an alert that's still queued isn't marked as sent", is_done)
   }
 }

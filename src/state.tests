@@ -23,11 +23,15 @@ fn upload_of(contents: Str, counts: Int = 0) -> Upload {
   }
 }
 
-// The rule that this change breaks, if any, in a State that holds the clean upload "first".
+// The rule that this change breaks, if any. It starts from three uploads: "first" is clean, and
+// "waiting" and "sent" have a flagged wipe.
 fn rule_broken_by(change: fn(edit State, edit Tx)) -> Text? {
   var before = State {}
   before.uploads.insert("first", upload_of("a"))
-  var after = copy before, tx = saved_state.fake_tx("ann", Moment.epoch())
+  before.uploads.insert("waiting", upload_of("a", 50))
+  before.uploads.insert("sent", upload_of("a", 60))
+  before.mailed_at.insert("sent", Moment.epoch())
+  var after = copy before, tx = saved_state.fake_tx("ann", Moment.epoch() + 1h)
   change(edit after, edit tx)
   saved_state.run_rules(before, after, edit tx)
   tx.broken_rule.map(rule => Text(rule.text()))
@@ -102,4 +106,28 @@ test "an upload is saved with an alert just when it has a flagged wipe" {
   })
 
   expect allowed == (is_flagged == has_alert)
+}
+
+test "an upload has one alert, which is about that upload" {
+  about: List<Text> = each(["waiting"], ["second", "second"])
+  expect rule_broken_by((state, tx) => {
+    state.uploads.insert("second", upload_of("b", 50))
+    for id in about { AlertQueue {}.add(edit tx, "second", id) }
+  }) == "an upload is saved with an alert just when it has a flagged wipe"
+}
+
+test "an alert that's needed is marked as sent once, and stays so" {
+  expect is_allowed((state, tx) => state.mailed_at.put("waiting", tx.now))
+  expect not is_allowed((state, tx) => state.mailed_at.put("waiting", tx.now - 1s))
+  expect not is_allowed((state, tx) => state.mailed_at.put("first", tx.now))
+  expect not is_allowed((state, tx) => state.mailed_at.put("missing", tx.now))
+  expect not is_allowed((state, tx) => state.mailed_at.put("sent", tx.now))
+  expect not is_allowed((state, _) => state.mailed_at.remove("sent"))
+}
+
+test "an alert that's still queued isn't marked as sent" {
+  expect rule_broken_by((state, tx) => {
+    add(edit state, edit tx, upload_of("b", 50))
+    state.mailed_at.put("second", tx.now)
+  }) == "an alert that's still queued isn't marked as sent"
 }
