@@ -40,6 +40,16 @@ fn Mailer.send(self, job: jobs.Job<Text>) -> Receipt {
     mail.try_send_smtp returned :done(_) and result.upload_id == job.value
   }
 
+  // The mail goes to the officer alone, and lists what's on record for the job's upload.
+  claim before mail.try_send_smtp(_, _, sent, _, _) {
+    sent.to.size == 1
+      and sent.to[0].address == @officer
+      and any saved_state.Database<State>.state(_) returned saved {
+        saved.uploads.row(job.value) is some(on_record)
+          and lists_flagged(sent.text, on_record.wipes)
+      }
+  }
+
   upload = database.state().uploads.get(job.value) else panic("an upload is never removed")
   message = smtp.Mail {
     sender: smtp.Mailbox { name: "Wipe Test Upload Desk", address: @sender },
@@ -66,9 +76,21 @@ fn subject(upload: Upload) -> Text {
   "Wipe tests: {flagged.with_noun("surface", "surfaces")} flagged"
 }
 
+spec fn lists_flagged(body: [u8], wipes: [WipeResult]) -> Bool {
+  every wipe in wipes {
+    if wipe.outcome is :flagged(_) { body.contains(heading(wipe)) }
+  }
+}
+
+spec fn heading(wipe: WipeResult) -> List<u8> { "- " + wipe.surface + " (wipe " + wipe.id + ", " }
+
 fn text(upload_id: Str, upload: Upload) -> Text {
+  claim lists_flagged(result, upload.wipes)
+
   var body = "These surfaces are flagged as contaminated.\n\n"
-  for wipe in upload.wipes {
+  for done, wipe in upload.wipes {
+    invariant lists_flagged(body, upload.wipes[..done])
+
     if wipe.outcome is :flagged(figures) { body.add(describe(wipe, figures)) }
   }
 
@@ -85,6 +107,8 @@ fn text(upload_id: Str, upload: Upload) -> Text {
 }
 
 fn describe(flagged: WipeResult, figures: Figures) -> Text {
+  claim result.starts_with(heading(flagged))
+
   "- {flagged.surface} (wipe {flagged.id}, {flagged.nuclide}, collected {flagged.wipe.collected_at})\n"
     + "  {figures.corrected_net.to_fixed(2)} corrected net counts, "
     + "over a threshold of {figures.threshold.to_fixed(2)}\n\n"

@@ -46,6 +46,12 @@ fn upload(client: TestClient, file: Str, fields: [multipart.Part] = []) -> Reply
   send_form(client, parts)
 }
 
+fn as_parts(fields: [(Text, Text)]) -> List<multipart.Part> {
+  var parts = List<multipart.Part>()
+  for (name, value) in fields { parts.push(:field(name, value)) }
+  parts
+}
+
 // W1 is over its threshold only once it's corrected. W2 counted more, but has a higher background.
 const round = """
   id,kind,counts,seconds,counted_at,background
@@ -227,6 +233,61 @@ test "the officer gets one mail, which lists the flagged surfaces and no others"
       Uploaded by ann at {saved.text_at("uploaded_at")}.
       All of the results are at /uploads/{saved.text_at("id")}
       """
+  })
+}
+
+// The lines of the officer's latest mail that name a surface, up to their nuclides.
+fn surfaces_mailed(since: scenarios.Checkpoint) -> List<Text> {
+  sent = last_as_reply(since.outgoing_calls("MAIL officer@example.com"))
+  sent.body.lines().filter(line => line.starts_with("- ")).map(line => Text(line.cut(',').0))
+}
+
+test "the mail lists each flagged surface of a full file, in order, whatever it's called" {
+  set_time_limit(2m)
+  with_server(() => {
+    var file = "id,kind,counts,seconds,counted_at,background\n", fields = List<(Text, Text)>()
+    var expected = List<Text>()
+    for n in 0..1_999 {
+      // Every tenth wipe is cleared, and the next is unpaired. Several share each surface.
+      (counts, background) =
+        (if n % 10 == 3 { 100 } else { 200 }, if n % 10 == 4 { "" } else { "B" })
+      surface = ".Évier <b>流し</b> =41 {(n % 700).zero_pad(170)}"
+      file.add("W{n},wipe,{counts},60,2027-03-01T08:00:00Z,{background}\n")
+      fields.push(("surface.W{n}", surface))
+      if n % 10 is not 3 | 4 { expected.push("- {surface} (wipe W{n}") }
+    }
+
+    since = checkpoint()
+    file.add("B,background,100,60,2027-03-01T08:00:00Z,")
+    saved = upload(signed_in("ann"), file, as_parts(fields))
+    expect becomes_true(10s, () => not since.outgoing_calls("MAIL").is_empty())
+    expect saved.int_at("flagged") == expected.size and surfaces_mailed(since) == expected
+    sent = last_as_reply(since.outgoing_calls("MAIL"))
+    expect sent.header("subject") == "Wipe tests: 1,599 surfaces flagged"
+    expect sent.body.contains("neither flagged nor cleared: 200 wipes.")
+  })
+}
+
+test "uploads that wait out an outage together each get their own mail" {
+  with_server(() => {
+    set_peer("smtp", :down)
+    rooms = ["Room 1", "Room 2", "Room 3"]
+    saved =
+      tasks.map_index(3, i => upload(signed_in("ann"), round, [:field("surface.W1", rooms[i])]))
+    wait(1m)
+    expect saved.all(reply => mail_status(reply) == "waiting")
+
+    since = checkpoint()
+    set_peer("smtp", :ok)
+    wait(15m, jumps: 10)
+    expect saved.all(reply => mail_status(reply) == "sent")
+    mails = since.outgoing_calls("MAIL").map(call => last_as_reply([call]).body)
+    expect mails.size == 3
+    for i, reply in saved {
+      expect mails.any(
+        body => body.contains("- {rooms[i]} (") and body.contains(reply.text_at("id"))
+      )
+    }
   })
 }
 
