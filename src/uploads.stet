@@ -48,6 +48,15 @@ fn record(
   file: attachments.File,
   assessed: Assessed,
 ) -> Response {
+  // Whether it's new or a repeat, these results are then on record with a file of this content.
+  claim if succeeds {
+    any id: Text {
+      state.uploads.row(id) is some(saved)
+        and saved.wipes == assessed.wipes
+        and saved.file.sha256 == file.sha256
+    }
+  }
+
   upload = Upload {
     uploaded_by: tx.user_id,
     uploaded_at: tx.now,
@@ -71,6 +80,10 @@ type Assessed { wipes: List<WipeResult> }
   claim @wipes.size > 0 and every wipe in @wipes { wipe.is_sound() }
 
 fn assess(form: UploadForm) -> Assessed {
+  claim if succeeds and counter_file.parse(form.file) returns parsed {
+    result.wipes.map(wipe => wipe.id) == parsed.wipes.map(row => Text(row.id))
+  }
+
   file = counter_file.parse(form.file)
   Assessed { wipes: survey.assess(file, collection.read_all(form.fields, file.wipes)) }
 }

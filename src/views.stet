@@ -51,6 +51,14 @@ pub data WipeView {
 }
 
 pub fn summary(state: State, id: Str, upload: Upload) -> Summary {
+  claim result.flagged + result.cleared + result.unpaired == upload.wipes.size
+  claim result.flagged == upload.wipes.count(wipe => wipe.outcome is :flagged(_))
+  claim result.cleared == upload.wipes.count(wipe => wipe.outcome is :cleared(_))
+
+  // Nobody is told that the officer knows, or needn't know, while a mail is still owed.
+  claim (result.mail == :sent) == (state.mailed_at.row(id) is not none)
+  claim if result.mail == :not_needed { result.flagged == 0 }
+
   mailed_at = state.mailed_at.get(id)
   Summary {
     id,
@@ -76,10 +84,31 @@ pub fn summary(state: State, id: Str, upload: Upload) -> Summary {
 }
 
 pub fn report(state: State, id: Str, upload: Upload) -> Report {
+  claim result.wipes.size == upload.wipes.size
+    and every i, saved in upload.wipes { result.wipes[i].shows(saved) }
+
   Report { summary: Flat(summary(state, id, upload)), wipes: upload.wipes.map(wipe_view) }
 }
 
+// Whether this names the wipe and its surface, and gives the outcome that's on record.
+spec fn WipeView.shows(self, saved: WipeResult) -> Bool {
+  @id == saved.id and @surface == saved.surface and match saved.outcome {
+    :flagged(figures) => @status == :flagged and @has_figures(figures)
+    :cleared(figures) => @status == :cleared and @has_figures(figures)
+    :unpaired(why) => @status == :unpaired and @reason == why and @corrected_net_counts is none
+  }
+}
+
+spec fn WipeView.has_figures(self, figures: Figures) -> Bool {
+  identical(@net_counts, some(figures.net))
+    and identical(@decay_factor, some(figures.decay_factor))
+    and identical(@corrected_net_counts, some(figures.corrected_net))
+    and identical(@threshold, some(figures.threshold))
+}
+
 fn wipe_view(saved: WipeResult) -> WipeView {
+  claim result.shows(saved)
+
   figures: Figures? = match saved.outcome {
     :flagged(found) | :cleared(found) => found
     :unpaired(_) => none
