@@ -347,6 +347,132 @@ test "whatever fails, an upload is recorded once with its file, and the officer 
   })
 }
 
+// A plain model of the whole desk, written from README.md. It shares no code with the server.
+table Isotope | symbol: Str | half_life: F64 {
+  fluorine    | "F-18"      | 6_586.2
+  technetium  | "Tc-99m"    | 21_625.2
+  tritium     | "H-3"       | 388_789_632.0
+}
+
+table Reading | counts: Int | seconds: Int {
+  silent      | 0           | 60
+  usual       | 100         | 60
+  long        | 1_000       | 600
+  untimed     | 100         | 0
+}
+
+// A wipe that's counted at 08:00. Its own fields are sent only if it has them.
+data Swab {
+  excess: Excess,
+  minutes: Minutes,
+  background: Reading?,
+  isotope: Isotope?,
+  hour_collected: Hour?,
+  has_surface: Bool,
+}
+
+type Excess = Int where -5 <= it <= 40  // counts over 100 a minute
+type Minutes = Int where 0 <= it <= 3
+type Hour = Int where 0 <= it <= 9
+type Swabs = List<Swab> where 1 <= it.size <= 6
+
+fn Swab.counts(self) -> Int { max(100 * @minutes + @excess, 0) }
+fn Swab.hour(self) -> Int { @hour_collected else 2 }
+
+fn Swab.surface(self, n: Int) -> Text {
+  if @has_surface { "Bench {n}" } else { "W{n}" }
+}
+
+// The status, and the corrected net count and threshold.
+fn Swab.verdict(self) -> (Text, F64, F64) {
+  background = @background else return ("unpaired", 0.0, 0.0)
+  if @minutes == 0 or background.seconds == 0 { return ("unpaired", 0.0, 0.0) }
+  seconds = 60.0 * F64(@minutes)
+  share = F64(background.counts) * seconds / F64(background.seconds)
+  net = F64(@counts()) - share
+  passed = 3_600.0 * F64(8 - @hour()) + seconds / 2.0
+  corrected = max(net, net / 0.5.pow(passed / (@isotope else :technetium).half_life))
+  threshold = 1.645 * (share + share * seconds / F64(background.seconds)).sqrt()
+  (if corrected > threshold { "flagged" } else { "cleared" }, corrected, threshold)
+}
+
+fn file_of(swabs: [Swab]) -> Text {
+  var file = "id,kind,counts,seconds,counted_at,background\n"
+  for n, swab in swabs {
+    named = swab.background?.name else ""
+    file.add("W{n},wipe,{swab.counts()},{60 * swab.minutes},2027-03-01T08:00:00Z,{named}\n")
+  }
+
+  for row in Reading.all {
+    file.add("{row.name},background,{row.counts},{row.seconds},2027-03-01T07:00:00Z,\n")
+  }
+
+  file
+}
+
+fn fields_of(swabs: [Swab]) -> List<(Text, Text)> {
+  var fields = List<(Text, Text)>()
+  for n, swab in reverse swabs {
+    if swab.isotope is some(isotope) { fields.push(("nuclide.W{n}", isotope.symbol)) }
+    if swab.has_surface { fields.push(("surface.W{n}", swab.surface(n))) }
+    if swab.hour_collected is some(hour) {
+      fields.push(("collected_at.W{n}", "2027-03-01T0{hour}:00:00Z"))
+    }
+  }
+
+  fields
+}
+
+fn expect_results(report: Reply, swabs: [Swab]) {
+  expect statuses(report) == swabs.map(swab => swab.verdict().0)
+  for n, swab in swabs {
+    (status, corrected, threshold) = swab.verdict()
+    expect report.text_at("wipes.{n}.id") == "W{n}"
+    expect report.text_at("wipes.{n}.surface") == swab.surface(n)
+    expect report.text_at("wipes.{n}.nuclide") == (swab.isotope else :technetium).symbol
+    expect report.text_at("wipes.{n}.collected_at") == "2027-03-01T0{swab.hour()}:00:00.000Z"
+    expect report.int_at("wipes.{n}.counts") == swab.counts()
+    if status == "unpaired" { continue }
+    for (name, expected) in [("corrected_net_counts", corrected), ("threshold", threshold)] {
+      found = report.json_at("wipes.{n}.{name}").to_float() else panic("a figure is a number")
+      expect (found - expected).abs() <= 1e-9 * expected.abs()
+    }
+  }
+}
+
+test "what's reported, kept and mailed agrees with a plain model" (swabs: Swabs) {
+  set_time_limit(2m)
+  with_server(() => {
+    (ann, since) = (signed_in("ann"), checkpoint())
+    (file, fields) = (file_of(swabs), fields_of(swabs))
+    reply = upload(ann, file, as_parts(fields))
+    if swabs.any(swab => swab.hour() > 8) {
+      expect reply.text_at("error") == "counted_before_collected"
+      expect stored_rows("uploads").is_empty()
+      return
+    }
+
+    expect reply.status() == 201
+    expect_results(reply, swabs)
+
+    var flagged = List<Text>()
+    for n, swab in swabs {
+      if swab.verdict().0 == "flagged" { flagged.push("- {swab.surface(n)} (wipe W{n}") }
+    }
+
+    wait(5s)
+    expect mail_status(reply) == if flagged.is_empty() { "not_needed" } else { "sent" }
+    expect since.outgoing_calls("MAIL").size == min(flagged.size, 1)
+    if not flagged.is_empty() { expect surfaces_mailed(since) == flagged }
+
+    power_loss()
+    start([])
+    expect_results(ann.get("/uploads/{reply.text_at("id")}"), swabs)
+    expect ann.get("/uploads/{reply.text_at("id")}/file").body == file
+    expect upload(ann, file, as_parts(fields)).status() == 200
+  })
+}
+
 // The next two tests find each route by themselves, and copy this upload.
 fn set_up_technician(name: Str) -> Customer {
   technician = signed_in(name)
