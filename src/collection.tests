@@ -63,3 +63,9 @@ test "a field that's wrong is refused by its name" {
   )
   expect why_refused(["nuclide=H-3", "collected_at={eight}", field]).starts_with(message)
 }
+
+test "a surface can't break a line of the officer's mail, or hide text in it" {
+  char = each("\r", "\t", "\u{0}", "\u{1b}", "\u{7f}", "\u{85}", "\u{2028}", "\u{2029}", "\u{202e}")
+  expect why_refused(["nuclide=H-3", "collected_at={eight}", "surface.W1=Sink{char}Floor"])
+    .starts_with("surface.W1 must be")
+}

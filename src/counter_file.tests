@@ -70,6 +70,25 @@ test "a file may have 2,000 rows" {
   expect why_refused(full + "B,background,1,60,{at},") == "the file has more than 2000 rows"
 }
 
+test "a file may have 1,000 columns" {
+  with_extra = each(994, 995)
+  file = "{",".repeat(with_extra)}{header}{",".repeat(with_extra)}W1,wipe,1,60,{at},"
+  if with_extra == 994 {
+    expect parse(file).wipes.size == 1
+  } else {
+    expect parse(file) fails Refusal { reason: :bad_file, .. }
+  }
+}
+
+test "a row may have the longest id, count and time, and no more" {
+  id = "é".repeat(32)
+  expect parse(header + "{id},wipe,4294967295,1000000,{at},{id}").wipes[0].count
+    == Count { counts: 4_294_967_295, seconds: 1_000_000 }
+  expect why_refused(header + "{id}x,wipe,1,60,{at},").starts_with("id")
+  expect why_refused(header + "W1,wipe,1,60,{at},{id}x").starts_with("background")
+  expect why_refused(header + "W1,wipe,1,1000000.001,{at},").starts_with("seconds")
+}
+
 test "any text after the header is read or refused" (rest: Text) { _ = why_refused(header + rest) }
 
 // A row to write. Its id is its position, and `names` is the position of its background.
