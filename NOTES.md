@@ -13,8 +13,8 @@
 - **Which threshold, and which file format?** SPEC.md names neither. The threshold is Currie's
   critical level at 95%, which is 0 for a background of no counts. The file is CSV.
 - **Are the half-lives the ones that the site uses?** Those in src/nuclides.stet were entered with no
-  reference at hand, so a safety officer should check them. Any other nuclide is refused, and a
-  nuclide that's fed by a parent is taken to decay by itself.
+  reference at hand, as was their copy in src/nuclides.tests, so a safety officer should check them.
+  Any other nuclide is refused, and a nuclide that's fed by a parent is taken to decay by itself.
 
 ## Rules that must always hold
 1. A surface is flagged when its wipe's decay-corrected net count exceeds the threshold from that
@@ -26,6 +26,7 @@
 6. The safety officer is mailed every flagged surface, and a mail shows as sent only once the relay
    has accepted it.
 7. A result stays on record, unchanged, with the file that it came from.
+8. A result is saved only if it follows from the counts, times and half-life that are saved with it.
 
 ## Other rules
 - Several wipes may share a background. One that names a missing row, or another wipe, is unpaired,

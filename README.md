@@ -64,22 +64,60 @@ For a wipe of G counts in t seconds, and a background of B counts in b seconds, 
 It's flagged if corrected > threshold. NOTES.md has the open questions about this.
 
 ## What's proved
-Once the file and the fields have been read, and unless the upload is refused:
+The proofs take Stet's libraries on trust, including the store. They're about the calls that return:
+they don't rule out a panic, which fails that request or that try at a mail.
+
+**Reading an upload that's accepted**
+- No row is dropped or made up. The file has as many wipes and backgrounds as it has rows that
+  aren't blank, and each decoded row becomes its own wipe or background. Decoding a row's cells is
+  only tested.
+- Each wipe gets its own surface, nuclide and collection time if they were sent, and otherwise its
+  id and the fields for every wipe. No field is repeated, unknown or for a wipe that isn't there.
+
+**Deciding**
 - Each wipe gets exactly one result, from its own count, times, nuclide and named background.
-- It's unpaired just when it has no background, or one of the two counting times is zero. Otherwise
-  it's flagged just when its corrected net count exceeds the threshold, which follows the formula.
+- It's unpaired just when it has no background, or one of the two counting times is zero, and the
+  reason that's given is true. Otherwise it's flagged just when its corrected net count exceeds the
+  threshold.
+- The net count, the corrected count, the threshold and the factor's exponent follow the formulas
+  above, apart from rounding. The exponent's proof covers delays of up to 31,000 years, which is
+  more than a four-digit year allows. Raising 2 to that power is only tested.
 - Decay correction never lowers a count, and never clears a wipe that was over the threshold as it
   was counted. That the factor is at least 1 is checked on every call.
 - A wipe that counted no faster than its background is never flagged.
-- No wipe was counted before it was collected.
+- Once it's been read, an upload is refused just when a wipe was counted before it was collected,
+  or a paired one over 900 half-lives after.
 
-It's also proved that deciding a wipe refuses it only for that, or for being too decayed to correct,
-and that no route or job edits or removes an upload.
+**The records, for every route and job, including those added later**
+- A new upload has at least one wipe. Each has the one outcome that its recorded counts and times
+  deserve, with its nuclide's listed half-life, and none was counted before it was collected. This
+  rule can't see the file, so that those counts are the file's is only tested.
+- No upload is edited or removed.
+- Only an upload with a flagged wipe is marked as mailed, and that mark is never changed or removed.
 
-## What's only tested, or checked at run time
-Tested: reading the file and the fields, the values of the net count and the decay factor, when a
-wipe is too decayed, that what's saved, sent back and mailed is what was decided, who may call, and
-that an upload and its mail survive crashes, disk faults and relay outages. Mail is tested only
-against a simulated relay.
+**Reports and mail**
+- A report has every stored wipe in order, with its id, surface, status, and reason or four figures,
+  and its totals add up. It says `sent` just when the upload is marked as mailed, and never says
+  `not_needed` if a wipe is flagged.
+- An alert is addressed to the officer alone, and its text names every flagged surface that's on
+  record for its upload. Sending it succeeds only if the relay, or `SMTP=log`, accepted it.
 
-Checked on every save: an upload with a flagged wipe has its mail queued.
+## What the compiler enforces
+Marking an upload as mailed takes a receipt, which only src/alerts.stet can make. No module may
+cancel or remove a queued alert, or skip a rule's proof.
+
+## What's checked at run time
+Every save is checked against the rules on records above, and two more that aren't proved:
+- A new upload has one alert queued, about itself, if it has a flagged wipe, and otherwise none.
+- An upload isn't marked as mailed while its alert is still queued.
+
+## What's only tested
+- Reading the multipart form, and that a well-formed file and fields are accepted.
+- That the routes join the proved parts up, from the form to the stored file, the JSON and the mail.
+  Generated uploads are compared with a plain model of the whole desk.
+- That a mail names no other surface, the rest of its text, and a report's other fields.
+- The half-lives, against a second list in seconds. That catches a wrong unit or a later slip, but
+  neither list was checked against a reference.
+- Who may call, that a repeated form is recorded once, and that an upload and its mail survive
+  crashes, disk faults and relay outages. Mail is tested only against a simulated relay, and
+  `SMTP_LOGIN` isn't tested.
