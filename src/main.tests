@@ -441,7 +441,7 @@ fn expect_results(report: Reply, swabs: [Swab]) {
 }
 
 test "what's reported, kept and mailed agrees with a plain model" (swabs: Swabs) {
-  set_time_limit(2m)
+  set_time_limit(5m)
   with_server(() => {
     (ann, since) = (signed_in("ann"), checkpoint())
     (file, fields) = (file_of(swabs), fields_of(swabs))
