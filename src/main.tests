@@ -116,6 +116,21 @@ test "an upload that's refused says why, and nothing of it is kept" {
   })
 }
 
+test "ditto marks in a column that's ignored don't make a contaminated wipe vanish" {
+  with_server(() => {
+    file = """
+      id,kind,counts,seconds,counted_at,background,remark
+      B1,background,100,60,2027-03-01T07:50:00Z,,Hot lab
+      W1,wipe,100,60,2027-03-01T08:00:00Z,B1,"
+      W2,wipe,9000,60,2027-03-01T08:01:00Z,B1,"
+      """
+    reply = upload(signed_in("ann"), file)
+    expect reply.status() == 422 and reply.text_at("error") == "bad_file"
+    expect reply.text_at("message").contains("line 3")
+    expect stored_rows("uploads").is_empty()
+  })
+}
+
 test "an upload and its file outlast a power failure, and a colleague can read them" {
   with_server(() => {
     saved = upload(signed_in("ann"), round)
