@@ -170,3 +170,47 @@ test "a row with anything in it is never skipped" {
   file = "id,kind,counts,seconds,counted_at,background,cpm\nW1,wipe,1,60,{at},,1\n{row}"
   expect why_refused(file).contains("line 3")
 }
+
+// What a person may type in a cell. It goes into the file as it is, as with a counter that doesn't
+// escape its cells.
+table Typed | text: Str                           | has_stray_quote: Bool {
+  word      | "sink"                              | false
+  list      | "\"sink, tap, wipe, door\""         | false
+  two_lines | "\"recounted\nbackground\""         | false
+  long_list | "\"Also:\na, b, c, d, e, f, g, h\"" | false
+  ditto     | "\""                                | true
+  opening   | "\"see above"                       | true
+  inches    | "disc of 2\""                       | true
+}
+
+data TypedRow { is_wipe: Bool, remark: Typed }
+type TypedRows = List<TypedRow> where 1 <= it.size <= 5
+type Column = Int where 0 <= it <= 6
+
+fn line_with(take cells: List<Text>, column: Column, remark: Typed) -> Text {
+  cells.insert(column, remark.text)
+  cells.join(",") + "\n"
+}
+
+test "whatever is typed in a remark, each row that was written is read or the file is refused" (
+  heading: Typed,
+  typed: TypedRows,
+  column: Column,
+) {
+  rows = typed + [TypedRow { is_wipe: true, remark: :word }]
+  var text = line_with(header.trim().split(',').map(name => Text(name)), column, heading)
+  for i, row in rows {
+    kind = if row.is_wipe { "wipe" } else { "background" }
+    text.add(line_with(["V{i}", kind, "1", "60", at, ""], column, row.remark))
+  }
+
+  file = parse(text) catch _ {
+    expect heading.has_stray_quote or rows.any(row => row.remark.has_stray_quote)
+    return
+  }
+
+  for i, row in rows {
+    expect file.wipes.any(wipe => wipe.id == "V{i}") == row.is_wipe
+    expect file.backgrounds.has("V{i}") == not row.is_wipe
+  }
+}
