@@ -1,5 +1,6 @@
 // Reads a counter's output file, which is CSV with a row for each vial.
 import csv
+import time
 import ./counting { Count, CountingTime, Counts }
 import ./labels { SampleId }
 import ./refusal { Refusal }
@@ -124,6 +125,7 @@ fn read_rows(text: Str) -> List<Row> {
   claim if succeeds { result.size == filled_rows(after_header(text)) }
 
   var reader = csv.named_reader(text, ',', max_cells: max_columns), rows = List<Row>()
+  refuse_hidden_rows(reader.names, reader.line)
   reader.rename_columns(name => name.trim().lower_ascii())
   while reader.next() {
     invariant rows.size + filled_rows(reader.remaining()) == filled_rows(after_header(text))
@@ -132,11 +134,31 @@ fn read_rows(text: Str) -> List<Row> {
     // A spreadsheet may leave rows of bare commas.
     if reader.row.all(cell => cell.is_blank()) { continue }
     if rows.size == max_rows { fail bad_file("the file has more than {max_rows} rows") }
+    refuse_hidden_rows(reader.row, reader.line)
     rows.push(reader.decode<Row>(csv.RecordOptions { trim_cells: true }))
   }
 
   rows
 }
+
+// Two stray quotes in one column, such as ditto marks, make a single cell of all that's between
+// them, and the rows in it would be lost.
+fn refuse_hidden_rows(cells: [Text], line: Int) {
+  if cells.any(cell => hides_row(cell, cells.size)) {
+    fail bad_file("a quote in the row on line {line} takes in a later row (remove stray quotes)")
+  }
+}
+
+// Such a cell has the end of one row and the start of another, and so a cell from every column.
+fn hides_row(cell: Str, column_count: Int) -> Bool {
+  if not cell.has('\n') or cell.count(",") + 1 < column_count { return false }
+  cell.split_in(cell_ends).any(part => Kind.from_name(part.trim()) is not none)
+    and cell.split_in(cell_ends).any(part => starts_with_date(part.trim()))
+}
+
+const cell_ends = ascii_set(",\n")
+
+fn starts_with_date(text: Str) -> Bool { time.Date.parse(text.first_bytes(10)) is not none }
 
 fn bad_file(message: Str) -> Refusal { Refusal { reason: :bad_file, message } }
 

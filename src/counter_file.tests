@@ -214,3 +214,8 @@ test "whatever is typed in a remark, each row that was written is read or the fi
     expect file.backgrounds.has("V{i}") == not row.is_wipe
   }
 }
+
+test "a remark of several lines is read if it has only some of what a row has" {
+  remark = each("wipe,,,,,,\n", "{at},,,,,,\n", "wipe, {at}\nagain", "W2,wipe,1,60,{at},,")
+  expect parse("remark,{header}\"{remark}\",W1,wipe,1,60,{at},").wipes.size == 1
+}
