@@ -35,6 +35,11 @@ test "a spreadsheet's export is read, with its columns in any order and its extr
   expect parse(text).wipes == parse(header + "W1,wipe,5,60,{at},").wipes
 }
 
+test "a counter's two windows may have the same headings, if they aren't ones that are read" {
+  text = "CPM,%Error,cpm,%Error,{header}5.0,1.2,7.0,1.1,W1,wipe,5,60,{at},"
+  expect parse(text).wipes == parse(header + "W1,wipe,5,60,{at},").wipes
+}
+
 test "a row that can't be read refuses the file, and the message says where" {
   (row, column) = each(
     (",wipe,1,60,{at},", "id"),
