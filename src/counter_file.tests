@@ -224,3 +224,39 @@ test "a remark of several lines is read if it has only some of what a row has" {
   remark = each("wipe,,,,,,\n", "{at},,,,,,\n", "wipe, {at}\nagain", "W2,wipe,1,60,{at},,")
   expect parse("remark,{header}\"{remark}\",W1,wipe,1,60,{at},").wipes.size == 1
 }
+
+// With so few headings, they often repeat. The last two are those of columns that are read.
+table Heading | text: Str    | is_read: Bool {
+  unnamed     | ""           | false
+  space       | " "          | false
+  upper       | "CPM"        | false
+  lower       | "cpm"        | false
+  similar     | "counts 2"   | false
+  counts      | " Counts"    | true
+  background  | "background" | true
+}
+
+data Extra { column: Column, heading: Heading, cell: Text }
+type Extras = List<Extra> where it.size <= 4
+
+test "other columns change nothing, and a second column of one that's read is refused" (
+  extras: Extras,
+) {
+  plain = header + "B1,background,100,600,{at},\nW1,wipe,5,60,{at},B1"
+  var out = csv.Writer.for_programs(',')
+  for i, row in csv.rows(plain, ',') {
+    var cells = copy row
+    for extra in extras {
+      cells.insert(extra.column, if i == 0 { Text(extra.heading.text) } else { extra.cell })
+    }
+
+    out.write_row(cells)
+  }
+
+  text = out.take_text()
+  if extras.any(extra => extra.heading.is_read) {
+    expect why_refused(text).contains("two columns")
+  } else {
+    expect parse(text) == parse(plain)
+  }
+}
