@@ -33,6 +33,7 @@
   and so is one whose background has a counting time of zero. Ids are case-sensitive.
 - An unpaired wipe's `reason` is the first that's true of `no_background`, `zero_counting_time` and
   `zero_background_time`.
+- Headings may be in either case. Only the six that are read have to be unique. Blank rows are skipped.
 - A row that can't be read, an id that's used twice, or a file with no wipes refuses the upload.
 - So does a field that's unknown, sent twice, or for a wipe that isn't in the file. A blank field
   counts as not sent. Unpaired wipes need a nuclide and a collection time too.

@@ -124,9 +124,12 @@ spec fn after_header(text: [u8]) -> List<u8> {
 fn read_rows(text: Str) -> List<Row> {
   claim if succeeds { result.size == filled_rows(after_header(text)) }
 
-  var reader = csv.named_reader(text, ',', max_cells: max_columns), rows = List<Row>()
-  refuse_hidden_rows(reader.names, reader.line)
-  reader.rename_columns(name => name.trim().lower_ascii())
+  // The header is read as a row, since a reader that has names refuses any two that are the same.
+  var reader = csv.reader(text, ','), rows = List<Row>()
+  reader.max_cells = max_columns
+  if not reader.next() { return rows }
+  refuse_hidden_rows(reader.row, reader.line)
+  columns = Columns.find(reader.row)
   while reader.next() {
     invariant rows.size + filled_rows(reader.remaining()) == filled_rows(after_header(text))
     invariant reader.separator_byte() == ',' and not reader.is_exact()
@@ -135,10 +138,43 @@ fn read_rows(text: Str) -> List<Row> {
     if reader.row.all(cell => cell.is_blank()) { continue }
     if rows.size == max_rows { fail bad_file("the file has more than {max_rows} rows") }
     refuse_hidden_rows(reader.row, reader.line)
-    rows.push(reader.decode<Row>(csv.RecordOptions { trim_cells: true }))
+    rows.push(columns.decode(reader.row, reader.line))
   }
 
   rows
+}
+
+const column_names = csv.column_names<Row>()
+
+// How many columns a file has, and the position of each of `column_names` among them.
+type Columns { count: Int, positions: List<Int> }
+
+fn Columns.find(header: [Text]) -> Columns {
+  headings = header.map(heading => heading.trim().lower_ascii())
+  positions = column_names.map(name => {
+    if headings.count(heading => heading == name) > 1 {
+      fail bad_file("two columns have the name {name}")
+    }
+
+    Int(headings.find(name) else fail bad_file("no column has the name {name}"))
+  })
+
+  Columns { count: header.size, positions }
+}
+
+fn Columns.decode(self, cells: [Text], line: Size) -> Row {
+  if cells.size != @count { fail csv.ParseError { line, kind: :wrong_cell_count } }
+
+  // The library decodes only what it has parsed, so give it a file of just the cells that are read.
+  var out = csv.Writer.for_programs(',')
+  out.write_row(column_names)
+  out.write_row(@positions.map(position => cells[position]))
+  text = out.take_text()
+  var reader = csv.named_reader(text, ',')
+  if not reader.next() { panic("a row was written") }
+  reader.decode<Row>(csv.RecordOptions { trim_cells: true }) catch problem {
+    fail csv.RecordError { ..problem, line }
+  }
 }
 
 // Two stray quotes in one column, such as ditto marks, make a single cell of all that's between

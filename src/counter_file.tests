@@ -35,6 +35,11 @@ test "a spreadsheet's export is read, with its columns in any order and its extr
   expect parse(text).wipes == parse(header + "W1,wipe,5,60,{at},").wipes
 }
 
+test "a blank row is skipped, however many cells it has" {
+  blank = each(" ", ",,", ",,,,,,,,")
+  expect parse(header + "{blank}\nW1,wipe,5,60,{at},").wipes.size == 1
+}
+
 test "a counter's two windows may have the same headings, if they aren't ones that are read" {
   text = "CPM,%Error,cpm,%Error,{header}5.0,1.2,7.0,1.1,W1,wipe,5,60,{at},"
   expect parse(text).wipes == parse(header + "W1,wipe,5,60,{at},").wipes
@@ -54,6 +59,7 @@ test "a row that can't be read refuses the file, and the message says where" {
     ("W2,wipe,1,60,2027-03-01T08:00:00,", "counted_at"),
     ("W2,wipe,1,60,+12027-03-01T08:00:00Z,", "counted_at"),
     ("W2,wipe,1,60", "cells"),
+    ("W2,wipe,1,60,{at},,", "cells"),
   )
   message = why_refused(header + "W1,wipe,1,60,{at},\n" + row)
   expect message.contains("line 3") and message.contains(column)
