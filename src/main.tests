@@ -131,6 +131,14 @@ test "ditto marks in a column that's ignored don't make a contaminated wipe vani
   })
 }
 
+test "a flagged surface isn't named by a space that was pasted in" {
+  with_server(() => {
+    ann = signed_in("ann")
+    expect upload(ann, round, [:field("surface.W1", "\u{3000}")]).text_at("wipes.0.surface") == "W1"
+    expect upload(ann, round.replace("W1", "\u{a0}")).status() == 422
+  })
+}
+
 test "an upload and its file outlast a power failure, and a colleague can read them" {
   with_server(() => {
     saved = upload(signed_in("ann"), round)
