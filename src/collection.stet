@@ -43,7 +43,7 @@ spec fn Collection.is_as_sent(self, sent: [(Text, Text)], id: Str) -> Bool {
 spec fn filled_in(sent: [(Text, Text)], name: [u8]) -> Text? {
   last = sent.last() else return none
   if last.0 != name { return filled_in(sent[..sent.size - 1], name) }
-  if last.1.trim() == "" { none } else { Text(last.1.trim()) }
+  if last.1.is_blank() { none } else { Text(last.1.trim()) }
 }
 
 spec fn has_unique_names(sent: [(Text, Text)]) -> Bool {

@@ -42,6 +42,14 @@ test "a blank field counts as one that wasn't sent" {
     == ["W1, H-3, {eight}", "W.2, H-3, {eight}"]
 }
 
+test "any field that's only spaces, of any kind, is read as if it weren't sent" {
+  name = each("surface.W1", "nuclide.W1", "collected_at.W1")
+  blank =
+    each("", "\t", "\u{a0}", "\u{2003}", "\u{200b}", "\u{3000}", "\u{feff}").repeat(each(1, 2))
+  expect describe(["nuclide=H-3", "collected_at={eight}", "{name}= {blank}"])
+    == describe(["nuclide=H-3", "collected_at={eight}"])
+}
+
 test "each wipe needs a nuclide and a time" {
   expect why_refused(["collected_at={eight}"]) == "nuclide is needed for the wipe W1"
   expect why_refused(["nuclide=H-3", "collected_at.W1={eight}"])

@@ -40,6 +40,19 @@ test "a blank row is skipped, however many cells it has" {
   expect parse(header + "{blank}\nW1,wipe,5,60,{at},").wipes.size == 1
 }
 
+test "any cell that's only spaces, of any kind, is read as an empty one" {
+  blank = each(" ", "\u{a0}", "\u{2003}", " \u{200b}", "\u{3000}\u{3000}", "\u{feff}")
+  var cells: List<Text> = ["W1", "wipe", "5", "60", at, "B1"]
+  column = each(0..6)
+  cells[column] = ""
+  with_empty = header + cells.join(",")
+  cells[column] = blank
+  with_blank = header + cells.join(",")
+  expect why_refused(with_blank) == why_refused(with_empty)
+  file = parse(with_empty) catch _ { return }
+  expect parse(with_blank) == file
+}
+
 test "a counter's two windows may have the same headings, if they aren't ones that are read" {
   text = "CPM,%Error,cpm,%Error,{header}5.0,1.2,7.0,1.1,W1,wipe,5,60,{at},"
   expect parse(text).wipes == parse(header + "W1,wipe,5,60,{at},").wipes
