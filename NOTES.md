@@ -36,7 +36,8 @@
 - Headings may be in either case. Only the six that are read have to be unique. Blank rows are skipped.
 - A row that can't be read, an id that's used twice, or a file with no wipes refuses the upload.
 - So does a field that's unknown, sent twice, or for a wipe that isn't in the file. A blank field
-  counts as not sent. Unpaired wipes need a nuclide and a collection time too.
+  counts as not sent, and a blank cell as empty, whatever kind of spaces they have.
+- Unpaired wipes need a nuclide and a collection time too.
 - A quoted cell may have several lines, but one that also has a row's commas, kind and date refuses
   the upload. That's what two stray quotes, such as ditto marks, make of the rows between them.
 - A paired wipe that's counted over 900 half-lives after its collection refuses the upload, since

@@ -95,7 +95,7 @@ fn Fields.read(sent: [(Text, Text)], wipe_ids: Set<Text>) -> Fields {
     }
 
     if values.has(name) { fail bad_field(name, "was sent twice") }
-    values[name] = value.trim()
+    values[name] = if value.is_blank() { "" } else { value.trim() }
   }
 
   // A browser sends an input that was left blank.

@@ -168,7 +168,10 @@ fn Columns.decode(self, cells: [Text], line: Size) -> Row {
   // The library decodes only what it has parsed, so give it a file of just the cells that are read.
   var out = csv.Writer.for_programs(',')
   out.write_row(column_names)
-  out.write_row(@positions.map(position => cells[position]))
+  for position in @positions {
+    out.write_cell(if cells[position].is_blank() { "" } else { cells[position] })
+  }
+
   text = out.take_text()
   var reader = csv.named_reader(text, ',')
   if not reader.next() { panic("a row was written") }
