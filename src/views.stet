@@ -51,13 +51,7 @@ pub data WipeView {
 }
 
 pub fn summary(state: State, id: Str, upload: Upload) -> Summary {
-  claim result.flagged + result.cleared + result.unpaired == upload.wipes.size
-  claim result.flagged == upload.wipes.count(wipe => wipe.outcome is :flagged(_))
-  claim result.cleared == upload.wipes.count(wipe => wipe.outcome is :cleared(_))
-
-  // Nobody is told that the officer knows, or needn't know, while a mail is still owed.
-  claim (result.mail == :sent) == (state.mailed_at.row(id) is not none)
-  claim if result.mail == :not_needed { result.flagged == 0 }
+  claim result.sums_up(state, id, upload)
 
   mailed_at = state.mailed_at.get(id)
   Summary {
@@ -83,7 +77,18 @@ pub fn summary(state: State, id: Str, upload: Upload) -> Summary {
   }
 }
 
+// Whether this has the upload's totals, and the state of its mail.
+spec fn Summary.sums_up(self, state: State, id: Str, upload: Upload) -> Bool {
+  @flagged + @cleared + @unpaired == upload.wipes.size
+    and @flagged == upload.wipes.count(wipe => wipe.outcome is :flagged(_))
+    and @cleared == upload.wipes.count(wipe => wipe.outcome is :cleared(_))
+    // Nobody is told that the officer knows, or needn't know, while a mail is still owed.
+    and (@mail == :sent) == (state.mailed_at.row(id) is not none)
+    and (@mail != :not_needed or @flagged == 0)
+}
+
 pub fn report(state: State, id: Str, upload: Upload) -> Report {
+  claim result.summary.value.sums_up(state, id, upload)
   claim result.wipes.size == upload.wipes.size
     and every i, saved in upload.wipes { result.wipes[i].shows(saved) }
 
