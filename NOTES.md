@@ -8,6 +8,19 @@
 - **Should a wipe that's counted very late be cleared at all?** After many half-lives nothing is
   left to count, however dirty the surface was. SPEC.md sets no deadline, so such a wipe is decided
   like any other, and its result shows the decay factor.
+- **Should a count that lasts several half-lives be corrected exactly?** The factor runs to the
+  middle of the count, which is within 2% for a count of one half-life, and too high after that. For
+  ten minutes of O-15 it's 5.5 where the exact one is 3.5, so 105 counts against 100 are flagged and
+  not cleared. For an hour it's 27,000 and not 20. The exact one would slightly change
+  every new result.
+- **Should the officer be mailed about unpaired wipes?** SPEC.md mails only flagged surfaces. So a
+  wipe of 9,000,000 counts whose background's id is mistyped sends no mail.
+- **Should unlikely times be refused?** A wipe that's dated next year is decided like any other, and
+  so is one whose background was counted ten years before.
+- **Should a correction replace the record that it corrects?** Nothing links the two. If a form is
+  corrected and then corrected back, it gets its first record, and the wrong one stays the newest.
+- **Should `SMTP=log` leave alerts waiting?** It stands in for the relay in rule 6. So one start with
+  it, on real records, marks the alerts that were owed as sent, and the officer never gets them.
 - **Does a wipe that was counted before it was collected refuse its whole file?** It does here,
   since SPEC.md also says that each wipe in a file ends up flagged, cleared or unpaired.
 - **Which threshold, and which file format?** SPEC.md names neither. The threshold is Currie's
@@ -33,7 +46,8 @@
   and so is one whose background has a counting time of zero. Ids are case-sensitive.
 - An unpaired wipe's `reason` is the first that's true of `no_background`, `zero_counting_time` and
   `zero_background_time`.
-- Headings may be in either case. Only the six that are read have to be unique. Blank rows are skipped.
+- Headings may be in either case, and only the six that are read have to be unique. A blank row
+  after the header is skipped.
 - A row that can't be read, an id that's used twice, or a file with no wipes refuses the upload.
 - So does a field that's unknown, sent twice, or for a wipe that isn't in the file. A blank field
   counts as not sent, and a blank cell as empty, whatever kind of spaces they have.

@@ -17,7 +17,7 @@ That's a build to try. `stet release` writes one to ship, in out/.
 |-|-|
 | `TOKENS` | Comma-separated `name:token` pairs. Each holder may upload, and read every record |
 | `OFFICER_EMAIL`, `MAIL_FROM` | Who is mailed the flagged surfaces, and from which address |
-| `SMTP` | The relay's `host:port`, which has to offer TLS, or `log` to print mail instead |
+| `SMTP` | The relay's `host:port`, which has to offer TLS, or `log` to print mail instead. Printed mail counts as sent, so don't use `log` on real records |
 | `SMTP_LOGIN` | `user:password@host`, if the relay needs a login |
 | `HOST`, `PORT`, `HOSTS` | Where it listens (127.0.0.1:8080), and the names that it answers to |
 | `DATA` | The folder for its records (data). Results are held in memory too, at under 1 KB a wipe |
@@ -46,7 +46,7 @@ their place for one wipe, and `surface.ID` names its surface, which is otherwise
 
 | Route | |
 |-|-|
-| `POST /uploads` | 201 with the results, or 200 if they're already on record. A file or field that's wrong gets 422, with an `error` and a `message`, and nothing is kept |
+| `POST /uploads` | 201 with the results, or 200 if they're already on record. A file or field that's wrong gets 422, a form that's malformed or too large 400 or 413, and one past the holder's quota 403. Each has an `error` and a `message`, and nothing is kept |
 | `GET /uploads` | Summaries, newest first. Pass `limit`, and a page's `next` as `from` |
 | `GET /uploads/ID` | Each wipe's result, and whether the `mail` is `waiting`, `sent` or `not_needed` |
 | `GET /uploads/ID/file` | The raw file |
@@ -68,9 +68,10 @@ The proofs take Stet's libraries on trust, including the store. They're about th
 they don't rule out a panic, which fails that request or that try at a mail.
 
 **Reading an upload that's accepted**
-- No row is dropped or made up. The file has as many wipes and backgrounds as it has rows that
-  aren't blank, and each decoded row becomes its own wipe or background. Decoding a row's cells is
-  only tested.
+- No CSV row is dropped or made up. The file has as many wipes and backgrounds as it has rows that
+  aren't blank, and each decoded row becomes its own wipe or background. Finding the columns,
+  decoding the cells, and refusing a file whose stray quotes join several rows into one are only
+  tested.
 - Each wipe gets its own surface, nuclide and collection time if they were sent, and otherwise its
   id and the fields for every wipe. No field is repeated, unknown or for a wipe that isn't there.
 
@@ -119,5 +120,5 @@ Every save is checked against the rules on records above, and two more that aren
 - The half-lives, against a second list in seconds. That catches a wrong unit or a later slip, but
   neither list was checked against a reference.
 - Who may call, that a repeated form is recorded once, and that an upload and its mail survive
-  crashes, disk faults and relay outages. Mail is tested only against a simulated relay, and
-  `SMTP_LOGIN` isn't tested.
+  crashes, disk faults and relay outages. The tests use only a simulated relay, and none covers
+  `SMTP_LOGIN`.
