@@ -52,8 +52,8 @@
 - So does a field that's unknown, sent twice, or for a wipe that isn't in the file. A blank field
   counts as not sent, and a blank cell as empty, whatever kind of spaces they have.
 - Unpaired wipes need a nuclide and a collection time too.
-- A quoted cell may have several lines, but one that also has a row's commas, kind and date refuses
-  the upload. That's what two stray quotes, such as ditto marks, make of the rows between them.
+- A quoted cell may have several lines. But it refuses the upload if they line up as the rest of one
+  row and the start of another, with a kind and a date, since two stray quotes look just like that.
 - A paired wipe that's counted over 900 half-lives after its collection refuses the upload, since
   its corrected count might not fit in a number.
 - A refusal names only the first problem.

@@ -183,14 +183,18 @@ fn Columns.decode(self, cells: [Text], line: Size) -> Row {
 // Two stray quotes in one column, such as ditto marks, make a single cell of all that's between
 // them, and the rows in it would be lost.
 fn refuse_hidden_rows(cells: [Text], line: Int) {
-  if cells.any(cell => hides_row(cell, cells.size)) {
-    fail bad_file("a quote in the row on line {line} takes in a later row (remove stray quotes)")
+  for position, cell in cells {
+    if hides_row(cell, cells_before: position, cells_after: cells.size - 1 - position) {
+      fail bad_file("a quote in the row on line {line} takes in a later row (remove stray quotes)")
+    }
   }
 }
 
-// Such a cell has the end of one row and the start of another, and so a cell from every column.
-fn hides_row(cell: Str, column_count: Int) -> Bool {
-  if not cell.has('\n') or cell.count(",") + 1 < column_count { return false }
+// Such a cell has the rest of one row and the start of another, and so a cell from every column.
+fn hides_row(cell: Str, cells_before: Int, cells_after: Int) -> Bool {
+  last_line = cell.cut_last('\n').1 else return false
+  first_line = cell.cut('\n').0
+  if first_line.count(",") < cells_after or last_line.count(",") < cells_before { return false }
   cell.split_in(cell_ends).any(part => Kind.from_name(part.trim()) is not none)
     and cell.split_in(cell_ends).any(part => starts_with_date(part.trim()))
 }

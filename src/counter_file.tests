@@ -240,7 +240,13 @@ test "whatever is typed in a remark, each row that was written is read or the fi
 }
 
 test "a remark of several lines is read if it has only some of what a row has" {
-  remark = each("wipe,,,,,,\n", "{at},,,,,,\n", "wipe, {at}\nagain", "W2,wipe,1,60,{at},,")
+  remark = each(
+    "wipe,,,,,,\n",
+    "{at},,,,,,\n",
+    "wipe, {at}\nagain",
+    ",2027-03-08,\n,wipe,,,",
+    "W2,wipe,1,60,{at},,",
+  )
   expect parse("remark,{header}\"{remark}\",W1,wipe,1,60,{at},").wipes.size == 1
 }
 
