@@ -163,6 +163,16 @@ fn write_file(vials: [Vial], seed: u64, line_ending: csv.LineEnding) -> Text {
   text
 }
 
+// The one well-formed file that's refused is one that stray quotes could also have made.
+fn expect_taken_for_rows(refusal: Refusal, remarks: [Text]) {
+  expect refusal.message.contains("takes in a later row") and remarks.any(remark => {
+    remark.has('\n')
+      and remark.count(",") >= 6
+      and (remark.contains("wipe") or remark.contains("background"))
+      and remark.count("-") >= 2
+  })
+}
+
 test "each wipe that's written is read back with its own cells and its own background" (
   first: Vial,
   others: List<Vial>,
@@ -171,7 +181,10 @@ test "each wipe that's written is read back with its own cells and its own backg
 ) {
   var vials: List<Vial> = [Vial { ..first, is_wipe: true }]
   vials.extend(others)
-  file = parse(write_file(vials, seed, line_ending))
+  file = parse(write_file(vials, seed, line_ending)) catch refusal {
+    return expect_taken_for_rows(refusal, vials.map(vial => vial.remark))
+  }
+
   var wipes_seen = 0
   for i, vial in vials {
     if not vial.is_wipe { continue }
@@ -282,6 +295,15 @@ test "other columns change nothing, and a second column of one that's read is re
   if extras.any(extra => extra.heading.is_read) {
     expect why_refused(text).contains("two columns")
   } else {
-    expect parse(text) == parse(plain)
+    file = parse(text) catch refusal {
+      return expect_taken_for_rows(refusal, extras.map(extra => extra.cell))
+    }
+
+    expect file == parse(plain)
   }
+}
+
+test "a remark whose lines line up as rows is refused, as stray quotes would be" {
+  text = "remark,{header}\"2027-03-01,,,,,,background\n\",W1,wipe,1,60,{at},"
+  expect why_refused(text).contains("takes in a later row")
 }
