@@ -63,6 +63,36 @@ const round = """
   W4,wipe,9000,0,2027-03-01T08:03:00Z,B1
   """
 
+const two_pm = "2027-01-05T14:00:00Z"
+
+// A file with a column of remarks. Line 2 is the background B1, and `rows` start on line 3.
+fn file_with(rows: [Text], seconds: Str = "60") -> Text {
+  "id,kind,counts,seconds,counted_at,background,remark\n"
+    + "B1,background,100,{seconds},{two_pm},,\n{rows.join("\n")}\n"
+}
+
+// Uploads wipes that were collected on 5 January.
+fn upload_january(
+  file: Str,
+  nuclide: Str = "H-3",
+  collected_at: Str = "2027-01-05T08:00:00Z",
+  fields: [multipart.Part] = [],
+) -> Reply {
+  var parts: List<multipart.Part> = [
+    :file("file", "run.csv", "text/csv", file),
+    :field("nuclide", nuclide),
+    :field("collected_at", collected_at),
+  ]
+
+  parts.extend(fields)
+  send_form(signed_in("ann"), parts)
+}
+
+fn expect_bad_file(reply: Reply, line: Int) {
+  expect reply.status() == 422 and reply.text_at("error") == "bad_file"
+  expect reply.text_at("message").contains("line {line}")
+}
+
 fn statuses(report: Reply) -> List<Text> {
   List.filled_by(report.int_at("wipes.size"), i => report.text_at("wipes.{i}.status"))
 }
@@ -128,6 +158,28 @@ test "ditto marks in a column that's ignored don't make a contaminated wipe vani
     expect reply.status() == 422 and reply.text_at("error") == "bad_file"
     expect reply.text_at("message").contains("line 3")
     expect stored_rows("uploads").is_empty()
+  })
+}
+
+test "nor do they if the row that they take in is itself malformed" {
+  with_server(() => {
+    hidden: Text = each(
+      "W2,Wipe,9000,60,{two_pm},B1,\"",
+      "W2,wipe,9000,60,01/05/2027 14:00,B1,\"",
+      "W2,wipe,9000,60,{two_pm},\"",
+    )
+    expect_bad_file(upload_january(file_with(["W1,wipe,100,60,{two_pm},B1,\"", hidden])), line: 3)
+    expect stored_rows("uploads").is_empty()
+  })
+}
+
+test "a remark may have commas and quotes, but not a line break" {
+  with_server(() => {
+    file = file_with(["W1,wipe,100,60,{two_pm},B1,\"spill, 2\"\" wide\""])
+    saved = upload_january(file)
+    expect saved.status() == 201 and statuses(saved) == ["cleared"]
+    expect saved.text_at("mail") == "not_needed"
+    expect_bad_file(upload_january(file.replace("spill, ", "spill,\n")), line: 3)
   })
 }
 
