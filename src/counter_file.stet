@@ -34,6 +34,12 @@ pub fn parse(bytes: [u8]) -> CounterFile {
     result.wipes.size + result.backgrounds.size == filled_rows(after_header(bytes))
   }
 
+  // Each line after the header is a blank row, a wipe or a background.
+  claim if succeeds {
+    bytes.utf8() is some(text)
+      and result.wipes.size + result.backgrounds.size == rows_after_header(text.lines())
+  }
+
   claim if succeeds {
     bytes.utf8() is some(text) and if read_rows(text) returns rows { result.is_made_of(rows) }
   }
@@ -109,6 +115,12 @@ spec fn filled_rows(text: [u8]) -> Int { count_filled(csv.table_of(text, ',')) }
 spec fn count_filled(table: [List<List<u8>>]) -> Int {
   if table.size == 0 { return 0 }
   Int(not is_blank_row(table[0])) + count_filled(table[1..])
+}
+
+// How many lines have anything in them, after the header, which is the first that isn't empty.
+spec fn rows_after_header(lines: [Str]) -> Int {
+  header = lines.find_where(line => line != "") else return 0
+  lines[header + 1..].count(line => not is_blank_row(csv.cells_of(line, ',')))
 }
 
 spec fn is_blank_row(cells: [List<u8>]) -> Bool {

@@ -210,42 +210,58 @@ test "a row with anything in it is never skipped" {
 
 // What a person may type in a cell. It goes into the file as it is, as with a counter that doesn't
 // escape its cells.
-table Typed | text: Str                           | has_stray_quote: Bool {
-  word      | "sink"                              | false
-  list      | "\"sink, tap, wipe, door\""         | false
-  two_lines | "\"recounted\nbackground\""         | false
-  long_list | "\"Also:\na, b, c, d, e, f, g, h\"" | false
-  ditto     | "\""                                | true
-  opening   | "\"see above"                       | true
-  inches    | "disc of 2\""                       | true
+table Typed | text: Str                             | is_allowed: Bool {
+  word      | "sink"                                | true
+  list      | "\"sink, tap, wipe, door\""           | true
+  quoting   | "\"spill, 2\"\" wide\""               | true
+  two_lines | "\"recounted\nbackground\""           | false
+  long_list | "\"Also:\r\na, b, c, d, e, f, g, h\"" | false
+  lone_cr   | "\"recounted\rtwice\""                | false
+  ditto     | "\""                                  | false
+  opening   | "\"see above"                         | false
+  inches    | "disc of 2\""                         | false
 }
 
-data TypedRow { is_wipe: Bool, remark: Typed }
+data TypedRow { is_wipe: Bool, remark: Typed, slip: Slip? }
+type Slip = capital_kind | local_date | missing_cell
 type TypedRows = List<TypedRow> where 1 <= it.size <= 5
 type Column = Int where 0 <= it <= 6
 
+fn TypedRow.cells(self, id: Str) -> List<Text> {
+  var cells: List<Text> = [id, if @is_wipe { "wipe" } else { "background" }, "1", "60", at, ""]
+  match @slip else return cells {
+    :capital_kind => cells[1] = cells[1].upper_ascii()
+    :local_date => cells[4] = "01/05/2027 14:00"
+    :missing_cell => _ = cells.pop()
+  }
+
+  cells
+}
+
 fn line_with(take cells: List<Text>, column: Column, remark: Typed) -> Text {
-  cells.insert(column, remark.text)
+  cells.insert(min(column, cells.size), remark.text)
   cells.join(",") + "\n"
 }
 
-test "whatever is typed in a remark, each row that was written is read or the file is refused" (
+test "whatever is typed, each row is read, or the file is refused at the first that's wrong" (
   heading: Typed,
   typed: TypedRows,
   column: Column,
 ) {
-  rows = typed + [TypedRow { is_wipe: true, remark: :word }]
+  rows = typed + [TypedRow { is_wipe: true, remark: :word, slip: none }]
   var text = line_with(header.trim().split(',').map(name => Text(name)), column, heading)
+  var is_right: List<Bool> = [heading.is_allowed]
   for i, row in rows {
-    kind = if row.is_wipe { "wipe" } else { "background" }
-    text.add(line_with(["V{i}", kind, "1", "60", at, ""], column, row.remark))
+    text.add(line_with(row.cells("V{i}"), column, row.remark))
+    is_right.push(row.remark.is_allowed and row.slip is none)
   }
 
-  file = parse(text) catch _ {
-    expect heading.has_stray_quote or rows.any(row => row.remark.has_stray_quote)
+  if is_right.find(false) is some(first_wrong) {
+    expect why_refused(text).contains("line {first_wrong + 1}")
     return
   }
 
+  file = parse(text)
   for i, row in rows {
     expect file.wipes.any(wipe => wipe.id == "V{i}") == row.is_wipe
     expect file.backgrounds.has("V{i}") == not row.is_wipe
