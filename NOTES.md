@@ -35,7 +35,8 @@
 2. Decay correction never lowers a count.
 3. A wipe that was counted before it was collected is refused.
 4. A wipe with no background, or a counting time of zero, is unpaired: never flagged or cleared.
-5. Each wipe in the file gets one result: flagged, cleared or unpaired.
+5. In a file that's accepted, every line after the header that isn't a blank row is one wipe or one
+   background. Each wipe gets one result: flagged, cleared or unpaired.
 6. The safety officer is mailed every flagged surface, and a mail shows as sent only once the relay
    has accepted it.
 7. A result stays on record, unchanged, with the file that it came from.
@@ -52,8 +53,7 @@
 - So does a field that's unknown, sent twice, or for a wipe that isn't in the file. A blank field
   counts as not sent, and a blank cell as empty, whatever kind of spaces they have.
 - Unpaired wipes need a nuclide and a collection time too.
-- A quoted cell may have several lines. But it refuses the upload if they line up as the rest of one
-  row and the start of another, with a kind and a date, since two stray quotes look just like that.
+- A line break is LF, CR LF or a lone CR. One in a cell refuses the upload even if its row is blank.
 - A paired wipe that's counted over 900 half-lives after its collection refuses the upload, since
   its corrected count might not fit in a number.
 - A refusal names only the first problem.

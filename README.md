@@ -41,6 +41,10 @@ The file is UTF-8 CSV with those six columns, in any order, and others are ignor
 total and not a rate, `counted_at` is when the count began, and `background` is the id of a wipe's
 background row. Times need an offset or a Z.
 
+A row is one line. A cell with a line break, in any column or the header, gets 422 `bad_file` with
+the line where its row starts. That refuses an honest remark of two lines too, since stray quotes
+such as ditto marks look the same, and could hide a wipe.
+
 The fields `nuclide` and `collected_at` are for every wipe. `nuclide.ID` and `collected_at.ID` take
 their place for one wipe, and `surface.ID` names its surface, which is otherwise called by its id.
 
@@ -68,10 +72,9 @@ The proofs take Stet's libraries on trust, including the store. They're about th
 they don't rule out a panic, which fails that request or that try at a mail.
 
 **Reading an upload that's accepted**
-- No CSV row is dropped or made up. The file has as many wipes and backgrounds as it has rows that
-  aren't blank, and each decoded row becomes its own wipe or background. Finding the columns,
-  decoding the cells, and refusing a file whose stray quotes join several rows into one are only
-  tested.
+- No line is dropped, and no row is made up. The file has as many wipes and backgrounds as it has
+  lines after the header that aren't blank rows, and each decoded row becomes its own wipe or
+  background. Finding the columns, decoding the cells, and refusing a lone CR are only tested.
 - Each wipe gets its own surface, nuclide and collection time if they were sent, and otherwise its
   id and the fields for every wipe. No field is repeated, unknown or for a wipe that isn't there.
 

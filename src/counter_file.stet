@@ -1,6 +1,5 @@
-// Reads a counter's output file, which is CSV with a row for each vial.
+// Reads a counter's output file, which is CSV with a line for each vial.
 import csv
-import time
 import ./counting { Count, CountingTime, Counts }
 import ./labels { SampleId }
 import ./refusal { Refusal }
@@ -29,11 +28,6 @@ Row is csv.Csv
 // A row that can't be read refuses the whole file, since skipping it could lose a contaminated
 // wipe.
 pub fn parse(bytes: [u8]) -> CounterFile {
-  // No row is dropped, and none is made up.
-  claim if succeeds {
-    result.wipes.size + result.backgrounds.size == filled_rows(after_header(bytes))
-  }
-
   // Each line after the header is a blank row, a wipe or a background.
   claim if succeeds {
     bytes.utf8() is some(text)
@@ -109,18 +103,14 @@ spec fn Row.as_wipe(self) -> WipeRow {
   WipeRow { id: @id, count: @count(), counted_at: @counted_at, background: @background }
 }
 
-// How many rows of this CSV text have anything in them.
-spec fn filled_rows(text: [u8]) -> Int { count_filled(csv.table_of(text, ',')) }
-
-spec fn count_filled(table: [List<List<u8>>]) -> Int {
-  if table.size == 0 { return 0 }
-  Int(not is_blank_row(table[0])) + count_filled(table[1..])
-}
-
 // How many lines have anything in them, after the header, which is the first that isn't empty.
 spec fn rows_after_header(lines: [Str]) -> Int {
   header = lines.find_where(line => line != "") else return 0
-  lines[header + 1..].count(line => not is_blank_row(csv.cells_of(line, ',')))
+  count_filled(lines[header + 1..])
+}
+
+spec fn count_filled(lines: [Str]) -> Int {
+  lines.count(line => not is_blank_row(csv.cells_of(line, ',')))
 }
 
 spec fn is_blank_row(cells: [List<u8>]) -> Bool {
@@ -129,31 +119,47 @@ spec fn is_blank_row(cells: [List<u8>]) -> Bool {
   }
 }
 
-spec fn after_header(text: [u8]) -> List<u8> {
-  csv.after_records(csv.without_bom(text, true), ',', false, 1)
-}
-
+// A row is one line, so the text is split into lines before it's read as CSV. Otherwise two stray
+// quotes, such as ditto marks, would make a single cell of all the rows between them.
 fn read_rows(text: Str) -> List<Row> {
-  claim if succeeds { result.size == filled_rows(after_header(text)) }
+  claim if succeeds { result.size == rows_after_header(text.lines()) }
 
-  // The header is read as a row, since a reader that has names refuses any two that are the same.
-  var reader = csv.reader(text, ','), rows = List<Row>()
-  reader.max_cells = max_columns
-  if not reader.next() { return rows }
-  refuse_hidden_rows(reader.row, reader.line)
-  columns = Columns.find(reader.row)
-  while reader.next() {
-    invariant rows.size + filled_rows(reader.remaining()) == filled_rows(after_header(text))
-    invariant reader.separator_byte() == ',' and not reader.is_exact()
+  lines = text.lines()
+  header = lines.find_where(line => line != "") else return []
+  columns = Columns.find(cells_in(lines[header], header + 1))
+  var rows = List<Row>()
+  for index in header + 1..lines.size {
+    invariant rows.size == count_filled(lines[header + 1..index])
+
+    cells = cells_in(lines[index], index + 1)
 
     // A spreadsheet may leave rows of bare commas.
-    if reader.row.all(cell => cell.is_blank()) { continue }
+    if cells.all(cell => cell.is_blank()) { continue }
     if rows.size == max_rows { fail bad_file("the file has more than {max_rows} rows") }
-    refuse_hidden_rows(reader.row, reader.line)
-    rows.push(columns.decode(reader.row, reader.line))
+    rows.push(columns.decode(cells, index + 1))
   }
 
   rows
+}
+
+fn cells_in(text: Str, line: Size) -> List<Text> {
+  claim if succeeds {
+    result.all(cell => cell.is_blank()) == is_blank_row(csv.cells_of(text, ','))
+  }
+
+  var reader = csv.reader_with_blank_lines(text, ',')
+  reader.max_cells = max_columns
+  _ = reader.next() catch problem {
+    if problem.kind == :unclosed_quote { fail line_break_in(line) }
+    fail csv.ParseError { ..problem, line }
+  }
+
+  if text.has('\r') { fail line_break_in(line) }
+  reader.row
+}
+
+fn line_break_in(line: Size) -> Refusal {
+  bad_file("a cell on line {line} has a line break or a stray quote (a row has to be one line)")
 }
 
 const column_names = csv.column_names<Row>()
@@ -191,29 +197,6 @@ fn Columns.decode(self, cells: [Text], line: Size) -> Row {
     fail csv.RecordError { ..problem, line }
   }
 }
-
-// Two stray quotes in one column, such as ditto marks, make a single cell of all that's between
-// them, and the rows in it would be lost.
-fn refuse_hidden_rows(cells: [Text], line: Int) {
-  for position, cell in cells {
-    if hides_row(cell, cells_before: position, cells_after: cells.size - 1 - position) {
-      fail bad_file("a quote in the row on line {line} takes in a later row (remove stray quotes)")
-    }
-  }
-}
-
-// Such a cell has the rest of one row and the start of another, and so a cell from every column.
-fn hides_row(cell: Str, cells_before: Int, cells_after: Int) -> Bool {
-  last_line = cell.cut_last('\n').1 else return false
-  first_line = cell.cut('\n').0
-  if first_line.count(",") < cells_after or last_line.count(",") < cells_before { return false }
-  cell.split_in(cell_ends).any(part => Kind.from_name(part.trim()) is not none)
-    and cell.split_in(cell_ends).any(part => starts_with_date(part.trim()))
-}
-
-const cell_ends = ascii_set(",\n")
-
-fn starts_with_date(text: Str) -> Bool { time.Date.parse(text.first_bytes(10)) is not none }
 
 fn bad_file(message: Str) -> Refusal { Refusal { reason: :bad_file, message } }
 

@@ -61,7 +61,8 @@ test "a counter's two windows may have the same headings, if they aren't ones th
 test "a row that can't be read refuses the file, and the message says where" {
   (row, column) = each(
     (",wipe,1,60,{at},", "id"),
-    ("\"W\n2\",wipe,1,60,{at},", "id"),
+    ("\"W\n2\",wipe,1,60,{at},", "line break"),
+    ("W\t2,wipe,1,60,{at},", "id"),
     ("W2,swipe,1,60,{at},", "kind"),
     ("W2,wipe,-1,60,{at},", "counts"),
     ("W2,wipe,1.5,60,{at},", "counts"),
@@ -163,15 +164,7 @@ fn write_file(vials: [Vial], seed: u64, line_ending: csv.LineEnding) -> Text {
   text
 }
 
-// The one well-formed file that's refused is one that stray quotes could also have made.
-fn expect_taken_for_rows(refusal: Refusal, remarks: [Text]) {
-  expect refusal.message.contains("takes in a later row") and remarks.any(remark => {
-    remark.has('\n')
-      and remark.count(",") >= 6
-      and (remark.contains("wipe") or remark.contains("background"))
-      and remark.count("-") >= 2
-  })
-}
+fn has_line_break(cell: Str) -> Bool { cell.has('\n') or cell.has('\r') }
 
 test "each wipe that's written is read back with its own cells and its own background" (
   first: Vial,
@@ -181,10 +174,14 @@ test "each wipe that's written is read back with its own cells and its own backg
 ) {
   var vials: List<Vial> = [Vial { ..first, is_wipe: true }]
   vials.extend(others)
-  file = parse(write_file(vials, seed, line_ending)) catch refusal {
-    return expect_taken_for_rows(refusal, vials.map(vial => vial.remark))
+  if vials.any(vial => has_line_break(vial.remark)) {
+    expect why_refused(write_file(vials, seed, line_ending)).contains("line break")
+    for edit vial in vials {
+      vial.remark = vial.remark.replace("\n", " ").replace("\r", " ")
+    }
   }
 
+  file = parse(write_file(vials, seed, line_ending))
   var wipes_seen = 0
   for i, vial in vials {
     if not vial.is_wipe { continue }
@@ -268,15 +265,26 @@ test "whatever is typed, each row is read, or the file is refused at the first t
   }
 }
 
-test "a remark of several lines is read if it has only some of what a row has" {
+test "a remark of several lines is refused, whatever it says" {
   remark = each(
     "wipe,,,,,,\n",
     "{at},,,,,,\n",
     "wipe, {at}\nagain",
     ",2027-03-08,\n,wipe,,,",
-    "W2,wipe,1,60,{at},,",
+    "2027-03-01,,,,,,background\n",
   )
-  expect parse("remark,{header}\"{remark}\",W1,wipe,1,60,{at},").wipes.size == 1
+  expect why_refused("remark,{header}\"{remark}\",W1,wipe,1,60,{at},").contains("line 2")
+}
+
+test "a remark of one line is read, even if it's like a row" {
+  expect parse("remark,{header}\"W2,wipe,1,60,{at},,\",W1,wipe,1,60,{at},").wipes.size == 1
+}
+
+test "a line break refuses a row that's otherwise blank, and empty lines count toward its number" {
+  (ending, line_break) = (each("\n", "\r\n"), each("\n", "\r\n", "\r"))
+  lines: List<Text> = ["", header.trim(), "", ",\"{line_break}\",", "W1,wipe,1,60,{at},"]
+  expect why_refused(lines.join(ending))
+    == "a cell on line 4 has a line break or a stray quote (a row has to be one line)"
 }
 
 // With so few headings, they often repeat. The last two are those of columns that are read.
@@ -310,16 +318,9 @@ test "other columns change nothing, and a second column of one that's read is re
   text = out.take_text()
   if extras.any(extra => extra.heading.is_read) {
     expect why_refused(text).contains("two columns")
+  } else if extras.any(extra => has_line_break(extra.cell)) {
+    expect why_refused(text).starts_with("a cell on line 2 has a line break")
   } else {
-    file = parse(text) catch refusal {
-      return expect_taken_for_rows(refusal, extras.map(extra => extra.cell))
-    }
-
-    expect file == parse(plain)
+    expect parse(text) == parse(plain)
   }
-}
-
-test "a remark whose lines line up as rows is refused, as stray quotes would be" {
-  text = "remark,{header}\"2027-03-01,,,,,,background\n\",W1,wipe,1,60,{at},"
-  expect why_refused(text).contains("takes in a later row")
 }
