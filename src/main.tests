@@ -311,6 +311,66 @@ test "the officer gets one mail, which lists the flagged surfaces and no others"
   })
 }
 
+// Waits for the one mail that an upload is owed.
+fn only_mail_for(saved: Reply, since: scenarios.Checkpoint) -> Reply {
+  expect saved.status() == 201 and saved.text_at("mail") == "waiting"
+  expect becomes_true(10s, () => mail_status(saved) == "sent")
+  expect consistently(1m, () => since.outgoing_calls("MAIL").size == 1)
+  last_as_reply(since.outgoing_calls("MAIL officer@example.com"))
+}
+
+test "the officer is told of a wipe whose background is mistyped, but not that it's contaminated" {
+  with_server(() => {
+    since = checkpoint()
+    file = file_with(["W1,wipe,9000000,60,{two_pm},b1,"])
+    saved = upload_january(file, fields: [:field("surface.W1", "Hot lab floor")])
+    expect statuses(saved) == ["unpaired"] and saved.text_at("wipes.0.reason") == "no_background"
+
+    sent = only_mail_for(saved, since)
+    expect sent.header("subject") == "Wipe tests: 0 surfaces flagged, 1 unpaired"
+    expect sent.body.lines().join("\n") == """
+      These wipes are unpaired, so their surfaces are neither flagged nor cleared.
+
+      - Hot lab floor (wipe W1, no_background)
+        9000000 counts in 60 s
+
+      Uploaded by ann at {saved.text_at("uploaded_at")}.
+      All of the results are at /uploads/{saved.text_at("id")}
+      """
+  })
+}
+
+test "unpaired wipes are mailed after the flagged ones, in the file's order" {
+  with_server(() => {
+    since = checkpoint()
+    saved = upload_january(file_with([
+      "W1,wipe,100,60,{two_pm},,",
+      "W2,wipe,200,60,{two_pm},B1,",
+      "W3,wipe,100,60,{two_pm},B1,",
+      "W4,wipe,100,0,{two_pm},B1,",
+    ]))
+    sent = only_mail_for(saved, since)
+    expect sent.header("subject") == "Wipe tests: 1 surface flagged, 2 unpaired"
+    expect sent.body.lines().join("\n") == """
+      These surfaces are flagged as contaminated.
+
+      - W2 (wipe W2, H-3, collected 2027-01-05T08:00:00.000Z)
+        100.00 corrected net counts, over a threshold of 23.26
+
+      These wipes are unpaired, so their surfaces are neither flagged nor cleared.
+
+      - W1 (wipe W1, no_background)
+        100 counts in 60 s
+
+      - W4 (wipe W4, zero_counting_time)
+        100 counts in 0 s
+
+      Uploaded by ann at {saved.text_at("uploaded_at")}.
+      All of the results are at /uploads/{saved.text_at("id")}
+      """
+  })
+}
+
 // The lines of the officer's latest mail that name a surface, up to their nuclides.
 fn surfaces_mailed(since: scenarios.Checkpoint) -> List<Text> {
   sent = last_as_reply(since.outgoing_calls("MAIL officer@example.com"))
