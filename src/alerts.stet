@@ -46,7 +46,7 @@ fn Mailer.send(self, job: jobs.Job<Text>) -> Receipt {
       and sent.to[0].address == @officer
       and any saved_state.Database<State>.state(_) returned saved {
         saved.uploads.row(job.value) is some(on_record)
-          and lists_flagged(sent.text, on_record.wipes)
+          and lists_uncleared(sent.text, on_record.wipes)
       }
   }
 
@@ -76,20 +76,20 @@ fn subject(upload: Upload) -> Text {
   "Wipe tests: {flagged.with_noun("surface", "surfaces")} flagged"
 }
 
-spec fn lists_flagged(body: [u8], wipes: [WipeResult]) -> Bool {
+spec fn lists_uncleared(body: [u8], wipes: [WipeResult]) -> Bool {
   every wipe in wipes {
-    if wipe.outcome is :flagged(_) { body.contains(heading(wipe)) }
+    if wipe.outcome is not :cleared(_) { body.contains(heading(wipe)) }
   }
 }
 
 spec fn heading(wipe: WipeResult) -> List<u8> { "- " + wipe.surface + " (wipe " + wipe.id + ", " }
 
 fn text(upload_id: Str, upload: Upload) -> Text {
-  claim lists_flagged(result, upload.wipes)
+  claim lists_uncleared(result, upload.wipes)
 
   var body = "These surfaces are flagged as contaminated.\n\n"
   for done, wipe in upload.wipes {
-    invariant lists_flagged(body, upload.wipes[..done])
+    invariant lists_uncleared(body, upload.wipes[..done])
 
     if wipe.outcome is :flagged(figures) { body.add(describe(wipe, figures)) }
   }

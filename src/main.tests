@@ -575,6 +575,29 @@ fn expect_results(report: Reply, swabs: [Swab]) {
   }
 }
 
+fn expect_mail(report: Reply, swabs: [Swab], since: scenarios.Checkpoint) {
+  var flagged = List<Text>(), unpaired = List<Text>()
+  for n, swab in swabs {
+    line = "- {swab.surface(n)} (wipe W{n}"
+    if swab.verdict().0 == "flagged" { flagged.push(line) }
+    if swab.verdict().0 == "unpaired" { unpaired.push(line) }
+  }
+
+  is_owed = flagged.size + unpaired.size > 0
+  expect mail_status(report) == if is_owed { "sent" } else { "not_needed" }
+  expect since.outgoing_calls("MAIL").size == Int(is_owed)
+  if not is_owed { return }
+
+  sent = last_as_reply(since.outgoing_calls("MAIL"))
+  expect surfaces_mailed(since) == flagged + unpaired
+  expect sent.body.count("contaminated") == min(flagged.size, 1)
+  expect sent.body.count("These wipes are unpaired") == min(unpaired.size, 1)
+  var subject =
+    "Wipe tests: {flagged.size} surface{if flagged.size == 1 { "" } else { "s" }} flagged"
+  if unpaired.size > 0 { subject.add(", {unpaired.size} unpaired") }
+  expect sent.header("subject") == subject
+}
+
 test "what's reported, kept and mailed agrees with a plain model" (swabs: Swabs) {
   set_time_limit(5m)
   with_server(() => {
@@ -590,15 +613,8 @@ test "what's reported, kept and mailed agrees with a plain model" (swabs: Swabs)
     expect reply.status() == 201
     expect_results(reply, swabs)
 
-    var flagged = List<Text>()
-    for n, swab in swabs {
-      if swab.verdict().0 == "flagged" { flagged.push("- {swab.surface(n)} (wipe W{n}") }
-    }
-
     wait(5s)
-    expect mail_status(reply) == if flagged.is_empty() { "not_needed" } else { "sent" }
-    expect since.outgoing_calls("MAIL").size == min(flagged.size, 1)
-    if not flagged.is_empty() { expect surfaces_mailed(since) == flagged }
+    expect_mail(reply, swabs, since)
 
     power_loss()
     start([])

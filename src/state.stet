@@ -79,6 +79,14 @@ pub State is saved_state.Stored {
     has_sound_results = tx.keeps_rule("an upload has wipes, which deserve their outcomes", is_sound)
     proved require has_sound_results
 
+    is_owed = uploads.all_changes(before.uploads, (_, _, saved) => {
+      upload = saved else return true
+      upload.needs_alert() == not upload.wipes.all(wipe => wipe.outcome is :cleared(_))
+    })
+
+    officer_is_told = tx.keeps_rule("a new upload needs an alert unless it's all cleared", is_owed)
+    proved require officer_is_told
+
     is_queued = uploads.all_changes(before.uploads, (id, _, saved) => {
       upload = saved else return true
       queued = AlertQueue {}.count_for(tx, id)
@@ -87,7 +95,7 @@ pub State is saved_state.Stored {
       queued == 1 and job?.value == id
     })
 
-    tx.guard_rule("an upload is saved with an alert just when it has a flagged wipe", is_queued)
+    tx.guard_rule("an upload is saved with an alert just when it needs one", is_queued)
 
     is_marked_once = mailed_at.all_changes(before.mailed_at, (id, earlier, marked) => {
       earlier is none

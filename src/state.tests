@@ -113,7 +113,7 @@ test "an upload has one alert, which is about that upload" {
   expect rule_broken_by((state, tx) => {
     state.uploads.insert("second", upload_of("b", 50))
     for id in about { AlertQueue {}.add(edit tx, "second", id) }
-  }) == "an upload is saved with an alert just when it has a flagged wipe"
+  }) == "an upload is saved with an alert just when it needs one"
 }
 
 test "an alert that's needed is marked as sent once, and stays so" {
