@@ -13,8 +13,6 @@
   ten minutes of O-15 it's 5.5 where the exact one is 3.5, so 105 counts against 100 are flagged and
   not cleared. For an hour it's 27,000 and not 20. The exact one would slightly change
   every new result.
-- **Should the officer be mailed about unpaired wipes?** SPEC.md mails only flagged surfaces. So a
-  wipe of 9,000,000 counts whose background's id is mistyped sends no mail.
 - **Should unlikely times be refused?** A wipe that's dated next year is decided like any other, and
   so is one whose background was counted ten years before.
 - **Should a correction replace the record that it corrects?** Nothing links the two. If a form is
@@ -37,8 +35,8 @@
 4. A wipe with no background, or a counting time of zero, is unpaired: never flagged or cleared.
 5. In a file that's accepted, every line after the header that isn't a blank row is one wipe or one
    background. Each wipe gets one result: flagged, cleared or unpaired.
-6. The safety officer is mailed every flagged surface, and a mail shows as sent only once the relay
-   has accepted it.
+6. The safety officer is mailed every flagged or unpaired surface of a new upload, and a mail shows
+   as sent only once the relay has accepted it.
 7. A result stays on record, unchanged, with the file that it came from.
 8. A result is saved only if it follows from the counts, times and half-life that are saved with it.
 
@@ -59,7 +57,8 @@
 - A refusal names only the first problem.
 - The same file with the same surfaces, nuclides and times is one record and one mail, whoever sends
   it. With any of those changed it's a new record, and the earlier one stays.
-- An upload with no flagged wipe sends no mail, even if some are unpaired.
+- A record from before unpaired wipes were mailed needs a mail only if it has a flagged wipe. If that
+  mail is still waiting, it lists the unpaired wipes too.
 - A mail is tried until the relay accepts it, and goes to the address that's set at that time. After
   a crash it may arrive twice.
 - A file may have 1 MiB, 2,000 rows and 1,000 columns, and each token's holder may store 1 GiB in

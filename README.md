@@ -3,7 +3,8 @@
 An HTTP service for radiation wipe tests. A technician uploads the counter's output file, with when
 the wipes were taken and which nuclide was in use. Each wipe is paired with its background,
 decay-corrected to its collection time, and **flagged**, **cleared** or reported as **unpaired**.
-The safety officer is mailed the flagged surfaces, and the results stay on record with the raw file.
+The safety officer is mailed the flagged and unpaired surfaces, and the results stay on record with
+the raw file.
 
 ## Running it
 
@@ -16,7 +17,7 @@ That's a build to try. `stet release` writes one to ship, in out/.
 | Setting | |
 |-|-|
 | `TOKENS` | Comma-separated `name:token` pairs. Each holder may upload, and read every record |
-| `OFFICER_EMAIL`, `MAIL_FROM` | Who is mailed the flagged surfaces, and from which address |
+| `OFFICER_EMAIL`, `MAIL_FROM` | Who is mailed, and from which address |
 | `SMTP` | The relay's `host:port`, which has to offer TLS, or `log` to print mail instead. Printed mail counts as sent, so don't use `log` on real records |
 | `SMTP_LOGIN` | `user:password@host`, if the relay needs a login |
 | `HOST`, `PORT`, `HOSTS` | Where it listens (127.0.0.1:8080), and the names that it answers to |
@@ -35,7 +36,9 @@ That's a build to try. `stet release` writes one to ship, in out/.
       -F file=@/tmp/run.csv -F nuclide=Tc-99m -F collected_at=2027-01-05T08:00:00Z \
       -F 'surface.W1=Hot lab sink' -F nuclide.W2=I-131
 
-That flags W1, clears W2, and reports W3 as unpaired.
+That flags W1, clears W2, and reports W3 as unpaired. The officer gets one mail, "Wipe tests: 1
+surface flagged, 1 unpaired", which lists W1, and then W3 under its own heading, with its reason,
+counts and seconds. An upload whose wipes are all cleared sends none.
 
 The file is UTF-8 CSV with those six columns, in any order, and others are ignored. `counts` is the
 total and not a rate, `counted_at` is when the count began, and `background` is the id of a wipe's
@@ -97,14 +100,16 @@ they don't rule out a panic, which fails that request or that try at a mail.
   deserve, with its nuclide's listed half-life, and none was counted before it was collected. This
   rule can't see the file, so that those counts are the file's is only tested.
 - No upload is edited or removed.
-- Only an upload with a flagged wipe is marked as mailed, and that mark is never changed or removed.
+- A new upload needs an alert just when it has a flagged or unpaired wipe.
+- Only an upload that needs an alert is marked as mailed, and that mark is never changed or removed.
 
 **Reports and mail**
 - A report has every stored wipe in order, with its id, surface, status, and reason or four figures,
   and its totals add up. It says `sent` just when the upload is marked as mailed, and never says
-  `not_needed` if a wipe is flagged.
-- An alert is addressed to the officer alone, and its text names every flagged surface that's on
-  record for its upload. Sending it succeeds only if the relay, or `SMTP=log`, accepted it.
+  `not_needed` if a wipe is flagged. Nor does it if one is unpaired, except in a record from before
+  those were mailed.
+- An alert is addressed to the officer alone, and its text names every flagged or unpaired surface
+  that's on record for its upload. Sending it succeeds only if the relay, or `SMTP=log`, accepted it.
 
 ## What the compiler enforces
 Marking an upload as mailed takes a receipt, which only src/alerts.stet can make. No module may
@@ -112,14 +117,16 @@ cancel or remove a queued alert, or skip a rule's proof.
 
 ## What's checked at run time
 Every save is checked against the rules on records above, and two more that aren't proved:
-- A new upload has one alert queued, about itself, if it has a flagged wipe, and otherwise none.
+- A new upload has one alert queued, about itself, if it needs one, and otherwise none.
 - An upload isn't marked as mailed while its alert is still queued.
 
 ## What's only tested
 - Reading the multipart form, and that a well-formed file and fields are accepted.
 - That the routes join the proved parts up, from the form to the stored file, the JSON and the mail.
   Generated uploads are compared with a plain model of the whole desk.
-- That a mail names no other surface, the rest of its text, and a report's other fields.
+- That a mail names no other surface, which heading each is under, the rest of its text, and a
+  report's other fields.
+- That old records open unchanged, on a data folder that an earlier build wrote (test/old-data).
 - The half-lives, against a second list in seconds. That catches a wrong unit or a later slip, but
   neither list was checked against a reference.
 - Who may call, that a repeated form is recorded once, and that an upload and its mail survive

@@ -1,11 +1,11 @@
-// Mails the safety officer the flagged surfaces of each upload that has any.
+// Mails the safety officer the flagged and unpaired surfaces of each upload that has any.
 import error
 import settings
 import smtp
 import server/jobs { Queue }
 import server/mail
 import server/saved_state { Tx }
-import ./decision { Figures }
+import ./decision { Figures, WhyUnpaired }
 import ./state { AlertQueue, State, Upload, database }
 import ./survey { WipeResult }
 
@@ -73,7 +73,9 @@ fn mark_sent(edit state: State, edit tx: Tx, _upload_id: Text, receipt: Receipt)
 
 fn subject(upload: Upload) -> Text {
   flagged = upload.wipes.count(wipe => wipe.is_flagged())
+  unpaired = upload.wipes.count(wipe => wipe.is_unpaired())
   "Wipe tests: {flagged.with_noun("surface", "surfaces")} flagged"
+    + if unpaired > 0 { ", {unpaired.with_commas()} unpaired" } else { "" }
 }
 
 spec fn lists_uncleared(body: [u8], wipes: [WipeResult]) -> Bool {
@@ -87,18 +89,29 @@ spec fn heading(wipe: WipeResult) -> List<u8> { "- " + wipe.surface + " (wipe " 
 fn text(upload_id: Str, upload: Upload) -> Text {
   claim lists_uncleared(result, upload.wipes)
 
-  var body = "These surfaces are flagged as contaminated.\n\n"
-  for done, wipe in upload.wipes {
-    invariant lists_uncleared(body, upload.wipes[..done])
-
-    if wipe.outcome is :flagged(figures) { body.add(describe(wipe, figures)) }
+  var body = ""
+  if upload.wipes.any(wipe => wipe.is_flagged()) {
+    body.add("These surfaces are flagged as contaminated.\n\n")
   }
 
-  unpaired = upload.wipes.count(wipe => wipe.outcome is :unpaired(_))
-  if unpaired > 0 {
-    body.add(
-      "Unpaired, and so neither flagged nor cleared: {unpaired.with_noun("wipe", "wipes")}.\n"
-    )
+  for done, wipe in upload.wipes {
+    invariant every earlier in upload.wipes[..done] {
+      if earlier.is_flagged() { body.contains(heading(earlier)) }
+    }
+
+    if wipe.outcome is :flagged(figures) { body.add(describe_flagged(wipe, figures)) }
+  }
+
+  if upload.wipes.any(wipe => wipe.is_unpaired()) {
+    body.add("These wipes are unpaired, so their surfaces are neither flagged nor cleared.\n\n")
+  }
+
+  for done, wipe in upload.wipes {
+    invariant every i, other in upload.wipes {
+      if other.is_flagged() or (i < done and other.is_unpaired()) { body.contains(heading(other)) }
+    }
+
+    if wipe.outcome is :unpaired(why) { body.add(describe_unpaired(wipe, why)) }
   }
 
   body.add("Uploaded by {upload.uploaded_by} at {upload.uploaded_at}.\n")
@@ -106,10 +119,18 @@ fn text(upload_id: Str, upload: Upload) -> Text {
   body
 }
 
-fn describe(flagged: WipeResult, figures: Figures) -> Text {
+fn describe_flagged(flagged: WipeResult, figures: Figures) -> Text {
   claim result.starts_with(heading(flagged))
 
   "- {flagged.surface} (wipe {flagged.id}, {flagged.nuclide}, collected {flagged.wipe.collected_at})\n"
     + "  {figures.corrected_net.to_fixed(2)} corrected net counts, "
     + "over a threshold of {figures.threshold.to_fixed(2)}\n\n"
+}
+
+fn describe_unpaired(unpaired: WipeResult, why: WhyUnpaired) -> Text {
+  claim result.starts_with(heading(unpaired))
+
+  count = unpaired.wipe.count
+  "- {unpaired.surface} (wipe {unpaired.id}, {why.name})\n"
+    + "  {count.counts} counts in {count.seconds.text().without_trailing_zeros()} s\n\n"
 }

@@ -1,5 +1,5 @@
 // The wipe test upload desk. A technician uploads a counter's output file, each wipe in it is
-// flagged, cleared or unpaired, and the safety officer is mailed the flagged surfaces.
+// flagged, cleared or unpaired, and the safety officer is mailed those that aren't cleared.
 // NOTES.md lists the rules that must always hold.
 
 import settings

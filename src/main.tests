@@ -10,7 +10,9 @@ import server/scenarios {
 
 with scenarios
 
-fn with_server(scene: fn()) {
+fn with_server(scene: fn()) { with_server_on([], scene) }
+
+fn with_server_on(files: [(Str, [u8])], scene: fn()) {
   technicians = ["ann", "bo", access_test.names[0], access_test.names[1]]
   settings: List<Text> = [
     "TOKENS={technicians.map(name => "{name}:{token_of(name)}").join(",")}",
@@ -19,7 +21,7 @@ fn with_server(scene: fn()) {
     "OFFICER_EMAIL=officer@example.com",
   ]
 
-  scenarios.run(main, settings: settings, scene)
+  scenarios.run(main, settings: settings, files: files, scene)
 }
 
 fn token_of(name: Str) -> Text { "{name}-0123456789abcdef" }
@@ -279,7 +281,7 @@ test "the nuclides are listed with their half-lives" {
   })
 }
 
-test "the officer gets one mail, which lists the flagged surfaces and no others" {
+test "the officer gets one mail, which lists no surface that's cleared" {
   with_server(() => {
     (ann, since) = (signed_in("ann"), checkpoint())
     file = round + "\nW5,wipe,5100,60,2027-03-01T08:00:00Z,B1"
@@ -294,7 +296,7 @@ test "the officer gets one mail, which lists the flagged surfaces and no others"
     expect consistently(1m, () => since.outgoing_calls("MAIL").size == 1)
 
     sent = last_as_reply(since.outgoing_calls("MAIL officer@example.com"))
-    expect sent.header("subject") == "Wipe tests: 2 surfaces flagged"
+    expect sent.header("subject") == "Wipe tests: 2 surfaces flagged, 2 unpaired"
     expect sent.body.lines().join("\n") == """
       These surfaces are flagged as contaminated.
 
@@ -304,7 +306,14 @@ test "the officer gets one mail, which lists the flagged surfaces and no others"
       - W5 (wipe W5, C-14, collected 2027-03-01T02:00:00.000Z)
         5000.00 corrected net counts, over a threshold of 23.26
 
-      Unpaired, and so neither flagged nor cleared: 2 wipes.
+      These wipes are unpaired, so their surfaces are neither flagged nor cleared.
+
+      - W3 (wipe W3, no_background)
+        9000 counts in 60 s
+
+      - W4 (wipe W4, zero_counting_time)
+        9000 counts in 0 s
+
       Uploaded by ann at {saved.text_at("uploaded_at")}.
       All of the results are at /uploads/{saved.text_at("id")}
       """
@@ -371,17 +380,17 @@ test "unpaired wipes are mailed after the flagged ones, in the file's order" {
   })
 }
 
-// The lines of the officer's latest mail that name a surface, up to their nuclides.
+// The lines of the officer's latest mail that name a surface, up to the wipes' ids.
 fn surfaces_mailed(since: scenarios.Checkpoint) -> List<Text> {
   sent = last_as_reply(since.outgoing_calls("MAIL officer@example.com"))
   sent.body.lines().filter(line => line.starts_with("- ")).map(line => Text(line.cut(',').0))
 }
 
-test "the mail lists each flagged surface of a full file, in order, whatever it's called" {
+test "the mail lists each uncleared surface of a full file, in order, whatever it's called" {
   set_time_limit(2m)
   with_server(() => {
     var file = "id,kind,counts,seconds,counted_at,background\n", fields = List<(Text, Text)>()
-    var expected = List<Text>()
+    var flagged = List<Text>(), unpaired = List<Text>()
     for n in 0..1_999 {
       // Every tenth wipe is cleared, and the next is unpaired. Several share each surface.
       (counts, background) =
@@ -389,17 +398,17 @@ test "the mail lists each flagged surface of a full file, in order, whatever it'
       surface = ".Évier <b>流し</b> =41 {(n % 700).zero_pad(170)}"
       file.add("W{n},wipe,{counts},60,2027-03-01T08:00:00Z,{background}\n")
       fields.push(("surface.W{n}", surface))
-      if n % 10 is not 3 | 4 { expected.push("- {surface} (wipe W{n}") }
+      if n % 10 is not 3 | 4 { flagged.push("- {surface} (wipe W{n}") }
+      if n % 10 == 4 { unpaired.push("- {surface} (wipe W{n}") }
     }
 
     since = checkpoint()
     file.add("B,background,100,60,2027-03-01T08:00:00Z,")
     saved = upload(signed_in("ann"), file, as_parts(fields))
     expect becomes_true(10s, () => not since.outgoing_calls("MAIL").is_empty())
-    expect saved.int_at("flagged") == expected.size and surfaces_mailed(since) == expected
+    expect saved.int_at("flagged") == flagged.size and surfaces_mailed(since) == flagged + unpaired
     sent = last_as_reply(since.outgoing_calls("MAIL"))
-    expect sent.header("subject") == "Wipe tests: 1,599 surfaces flagged"
-    expect sent.body.contains("neither flagged nor cleared: 200 wipes.")
+    expect sent.header("subject") == "Wipe tests: 1,599 surfaces flagged, 200 unpaired"
   })
 }
 
@@ -430,10 +439,10 @@ fn mail_status(saved: Reply) -> Text {
   signed_in("ann").get("/uploads/{saved.text_at("id")}").text_at("mail")
 }
 
-test "an upload with nothing flagged sends no mail" {
+test "an upload whose wipes are all cleared sends no mail" {
   with_server(() => {
     (ann, since) = (signed_in("ann"), checkpoint())
-    clean = upload(ann, round, [:field("nuclide.W1", "H-3")])
+    clean = upload(ann, round.cut_text("\nW3").0, [:field("nuclide.W1", "H-3")])
     flagged = upload(ann, round)
     expect becomes_true(10s, () => mail_status(flagged) == "sent")
     expect consistently(1m, () => since.outgoing_calls("MAIL").size == 1)
@@ -455,6 +464,38 @@ test "an alert outlasts a week of refusals or an outage, and goes to the correct
     wait(15m, jumps: 10)
     expect mail_status(saved) == "sent"
     expect since.outgoing_calls("MAIL deputy@example.com").size == 1
+  })
+}
+
+// The data folder of the program as it was before it mailed unpaired wipes. It has four uploads.
+const old_data = embed "../test/old-data/"
+const old_unpaired = "06647b3d1be42974304b15ac8fce2410"
+const old_unsent = "06647b3d3b04e8bade9961e2a1c4491b"  // The relay was down.
+
+// Starts the scene once the server has sent what it's going to, which is the one mail that it owed.
+fn with_old_data(scene: fn()) {
+  paths = old_data.map(file => "data/{file.0}")
+  with_server_on(List.filled_by(paths.size, i => (paths[i][..], old_data[i].1)), () => {
+    wait(1m)
+    expect signed_in("ann").get("/uploads/{old_unsent}").text_at("mail") == "sent"
+    mails = scenarios.Checkpoint {}.outgoing_calls("MAIL")
+    expect mails.size == 1 and last_as_reply(mails).contains(old_unsent)
+    expect last_as_reply(mails).header("subject") == "Wipe tests: 1 surface flagged, 1 unpaired"
+    scene()
+  })
+}
+
+test "an old record that needed no mail gets none, even if its form is sent again" {
+  with_old_data(() => {
+    since = checkpoint()
+    saved = signed_in("ann").get("/uploads/{old_unpaired}")
+    expect statuses(saved) == ["unpaired"] and saved.text_at("mail") == "not_needed"
+
+    file = file_with(["W1,wipe,9000000,60,{two_pm},b1,"])
+    expect signed_in("ann").get("/uploads/{old_unpaired}/file").body == file
+    again = upload_january(file, fields: [:field("surface.W1", "Hot lab floor")])
+    expect again.status() == 200 and again.body == saved.body
+    expect consistently(1m, () => since.outgoing_calls("MAIL").is_empty())
   })
 }
 

@@ -12,9 +12,14 @@ pub data Upload {
   file_name: Text,
   file: attachments.File,
   wipes: List<WipeResult>,
+
+  // This is false in records from when only a flagged wipe called for a mail.
+  mails_unpaired: Bool = false,
 }
 
-pub fn Upload.needs_alert(self) -> Bool { @wipes.any(wipe => wipe.is_flagged()) }
+pub fn Upload.needs_alert(self) -> Bool {
+  @wipes.any(wipe => wipe.is_flagged() or (@mails_unpaired and wipe.is_unpaired()))
+}
 
 // The mails that the safety officer is still owed. A job's owner and value are both an upload's id.
 pub data AlertQueue {}
@@ -55,7 +60,7 @@ pub fn State.mark_mailed(edit self, tx: Tx, receipt: Receipt) {
   claim @mailed_at.differs_only_at(old @mailed_at, receipt.upload_id)
 
   upload = @uploads.get(receipt.upload_id) else panic("an upload is never removed")
-  if not upload.needs_alert() { panic("only an upload with a flagged wipe has an alert") }
+  if not upload.needs_alert() { panic("only an upload that needs an alert has one") }
   @mailed_at.insert(receipt.upload_id, tx.now)
 }
 

@@ -20,7 +20,15 @@ fn upload_of(contents: Str, counts: Int = 0) -> Upload {
     file_name: "run.csv",
     file: fake_file(contents),
     wipes: survey.assess(file, collections),
+    mails_unpaired: true,
   }
+}
+
+fn unpaired_upload() -> Upload {
+  var upload = upload_of("b")
+  upload.wipes[0].wipe.background = none
+  upload.wipes[0].outcome = :unpaired(:no_background)
+  upload
 }
 
 // The rule that this change breaks, if any. It starts from three uploads: "first" is clean, and
@@ -97,15 +105,22 @@ test "an upload with no wipes isn't saved" {
   }))
 }
 
-test "an upload is saved with an alert just when it has a flagged wipe" {
-  (is_flagged, has_alert) = (each(true, false), each(true, false))
-  upload = upload_of("b", if is_flagged { 50 } else { 0 })
+test "an upload is saved with an alert just when it has a flagged or unpaired wipe" {
+  (upload, is_owed) =
+    each((upload_of("b", 50), true), (unpaired_upload(), true), (upload_of("b"), false))
+  has_alert = each(true, false)
   allowed = is_allowed((state, tx) => {
     state.uploads.insert("second", upload)
     if has_alert { AlertQueue {}.add(edit tx, "second", "second") }
   })
 
-  expect allowed == (is_flagged == has_alert)
+  expect allowed == (is_owed == has_alert)
+}
+
+test "a new upload can't pass for an old one, whose unpaired wipes needed no mail" {
+  upload = Upload { ..unpaired_upload(), mails_unpaired: false }
+  expect rule_broken_by((state, tx) => add(edit state, edit tx, upload))
+    == "a new upload needs an alert unless it's all cleared"
 }
 
 test "an upload has one alert, which is about that upload" {

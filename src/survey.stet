@@ -18,6 +18,7 @@ pub data WipeResult {
 }
 
 pub fn WipeResult.is_flagged(self) -> Bool { @outcome is :flagged(_) }
+pub fn WipeResult.is_unpaired(self) -> Bool { @outcome is :unpaired(_) }
 
 // Whether this result follows from what it records, and from today's half-lives.
 pub fn WipeResult.is_sound(self) -> Bool {

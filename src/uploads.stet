@@ -63,6 +63,7 @@ fn record(
     file_name,
     file,
     wipes: assessed.wipes,
+    mails_unpaired: true,
   }
 
   if state.find_same(upload) is some((id, earlier)) {

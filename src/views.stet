@@ -85,6 +85,7 @@ spec fn Summary.sums_up(self, state: State, id: Str, upload: Upload) -> Bool {
     // Nobody is told that the officer knows, or needn't know, while a mail is still owed.
     and (@mail == :sent) == (state.mailed_at.row(id) is not none)
     and (@mail != :not_needed or @flagged == 0)
+    and (@mail != :not_needed or @unpaired == 0 or not upload.mails_unpaired)
 }
 
 pub fn report(state: State, id: Str, upload: Upload) -> Report {
