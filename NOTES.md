@@ -56,7 +56,8 @@
   its corrected count might not fit in a number.
 - A refusal names only the first problem.
 - The same file with the same surfaces, nuclides and times is one record and one mail, whoever sends
-  it. With any of those changed it's a new record, and the earlier one stays.
+  it, and even if its figures would now differ. With any of those changed it's a new record, and the
+  earlier one stays.
 - A record from before unpaired wipes were mailed needs a mail only if it has a flagged wipe. If that
   mail is still waiting, it lists the unpaired wipes too.
 - A mail is tried until the relay accepts it, and goes to the address that's set at that time. After

@@ -53,7 +53,7 @@ their place for one wipe, and `surface.ID` names its surface, which is otherwise
 
 | Route | |
 |-|-|
-| `POST /uploads` | 201 with the results, or 200 if they're already on record. A file or field that's wrong gets 422, a form that's malformed or too large 400 or 413, and one past the holder's quota 403. Each has an `error` and a `message`, and nothing is kept |
+| `POST /uploads` | 201 with the results, or 200 with its first record if the form was sent before. A file or field that's wrong gets 422, a form that's malformed or too large 400 or 413, and one past the holder's quota 403. Each has an `error` and a `message`, and nothing is kept |
 | `GET /uploads` | Summaries, newest first. Pass `limit`, and a page's `next` as `from` |
 | `GET /uploads/ID` | Each wipe's result, and whether the `mail` is `waiting`, `sent` or `not_needed` |
 | `GET /uploads/ID/file` | The raw file |

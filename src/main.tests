@@ -99,8 +99,8 @@ fn statuses(report: Reply) -> List<Text> {
   List.filled_by(report.int_at("wipes.size"), i => report.text_at("wipes.{i}.status"))
 }
 
-fn figure(report: Reply, path: Str) -> Text {
-  (report.json_at(path).to_float() else panic("a figure is a number")).to_fixed(2)
+fn figure(report: Reply, path: Str, places: Int = 2) -> Text {
+  (report.json_at(path).to_float() else panic("a figure is a number")).to_fixed(places)
 }
 
 // All of a report but the state of its mail, which moves on by itself.
@@ -470,6 +470,7 @@ test "an alert outlasts a week of refusals or an outage, and goes to the correct
 // The data folder of the program as it was before it mailed unpaired wipes. It has four uploads.
 const old_data = embed "../test/old-data/"
 const old_unpaired = "06647b3d1be42974304b15ac8fce2410"
+const old_long_count = "06647b3d1befe0c72a7c3bc2542c36d7"
 const old_unsent = "06647b3d3b04e8bade9961e2a1c4491b"  // The relay was down.
 
 // Starts the scene once the server has sent what it's going to, which is the one mail that it owed.
@@ -494,6 +495,25 @@ test "an old record that needed no mail gets none, even if its form is sent agai
     file = file_with(["W1,wipe,9000000,60,{two_pm},b1,"])
     expect signed_in("ann").get("/uploads/{old_unpaired}/file").body == file
     again = upload_january(file, fields: [:field("surface.W1", "Hot lab floor")])
+    expect again.status() == 200 and again.body == saved.body
+    expect consistently(1m, () => since.outgoing_calls("MAIL").is_empty())
+  })
+}
+
+// Two wipes that are just over their background, when all three are counted for `seconds`.
+fn upload_near_background(nuclide: Str, seconds: Str) -> Reply {
+  rows: List<Text> = ["W1,wipe,105,{seconds},{two_pm},B1,", "W2,wipe,107,{seconds},{two_pm},B1,"]
+  upload_january(file_with(rows, seconds), nuclide, collected_at: two_pm)
+}
+
+test "an old record keeps its figures, and is the answer to its form" {
+  with_old_data(() => {
+    since = checkpoint()
+    saved = signed_in("ann").get("/uploads/{old_long_count}")
+    expect statuses(saved) == ["flagged", "flagged"] and saved.text_at("mail") == "sent"
+    expect figure(saved, "wipes.0.decay_factor", places: 9) == "5.481573505"
+
+    again = upload_near_background("O-15", "600")
     expect again.status() == 200 and again.body == saved.body
     expect consistently(1m, () => since.outgoing_calls("MAIL").is_empty())
   })

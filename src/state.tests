@@ -146,3 +146,21 @@ test "an alert that's still queued isn't marked as sent" {
     state.mailed_at.put("second", tx.now)
   }) == "an alert that's still queued isn't marked as sent"
 }
+
+test "a form is found by its file and fields, whatever its results were" {
+  var state = State {}, earlier = upload_of("a", 50)
+  earlier.wipes[0].outcome = upload_of("a").wipes[0].outcome
+  earlier.wipes[0].wipe.half_life = 6_600.0
+  state.uploads.insert("first", earlier)
+
+  var again = upload_of("a", 50)
+  expect state.find_same(again) is some(("first", _))
+  match each(0..4) {
+    0 => again.file = fake_file("b")
+    1 => again.wipes[0].surface = "Sink"
+    2 => again.wipes[0].nuclide = "H-3"
+    else => again.wipes[0].wipe.collected_at -= 1us
+  }
+
+  expect state.find_same(again) is none
+}

@@ -20,6 +20,9 @@ pub data WipeResult {
 pub fn WipeResult.is_flagged(self) -> Bool { @outcome is :flagged(_) }
 pub fn WipeResult.is_unpaired(self) -> Bool { @outcome is :unpaired(_) }
 
+// What the form said about this wipe, beside the file.
+pub fn WipeResult.fields(self) -> (Text, Text, Moment) { (@surface, @nuclide, @wipe.collected_at) }
+
 // Whether this result follows from what it records, and from today's half-lives.
 pub fn WipeResult.is_sound(self) -> Bool {
   @wipe.deserves(@outcome)

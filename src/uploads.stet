@@ -48,12 +48,17 @@ fn record(
   file: attachments.File,
   assessed: Assessed,
 ) -> Response {
-  // Whether it's new or a repeat, these results are then on record with a file of this content.
+  // These results are then on record with a file of this content, unless the same form already was.
   claim if succeeds {
     any id: Text {
-      state.uploads.row(id) is some(saved)
-        and saved.wipes == assessed.wipes
-        and saved.file.sha256 == file.sha256
+      state.uploads.row(id) is some(saved) and saved.file.sha256 == file.sha256 and {
+        is_repeat = (old state).uploads.row(id) is not none
+        if is_repeat {
+          same_fields(saved.wipes, assessed.wipes)
+        } else {
+          saved.wipes == assessed.wipes
+        }
+      }
     }
   }
 
@@ -74,6 +79,14 @@ fn record(
   state.uploads.insert(id, upload)
   if upload.needs_alert() { AlertQueue {}.add(edit tx, id, id) }
   Created(views.report(state, id, upload)).respond()
+}
+
+spec fn same_fields(these: [WipeResult], those: [WipeResult]) -> Bool {
+  these.size == those.size and every i, one in these {
+    one.surface == those[i].surface
+      and one.nuclide == those[i].nuclide
+      and one.wipe.collected_at == those[i].wipe.collected_at
+  }
 }
 
 // A form's results. The claim takes what's known of them into the change that saves them.
