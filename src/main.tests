@@ -134,6 +134,28 @@ test "a wipe's own nuclide or collection time changes its correction" {
   })
 }
 
+// Two wipes that are just over their background, when all three are counted for `seconds`.
+fn upload_near_background(nuclide: Str, seconds: Str) -> Reply {
+  rows: List<Text> = ["W1,wipe,105,{seconds},{two_pm},B1,", "W2,wipe,107,{seconds},{two_pm},B1,"]
+  upload_january(file_with(rows, seconds), nuclide, collected_at: two_pm)
+}
+
+test "a count that lasts several half-lives isn't over-corrected" {
+  with_server(() => {
+    report = upload_near_background("O-15", "600")
+    expect figure(report, "wipes.0.decay_factor", places: 9) == "3.519929311"
+    expect figure(report, "wipes.0.threshold") == "23.26"
+    expect statuses(report) == ["cleared", "flagged"]
+    expect [0, 1].map(n => figure(report, "wipes.{n}.corrected_net_counts")) == ["17.60", "24.64"]
+
+    an_hour = upload_near_background("O-15", "3600")
+    expect figure(an_hour, "wipes.0.decay_factor", places: 8) == "20.41670638"
+    an_instant = upload_near_background("Cl-36", "0.001")
+    expect an_instant.json_at("wipes.0.decay_factor").to_float() is some(factor)
+      and 1.0 <= factor < 1.0 + 1e-9
+  })
+}
+
 test "an upload that's refused says why, and nothing of it is kept" {
   with_server(() => {
     ann = signed_in("ann")
@@ -498,12 +520,6 @@ test "an old record that needed no mail gets none, even if its form is sent agai
     expect again.status() == 200 and again.body == saved.body
     expect consistently(1m, () => since.outgoing_calls("MAIL").is_empty())
   })
-}
-
-// Two wipes that are just over their background, when all three are counted for `seconds`.
-fn upload_near_background(nuclide: Str, seconds: Str) -> Reply {
-  rows: List<Text> = ["W1,wipe,105,{seconds},{two_pm},B1,", "W2,wipe,107,{seconds},{two_pm},B1,"]
-  upload_january(file_with(rows, seconds), nuclide, collected_at: two_pm)
 }
 
 test "an old record keeps its figures, and is the answer to its form" {
