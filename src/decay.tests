@@ -53,17 +53,32 @@ fn plain_power_of_two(x: F64) -> F64 {
   power
 }
 
-fn expect_plain_factor(half_life: HalfLife, delay_ms: Int, counting_ms: Int) {
-  half_lives = (F64(delay_ms) + F64(counting_ms) / 2.0) / 1_000.0 / half_life
-  found = factor(half_life, 1ms * delay_ms, 1ms * counting_ms)
-  if half_lives > 900.0 {
-    expect found is none
-  } else {
-    expect found is some(it) and (it / plain_power_of_two(half_lives) - 1.0).abs() <= 1e-11
+// The share of a wipe's activity that's left, on average, during a count of that many half-lives.
+// A count's second half repeats its first on a smaller scale, so this needs no logarithm.
+fn plain_average_activity(half_lives: F64) -> F64 {
+  var average = 1.0, half = half_lives
+  for _ in 0..64 {
+    half /= 2.0
+    average *= (1.0 + 1.0 / plain_power_of_two(half)) / 2.0
   }
+
+  average
 }
 
-// The proofs don't know what `exp2` returns, so the next two tests check that.
+// The factor has to undo just the decay that took place, before the count and during it.
+fn expect_plain_factor(half_life: HalfLife, delay_ms: Int, counting_ms: Int) {
+  found = factor(half_life, 1ms * delay_ms, 1ms * counting_ms)
+  if (F64(delay_ms) + F64(counting_ms) / 2.0) / 1_000.0 / half_life > 900.0 {
+    expect found is none
+    return
+  }
+
+  left = plain_average_activity(F64(counting_ms) / 1_000.0 / half_life)
+    / plain_power_of_two(F64(delay_ms) / 1_000.0 / half_life)
+  expect found is some(it) and (it * left - 1.0).abs() <= 1e-11
+}
+
+// The proofs don't know what `exp2` or `expm1` returns, so the next three tests check that.
 test "each nuclide's factor doubles every half-life, from a microsecond to the last one allowed" {
   for known in nuclides.all {
     expect factor(known.half_life_seconds, 1us, 0s) is some(least) and least >= 1.0
@@ -76,10 +91,23 @@ test "each nuclide's factor doubles every half-life, from a microsecond to the l
   }
 }
 
+test "each nuclide's factor is right for counts from a millisecond to the longest" {
+  for known in nuclides.all {
+    for power in 0..=9 {
+      for counting_ms in [10.pow(power), 10.pow(power) * 2 / 9 + 1] {
+        expect_plain_factor(known.half_life_seconds, 0, counting_ms)
+        expect_plain_factor(known.half_life_seconds, 3_600_000, counting_ms)
+      }
+    }
+  }
+}
+
 test "any factor agrees with one that's worked out from square roots" (
   half_life_seconds: u16,
   delay_ms: u32,
   counting_ms: u16,
+  is_long: Bool,
 ) {
-  expect_plain_factor(1.0 + F64(half_life_seconds), delay_ms, counting_ms)
+  scale = if is_long { 15_000 } else { 1 }
+  expect_plain_factor(1.0 + F64(half_life_seconds), delay_ms, scale * counting_ms)
 }

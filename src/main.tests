@@ -602,8 +602,10 @@ fn Swab.verdict(self) -> (Text, F64, F64) {
   seconds = 60.0 * F64(@minutes)
   share = F64(background.counts) * seconds / F64(background.seconds)
   net = F64(@counts()) - share
-  passed = 3_600.0 * F64(8 - @hour()) + seconds / 2.0
-  corrected = max(net, net / 0.5.pow(passed / (@isotope else :technetium).half_life))
+  half_life = (@isotope else :technetium).half_life
+  x = seconds * 2.0.ln() / half_life
+  factor = 2.0.pow(3_600.0 * F64(8 - @hour()) / half_life) * x / -(-x).expm1()
+  corrected = max(net, net * factor)
   threshold = 1.645 * (share + share * seconds / F64(background.seconds)).sqrt()
   (if corrected > threshold { "flagged" } else { "cleared" }, corrected, threshold)
 }
