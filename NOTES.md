@@ -8,11 +8,6 @@
 - **Should a wipe that's counted very late be cleared at all?** After many half-lives nothing is
   left to count, however dirty the surface was. SPEC.md sets no deadline, so such a wipe is decided
   like any other, and its result shows the decay factor.
-- **Should a count that lasts several half-lives be corrected exactly?** The factor runs to the
-  middle of the count, which is within 2% for a count of one half-life, and too high after that. For
-  ten minutes of O-15 it's 5.5 where the exact one is 3.5, so 105 counts against 100 are flagged and
-  not cleared. For an hour it's 27,000 and not 20. The exact one would slightly change
-  every new result.
 - **Should unlikely times be refused?** A wipe that's dated next year is decided like any other, and
   so is one whose background was counted ten years before.
 - **Should a correction replace the record that it corrects?** Nothing links the two. If a form is
@@ -53,7 +48,7 @@
 - Unpaired wipes need a nuclide and a collection time too.
 - A line break is LF, CR LF or a lone CR. One in a cell refuses the upload even if its row is blank.
 - A paired wipe that's counted over 900 half-lives after its collection refuses the upload, since
-  its corrected count might not fit in a number.
+  its corrected count might not fit in a number. That's measured to the middle of its count.
 - A refusal names only the first problem.
 - The same file with the same surfaces, nuclides and times is one record and one mail, whoever sends
   it, and even if its figures would now differ. With any of those changed it's a new record, and the

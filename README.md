@@ -61,10 +61,11 @@ their place for one wipe, and `surface.ID` names its surface, which is otherwise
 | `GET /healthz` | Whether it's up. Only this needs no token |
 
 ## How a wipe is decided
-For a wipe of G counts in t seconds, and a background of B counts in b seconds, with r = t / b:
+For a wipe of G counts in t seconds, a background of B counts in b seconds, and a half-life of H,
+with r = t / b and x = t × ln 2 / H:
 
     net       = G - B r
-    factor    = 2 ^ ((counted_at - collected_at + t / 2) / half-life)
+    factor    = 2 ^ ((counted_at - collected_at) / H) × x / (1 - e ^ -x)
     corrected = net × factor, or just net if that's not above 0
     threshold = 1.645 √(B r (1 + r))
 
@@ -86,9 +87,9 @@ they don't rule out a panic, which fails that request or that try at a mail.
 - It's unpaired just when it has no background, or one of the two counting times is zero, and the
   reason that's given is true. Otherwise it's flagged just when its corrected net count exceeds the
   threshold.
-- The net count, the corrected count, the threshold and the factor's exponent follow the formulas
-  above, apart from rounding. The exponent's proof covers delays of up to 31,000 years, which is
-  more than a four-digit year allows. Raising 2 to that power is only tested.
+- The net count, the corrected count, the threshold, and the half-lives before and during the count
+  follow the formulas above, apart from rounding. That covers delays of up to 31,000 years, which is
+  more than a four-digit year allows. The factor's value is only tested, to eleven digits.
 - Decay correction never lowers a count, and never clears a wipe that was over the threshold as it
   was counted. That the factor is at least 1 is checked on every call.
 - A wipe that counted no faster than its background is never flagged.

@@ -8,39 +8,47 @@ pub const max_half_lives = 900.0
 pub type Factor = F64 where 1.0 <= it <= 1e272
 
 // Returns the factor for a count that began `delay` after collection, or none if more than
-// `max_half_lives` have passed.
-//
-// The wipe goes on decaying while it's counted, so this corrects from the middle of the count.
-// That's never less than the exact correction, and is within about 2% of it for a count of up to
-// one half-life.
+// `max_half_lives` have passed by the middle of the count.
 pub fn factor(half_life: HalfLife, delay: Duration, counting_time: Duration) -> Factor? {
   proved require delay >= 0s and counting_time >= 0s
 
-  claim {
-    passed = half_lives_passed(half_life, delay, counting_time)
-    if result is some(found) { passed <= 900.0 and found == passed.exp2() } else { passed > 900.0 }
+  claim (result is none) == (half_lives_in(delay + counting_time / 2, half_life) > 900.0)
+  claim if result is some(found) {
+    found
+      == half_lives_in(delay, half_life).exp2()
+        * factor_during_count(half_lives_in(counting_time, half_life))
   }
 
-  half_lives = half_lives_passed(half_life, delay, counting_time)
-  if half_lives > max_half_lives { return none }
-  half_lives.exp2()
+  if half_lives_in(delay + counting_time / 2, half_life) > max_half_lives { return none }
+  before_count = half_lives_in(delay, half_life).exp2()
+  before_count * factor_during_count(half_lives_in(counting_time, half_life))
 }
 
-fn half_lives_passed(half_life: HalfLife, delay: Duration, counting_time: Duration) -> F64 {
-  proved require delay >= 0s and counting_time >= 0s
+fn half_lives_in(time: Duration, half_life: HalfLife) -> F64 {
+  proved require time >= 0s
 
   claim result >= 0.0
 
-  // That many half-lives reach the middle of the count, to within a microsecond. A Duration stops
-  // at 36,000 years, but the times that are read have years of four digits.
+  // That many half-lives last that long, to within a microsecond. A Duration stops at 36,000 years,
+  // but the times that are read have years of four digits.
   claim {
-    seconds = F64(delay.micros()) / 1e6 + F64(counting_time.micros()) / 2e6
+    seconds = F64(time.micros()) / 1e6
     if seconds <= 1e12 {
       (result * half_life - seconds).abs() <= 1e-12 * seconds + 1e-6
     }
   }
 
-  (delay + counting_time / 2).float_seconds() / half_life
+  time.float_seconds() / half_life
+}
+
+// A wipe goes on decaying while it's counted. This is its activity at the start of a count of that
+// many half-lives, over its average during the count.
+fn factor_during_count(half_lives: F64) -> F64 {
+  if half_lives == 0.0 { return 1.0 }
+  x = half_lives * 2.0.ln()
+
+  // Subtracting e^-x from 1 would lose every digit for a short count of a long-lived nuclide.
+  x / -(-x).expm1()
 }
 
 // A net count below zero is noise and not activity, and multiplying it would lower it, so it's left

@@ -6,8 +6,8 @@ expect factor(hour, 0s, 0s) == some(1.0)
 expect factor(hour, 1h, 0s) == some(2.0)
 expect factor(hour, 10h, 0s) == some(1_024.0)
 
-// The correction runs to the middle of the count.
-expect factor(hour, 50m, 20m) == some(2.0)
+// Over one half-life, a wipe averages 1 / (2 ln 2) of the activity that it started with.
+expect factor(hour, 1h, 1h)?.to_fixed(9) == "2.772588722"
 
 expect correct(10.0, 4.0) == 40.0
 expect correct(0.0, 4.0) == 0.0
@@ -25,11 +25,24 @@ test "a later count never has a smaller factor" (minutes: u16, more: u16) {
   expect 1.0 <= earlier <= later
 }
 
+test "the limit on half-lives runs to the middle of the count" {
+  expect factor(hour, 899h, 2h) is not none and factor(hour, 899h, 2h + 1ms) is none
+  expect factor(hour, 0s, 1_800h) is not none and factor(hour, 0s, 1_800h + 1ms) is none
+}
+
 test "the factor makes up for the decay during a count" {
   minutes = each(1..=60)
   decayed = 2.0.ln() * F64(minutes) / 60.0
   exact = decayed / (1.0 - (-decayed).exp())
-  expect factor(hour, 0s, 1m * minutes) is some(found) and exact <= found <= exact * 1.021
+  expect factor(hour, 0s, 1m * minutes) is some(found) and found.is_near(exact, 1e-12)
+}
+
+test "the briefest counts of any nuclide have a factor of at least 1" {
+  for known in nuclides.all {
+    for milliseconds in 1..=1_000 {
+      expect factor(known.half_life_seconds, 0s, 1ms * milliseconds) is some(found) and found >= 1.0
+    }
+  }
 }
 
 // 2 to the power of x, by doubling for its whole part and by square roots for its binary digits.

@@ -16,7 +16,8 @@ expect decide(wipe_of(123)) is :cleared(_)
 
 test "decay correction flags a wipe that's under the threshold by the time it's counted" {
   expect decide(wipe_of(112, 59m + 30s)) is :flagged(figures)
-    and (figures.net, figures.decay_factor, figures.corrected_net) == (12.0, 2.0, 24.0)
+    and [figures.net, figures.decay_factor, figures.corrected_net].map(n => n.to_fixed(9))
+      == ["12.000000000", "1.999988878", "23.999866541"]
   expect decide(wipe_of(111, 59m + 30s)) is :cleared(_)
 }
 
