@@ -5,7 +5,7 @@ import server/access_test { Customer }
 import server/request_search
 import server/scenarios {
   Reply, TestClient, anonymous, as_user, becomes_true, checkpoint, consistently, day, last_as_reply,
-  mail_relay_address, power_loss, set_peer, start, stored_rows, wait,
+  mail_relay_address, move_clock, power_loss, set_peer, start, stored_rows, wait,
 }
 
 with scenarios
@@ -166,6 +166,35 @@ test "an upload that's refused says why, and nothing of it is kept" {
     expect late.text_at("error") == "too_decayed"
     expect upload(ann, round, [:field("nuclide.W9", "H-3")]).text_at("error") == "bad_field"
     expect upload(ann, round + "\nW5,wipe").text_at("error") == "bad_file"
+    expect stored_rows("uploads").is_empty()
+  })
+}
+
+// Sets the desk's clock to 2027-01-07T12:00:00Z.
+fn set_clock_to_noon() { move_clock(1ms * (1_799_323_200_000 - checkpoint().at)) }
+
+test "a wipe may be counted up to 24 hours after the desk's clock" {
+  with_server(() => {
+    set_clock_to_noon()
+    saved = upload_january(file_with(["W1,wipe,100,60,2027-01-08T12:00:00Z,B1,"]))
+    expect saved.status() == 201 and statuses(saved) == ["cleared"]
+  })
+}
+
+test "one that's counted later is refused, paired or not, before any other fault in its times" {
+  with_server(() => {
+    (counted_at, background, nuclide, collected_at) = each(
+      ("2027-01-08T12:00:01Z", "B1", "H-3", "2027-01-05T08:00:00Z"),
+      ("2027-01-08T12:00:01Z", "", "H-3", "2027-01-05T08:00:00Z"),
+      ("2028-01-05T14:00:00Z", "B1", "I-131", "2027-01-05T08:00:00Z"),
+      ("2028-01-05T14:00:00Z", "B1", "Tc-99m", "2027-01-05T08:00:00Z"),
+      ("2028-01-05T14:00:00Z", "B1", "H-3", "2029-01-05T08:00:00Z"),
+    )
+    set_clock_to_noon()
+    file = file_with(["W1,wipe,100,60,{counted_at},{background},"])
+    reply = upload_january(file, nuclide, collected_at)
+    expect reply.status() == 422 and reply.text_at("error") == "counted_in_future"
+    expect reply.text_at("message").starts_with("the wipe W1 was counted at")
     expect stored_rows("uploads").is_empty()
   })
 }
