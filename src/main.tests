@@ -602,23 +602,32 @@ table Reading | counts: Int | seconds: Int {
   untimed     | 100         | 0
 }
 
-// A wipe that's counted at 08:00. Its own fields are sent only if it has them.
+// A wipe that's counted at 08:00, unless it says otherwise. Its own fields are sent only if it has
+// them.
 data Swab {
   excess: Excess,
   minutes: Minutes,
   background: Reading?,
   isotope: Isotope?,
   hour_collected: Hour?,
+  hour_counted: HourOfTwoDays?,
   has_surface: Bool,
 }
 
 type Excess = Int where -5 <= it <= 40  // counts over 100 a minute
 type Minutes = Int where 0 <= it <= 3
 type Hour = Int where 0 <= it <= 9
+type HourOfTwoDays = Int where 8 <= it <= 34  // The desk's clock is just past 9.
 type Swabs = List<Swab> where 1 <= it.size <= 6
 
 fn Swab.counts(self) -> Int { max(100 * @minutes + @excess, 0) }
 fn Swab.hour(self) -> Int { @hour_collected else 2 }
+fn Swab.counted(self) -> Int { @hour_counted else 8 }
+
+fn Swab.refusal(self) -> Text? {
+  if @counted() > 9 + 24 { return "counted_in_future" }
+  if @counted() < @hour() { "counted_before_collected" } else { none }
+}
 
 fn Swab.surface(self, n: Int) -> Text {
   if @has_surface { "Bench {n}" } else { "W{n}" }
@@ -633,7 +642,7 @@ fn Swab.verdict(self) -> (Text, F64, F64) {
   net = F64(@counts()) - share
   half_life = (@isotope else :technetium).half_life
   x = seconds * 2.0.ln() / half_life
-  factor = 2.0.pow(3_600.0 * F64(8 - @hour()) / half_life) * x / -(-x).expm1()
+  factor = 2.0.pow(3_600.0 * F64(@counted() - @hour()) / half_life) * x / -(-x).expm1()
   corrected = max(net, net * factor)
   threshold = 1.645 * (share + share * seconds / F64(background.seconds)).sqrt()
   (if corrected > threshold { "flagged" } else { "cleared" }, corrected, threshold)
@@ -643,7 +652,8 @@ fn file_of(swabs: [Swab]) -> Text {
   var file = "id,kind,counts,seconds,counted_at,background\n"
   for n, swab in swabs {
     named = swab.background?.name else ""
-    file.add("W{n},wipe,{swab.counts()},{60 * swab.minutes},2027-03-01T08:00:00Z,{named}\n")
+    at = "2027-03-0{1 + swab.counted() / 24}T{(swab.counted() % 24).zero_pad(2)}:00:00Z"
+    file.add("W{n},wipe,{swab.counts()},{60 * swab.minutes},{at},{named}\n")
   }
 
   for row in Reading.all {
@@ -712,8 +722,9 @@ test "what's reported, kept and mailed agrees with a plain model" (swabs: Swabs)
     (ann, since) = (signed_in("ann"), checkpoint())
     (file, fields) = (file_of(swabs), fields_of(swabs))
     reply = upload(ann, file, as_parts(fields))
-    if swabs.any(swab => swab.hour() > 8) {
-      expect reply.text_at("error") == "counted_before_collected"
+    if swabs.find_where(swab => swab.refusal() is not none) is some(n) {
+      expect reply.text_at("error") == swabs[n].refusal()
+      expect reply.text_at("message").starts_with("the wipe W{n} ")
       expect stored_rows("uploads").is_empty()
       return
     }

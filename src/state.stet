@@ -85,6 +85,14 @@ pub State is saved_state.Stored {
     has_sound_results = tx.keeps_rule("an upload has wipes, which deserve their outcomes", is_sound)
     proved require has_sound_results
 
+    // This isn't proved, since the clock may be set back after a route has read it.
+    is_timely = uploads.all_changes(before.uploads, (_, _, saved) => {
+      upload = saved else return true
+      upload.wipes.all(result => result.wipe.counted_at <= tx.now + 24h)
+    })
+
+    tx.guard_rule("no wipe is counted over 24 hours after it's saved", is_timely)
+
     is_owed = uploads.all_changes(before.uploads, (_, _, saved) => {
       upload = saved else return true
       upload.needs_alert() == not upload.wipes.all(wipe => wipe.outcome is :cleared(_))

@@ -5,6 +5,8 @@ import ./collection
 import ./counter_file
 import ./decision { Figures, Wipe }
 
+const now = Moment.from_seconds(1_803_891_600)  // 2027-03-01T09:00:00Z
+
 // An upload of one wipe, which is flagged if it has any counts.
 fn upload_of(contents: Str, counts: Int = 0) -> Upload {
   at = "2027-03-01T08:00:00Z"
@@ -39,7 +41,7 @@ fn rule_broken_by(change: fn(edit State, edit Tx)) -> Text? {
   before.uploads.insert("waiting", upload_of("a", 50))
   before.uploads.insert("sent", upload_of("a", 60))
   before.mailed_at.insert("sent", Moment.epoch())
-  var after = copy before, tx = saved_state.fake_tx("ann", Moment.epoch() + 1h)
+  var after = copy before, tx = saved_state.fake_tx("ann", now)
   change(edit after, edit tx)
   saved_state.run_rules(before, after, edit tx)
   tx.broken_rule.map(rule => Text(rule.text()))
@@ -96,6 +98,15 @@ test "a result that its wipe doesn't deserve isn't saved" {
   upload = Upload { ..upload_of("b"), wipes: [hot, wrong, clean] }
   expect rule_broken_by((state, tx) => add(edit state, edit tx, upload))
     == "an upload has wipes, which deserve their outcomes"
+}
+
+test "no wipe is counted over 24 hours after it's saved" {
+  var upload = unpaired_upload()
+  upload.wipes[0].wipe.counted_at = now + 24h
+  expect is_allowed((state, tx) => add(edit state, edit tx, upload))
+  upload.wipes[0].wipe.counted_at += 1us
+  expect rule_broken_by((state, tx) => add(edit state, edit tx, upload))
+    == "no wipe is counted over 24 hours after it's saved"
 }
 
 test "an upload with no wipes isn't saved" {
