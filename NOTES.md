@@ -8,8 +8,8 @@
 - **Should a wipe that's counted very late be cleared at all?** After many half-lives nothing is
   left to count, however dirty the surface was. SPEC.md sets no deadline, so such a wipe is decided
   like any other, and its result shows the decay factor.
-- **Should unlikely times be refused?** A wipe that's dated next year is decided like any other, and
-  so is one whose background was counted ten years before.
+- **Should unlikely times be refused?** A wipe whose background was counted ten years before is
+  decided like any other.
 - **Should a correction replace the record that it corrects?** Nothing links the two. If a form is
   corrected and then corrected back, it gets its first record, and the wrong one stays the newest.
 - **Should `SMTP=log` leave alerts waiting?** It stands in for the relay in rule 6. So one start with
@@ -26,7 +26,8 @@
 1. A surface is flagged when its wipe's decay-corrected net count exceeds the threshold from that
    wipe's own background, and only then.
 2. Decay correction never lowers a count.
-3. A wipe that was counted before it was collected is refused.
+3. A wipe that was counted before it was collected, or over 24 hours after the desk's clock, is
+   refused.
 4. A wipe with no background, or a counting time of zero, is unpaired: never flagged or cleared.
 5. In a file that's accepted, every line after the header that isn't a blank row is one wipe or one
    background. Each wipe gets one result: flagged, cleared or unpaired.
@@ -49,7 +50,8 @@
 - A line break is LF, CR LF or a lone CR. One in a cell refuses the upload even if its row is blank.
 - A paired wipe that's counted over 900 half-lives after its collection refuses the upload, since
   its corrected count might not fit in a number. That's measured to the middle of its count.
-- A refusal names only the first problem.
+- A refusal names only the first problem. Wipes' times are checked in the file's order, and for each
+  `counted_in_future` comes before `counted_before_collected` and `too_decayed`.
 - The same file with the same surfaces, nuclides and times is one record and one mail, whoever sends
   it, and even if its figures would now differ. With any of those changed it's a new record, and the
   earlier one stays.

@@ -51,6 +51,14 @@ such as ditto marks look the same, and could hide a wipe.
 The fields `nuclide` and `collected_at` are for every wipe. `nuclide.ID` and `collected_at.ID` take
 their place for one wipe, and `surface.ID` names its surface, which is otherwise called by its id.
 
+One wipe's times can refuse the whole upload, with 422 and a message that names the wipe:
+
+| `error` | The wipe was counted |
+|-|-|
+| `counted_in_future` | Over 24 hours after the desk's clock |
+| `counted_before_collected` | Before it was collected |
+| `too_decayed` | Over 900 half-lives after it was collected, and it's paired |
+
 | Route | |
 |-|-|
 | `POST /uploads` | 201 with the results, or 200 with its first record if the form was sent before. A file or field that's wrong gets 422, a form that's malformed or too large 400 or 413, and one past the holder's quota 403. Each has an `error` and a `message`, and nothing is kept |
@@ -93,8 +101,9 @@ they don't rule out a panic, which fails that request or that try at a mail.
 - Decay correction never lowers a count, and never clears a wipe that was over the threshold as it
   was counted. That the factor is at least 1 is checked on every call.
 - A wipe that counted no faster than its background is never flagged.
-- Once it's been read, an upload is refused just when a wipe was counted before it was collected,
-  or a paired one over 900 half-lives after.
+- Once it's been read, an upload is refused just when a wipe was counted over 24 hours after the
+  desk's clock, or before it was collected, or a paired one over 900 half-lives after that. That the
+  route reads the clock is only tested.
 
 **The records, for every route and job, including those added later**
 - A new upload has at least one wipe. Each has the one outcome that its recorded counts and times
@@ -117,7 +126,8 @@ Marking an upload as mailed takes a receipt, which only src/alerts.stet can make
 cancel or remove a queued alert, or skip a rule's proof.
 
 ## What's checked at run time
-Every save is checked against the rules on records above, and two more that aren't proved:
+Every save is checked against the rules on records above, and three more that aren't proved:
+- No wipe in a new upload is counted over 24 hours after it's saved.
 - A new upload has one alert queued, about itself, if it needs one, and otherwise none.
 - An upload isn't marked as mailed while its alert is still queued.
 

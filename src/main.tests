@@ -522,6 +522,7 @@ test "an alert outlasts a week of refusals or an outage, and goes to the correct
 const old_data = embed "../test/old-data/"
 const old_unpaired = "06647b3d1be42974304b15ac8fce2410"
 const old_long_count = "06647b3d1befe0c72a7c3bc2542c36d7"
+const old_next_year = "06647b3d3b10a0dc106c58f380f58eb9"
 const old_unsent = "06647b3d3b04e8bade9961e2a1c4491b"  // The relay was down.
 
 // Starts the scene once the server has sent what it's going to, which is the one mail that it owed.
@@ -561,6 +562,14 @@ test "an old record keeps its figures, and is the answer to its form" {
     again = upload_near_background("O-15", "600")
     expect again.status() == 200 and again.body == saved.body
     expect consistently(1m, () => since.outgoing_calls("MAIL").is_empty())
+  })
+}
+
+test "an old record of a wipe from next year stays, though its form is now refused" {
+  with_old_data(() => {
+    again = upload_january(file_with(["W1,wipe,100,60,2028-01-05T14:00:00Z,B1,"]))
+    expect again.text_at("error") == "counted_in_future"
+    expect statuses(signed_in("ann").get("/uploads/{old_next_year}")) == ["cleared"]
   })
 }
 

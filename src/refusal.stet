@@ -1,6 +1,6 @@
 // Why a whole upload is refused. The message quotes what was sent, so it's for the technician and
 // not for the log.
 
-pub type Reason = bad_file | bad_field | counted_before_collected | too_decayed
+pub type Reason = bad_file | bad_field | counted_in_future | counted_before_collected | too_decayed
 
 pub data Refusal { reason: Reason, message: Text }

@@ -21,7 +21,7 @@ fn upload_of(contents: Str, counts: Int = 0) -> Upload {
     uploaded_at: Moment.epoch(),
     file_name: "run.csv",
     file: fake_file(contents),
-    wipes: survey.assess(file, collections),
+    wipes: survey.assess(file, collections, now),
     mails_unpaired: true,
   }
 }

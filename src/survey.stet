@@ -32,11 +32,14 @@ pub fn WipeResult.is_sound(self) -> Bool {
     and (@background_id is not none or @wipe.background is none)
 }
 
-// `collections` has one for each of the file's wipes, in the same order.
-pub fn assess(file: CounterFile, collections: [Collection]) -> List<WipeResult> {
+// `collections` has one for each of the file's wipes, in the same order. `now` is the desk's clock.
+pub fn assess(file: CounterFile, collections: [Collection], now: Moment) -> List<WipeResult> {
   require collections.size == file.wipes.size
 
-  claim succeeds == every i, row in file.wipes { wipe_in(file, row, collections[i]).is_decidable() }
+  claim succeeds == every i, row in file.wipes {
+    not is_in_future(row, now) and wipe_in(file, row, collections[i]).is_decidable()
+  }
+
   claim if succeeds {
     result.size == file.wipes.size
       and every i in 0..result.size { result[i].is_for(file, file.wipes[i], collections[i]) }
@@ -47,7 +50,7 @@ pub fn assess(file: CounterFile, collections: [Collection]) -> List<WipeResult> 
   }
 
   var results = List<WipeResult>()
-  for i, row in file.wipes { results.push(assess_wipe(file, row, collections[i])) }
+  for i, row in file.wipes { results.push(assess_wipe(file, row, collections[i], now)) }
   results
 }
 
@@ -73,10 +76,26 @@ spec fn wipe_in(file: CounterFile, row: WipeRow, collected: Collection) -> Wipe 
   }
 }
 
-fn assess_wipe(file: CounterFile, row: WipeRow, collected: Collection) -> WipeResult {
-  claim succeeds == wipe_in(file, row, collected).is_decidable()
+spec fn is_in_future(row: WipeRow, now: Moment) -> Bool {
+  row.counted_at.micros() > now.micros() + 86_400_000_000
+}
+
+// How far ahead of the desk's clock a counter's may be.
+const max_hours_ahead = 24
+
+fn assess_wipe(file: CounterFile, row: WipeRow, collected: Collection, now: Moment) -> WipeResult {
+  claim succeeds == (not is_in_future(row, now) and wipe_in(file, row, collected).is_decidable())
+  claim (fails Refusal { reason: :counted_in_future, .. }) == is_in_future(row, now)
   claim if succeeds { result.is_for(file, row, collected) }
   claim if succeeds and nuclides.all.has(collected.nuclide) { result.is_sound() }
+
+  if row.counted_at - now > 1h * max_hours_ahead {
+    fail Refusal {
+      reason: :counted_in_future,
+      message: "the wipe {row.id} was counted at {row.counted_at}, "
+        + "over {max_hours_ahead} hours after the desk's clock, which reads {now}",
+    }
+  }
 
   wipe = Wipe {
     half_life: collected.nuclide.half_life_seconds,

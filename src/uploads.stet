@@ -28,7 +28,7 @@ pub fn add_routes(edit router: http.Router<Text>) {
 
 fn add(caller: SignedIn<Text>, request: Request, body: http.Body) -> Response {
   form = upload_form.read(request.header("content-type"), body.bytes)
-  assessed = assess(form) catch refusal { return refuse(refusal) }
+  assessed = assess(form, Clock.now()) catch refusal { return refuse(refusal) }
   var at: Size = 0
   attachments.create(
     rules.caller(caller),
@@ -93,13 +93,13 @@ spec fn same_fields(these: [WipeResult], those: [WipeResult]) -> Bool {
 type Assessed { wipes: List<WipeResult> }
   claim @wipes.size > 0 and every wipe in @wipes { wipe.is_sound() }
 
-fn assess(form: UploadForm) -> Assessed {
+fn assess(form: UploadForm, now: Moment) -> Assessed {
   claim if succeeds and counter_file.parse(form.file) returns parsed {
     result.wipes.map(wipe => wipe.id) == parsed.wipes.map(row => Text(row.id))
   }
 
   file = counter_file.parse(form.file)
-  Assessed { wipes: survey.assess(file, collection.read_all(form.fields, file.wipes)) }
+  Assessed { wipes: survey.assess(file, collection.read_all(form.fields, file.wipes), now) }
 }
 
 // This has the same shape as the server's other errors.
