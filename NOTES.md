@@ -31,8 +31,8 @@
 4. A wipe with no background, or a counting time of zero, is unpaired: never flagged or cleared.
 5. In a file that's accepted, every line after the header that isn't a blank row is one wipe or one
    background. Each wipe gets one result: flagged, cleared or unpaired.
-6. The safety officer is mailed every flagged or unpaired surface of a new upload, and a mail shows
-   as sent only once the relay has accepted it.
+6. The safety officer is mailed every flagged or unpaired surface of a new upload, also through a
+   relay that needs a login. A mail shows as sent only once the relay has accepted it.
 7. A result stays on record, unchanged, with the file that it came from.
 8. A result is saved only if it follows from the counts, times and half-life that are saved with it.
 

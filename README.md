@@ -141,5 +141,5 @@ Every save is checked against the rules on records above, and three more that ar
 - The half-lives, against a second list in seconds. That catches a wrong unit or a later slip, but
   neither list was checked against a reference.
 - Who may call, that a repeated form is recorded once, and that an upload and its mail survive
-  crashes, disk faults and relay outages. The tests use only a simulated relay, and none covers
-  `SMTP_LOGIN`.
+  crashes, disk faults and relay outages.
+- That `SMTP_LOGIN` is sent to a relay that needs it. The tests use only simulated relays and TLS.

@@ -1,4 +1,5 @@
 // These tests run the real server on a simulated network, disk and clock.
+import codec
 import multipart
 import tasks
 import server/access_test { Customer }
@@ -515,6 +516,53 @@ test "an alert outlasts a week of refusals or an outage, and goes to the correct
     wait(15m, jumps: 10)
     expect mail_status(saved) == "sent"
     expect since.outgoing_calls("MAIL deputy@example.com").size == 1
+  })
+}
+
+// Plays a relay for one connection, and returns the mails that it accepted, which it does only
+// after the login desk:s3cret. The scene's own relay won't do, since it takes mail with no login.
+fn play_relay_with_login() -> List<Text> {
+  login = "AUTH PLAIN {codec.base64("\u{0}desk\u{0}s3cret")}"
+  var mails = List<Text>(), is_signed_in = false, command = relay_says("220 ready")
+  while command is not "" | "QUIT" {
+    answer = match command.cut(' ').0 {
+      "EHLO" => "250-relay\r\n250-STARTTLS\r\n250 AUTH PLAIN"
+      "STARTTLS" => "220 go ahead"
+      "AUTH" if command == login => {
+        is_signed_in = true
+        "235 signed in"
+      }
+      "MAIL" | "RCPT" if is_signed_in => "250 ok"
+      "DATA" if is_signed_in => {
+        mails.push(relay_says("354 go ahead"))
+        "250 accepted"
+      }
+      else => "530 5.7.0 sign in first"
+    }
+
+    command = relay_says(answer)
+  }
+
+  mails
+}
+
+// Returns what the desk says next.
+fn relay_says(line: Str) -> Text {
+  heard = scenarios.write_bytes("relay", "{line}\r\n", 5s).bytes()
+  heard.utf8_lossy().trim()
+}
+
+test "the officer is mailed through a relay that needs a login" {
+  with_server(() => {
+    scenarios.kill()
+    scenarios.listen_at("relay", 2525)
+    start(["SMTP=localhost:2525", "SMTP_LOGIN=desk:s3cret@localhost"])
+    saved = upload_january(file_with(["W1,wipe,200,60,{two_pm},B1,"]))
+    mails = play_relay_with_login()
+    expect mails.size == 1 and mails[0].contains("Subject: Wipe tests: 1 surface flagged\r\n")
+    expect mails[0].contains("officer@example.com") and mails[0].contains("- W1 (wipe W1, ")
+    expect becomes_true(10s, () => mail_status(saved) == "sent")
+    expect scenarios.write_bytes("relay", "", 1m).bytes().is_empty()
   })
 }
 
