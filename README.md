@@ -59,6 +59,8 @@ One wipe's times can refuse the whole upload, with 422 and a message that names 
 | `counted_before_collected` | Before it was collected |
 | `too_decayed` | Over 900 half-lives after it was collected, and it's paired |
 
+These are all of the routes:
+
 | Route | |
 |-|-|
 | `POST /uploads` | 201 with the results, or 200 with its first record if the form was sent before. A file or field that's wrong gets 422, a form that's malformed or too large 400 or 413, and one past the holder's quota 403. Each has an `error` and a `message`, and nothing is kept |
@@ -77,7 +79,25 @@ with r = t / b and x = t × ln 2 / H:
     corrected = net × factor, or just net if that's not above 0
     threshold = 1.645 √(B r (1 + r))
 
-It's flagged if corrected > threshold. NOTES.md has the open questions about this.
+It's flagged if corrected > threshold.
+
+## Limits
+- **The threshold** is Currie's critical level at 95%, which is 0 for a background of no counts. It
+  isn't decay-corrected, though the correction multiplies counting noise. So a clean wipe that's
+  counted several half-lives late is flagged up to half of the time.
+- **A late wipe** is decided like any other. After many half-lives nothing is left to count, so it
+  may be cleared however dirty the surface was. Its result shows the decay factor.
+- **A background's date** isn't checked, so one from ten years ago, or from next year, is used.
+- **A corrected form** is a separate record, and nothing links the two. If it's corrected back, it
+  gets its first record, and the wrong one stays the newest.
+- **One early wipe** refuses its whole file, so no other wipe in it is decided until that's mended.
+- **The format** is only the CSV above, so any other output has to be converted first.
+- **The half-lives** weren't checked against a reference. A nuclide that isn't listed is refused,
+  and one that's fed by a parent is taken to decay by itself.
+- **`SMTP=log`** counts as a relay. One start with it on real records marks the alerts that were owed
+  as sent, and the officer never gets them.
+- **Old records** keep their figures. Those from earlier builds were corrected to the middle of the
+  count, which is too high for a long one, and got no mail if none of their wipes was flagged.
 
 ## What's proved
 The proofs take Stet's libraries on trust, including the store. They're about the calls that return:
