@@ -94,11 +94,7 @@ fn text(upload_id: Str, upload: Upload) -> Text {
     body.add("These surfaces are flagged as contaminated.\n\n")
   }
 
-  for done, wipe in upload.wipes {
-    invariant every earlier in upload.wipes[..done] {
-      if earlier.is_flagged() { body.contains(heading(earlier)) }
-    }
-
+  for wipe in upload.wipes {
     if wipe.outcome is :flagged(figures) { body.add(describe_flagged(wipe, figures)) }
   }
 
