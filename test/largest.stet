@@ -36,7 +36,7 @@ fn start() -> exec.Child {
 fn wipe_id(number: Int) -> Text { number.zero_pad(64) }
 
 fn largest_file() -> Text {
-  (background, at) = ("B".repeat(64), "2027-03-01T08:00:00Z")
+  (background, at) = ("B".repeat(64), "2026-03-01T08:00:00Z")
   var file = "id,kind,counts,seconds,counted_at,background,remarks\n"
   for number in 0..wipe_count {
     file.add("{wipe_id(number)},wipe,4294967295,60,{at},{background},{"x".repeat(340)}\n")
@@ -48,12 +48,12 @@ fn largest_file() -> Text {
 
 // Each wipe has all three of its own fields, and is counted nearly 900 half-lives late.
 fn largest_form(file: Str) -> multipart.EncodedForm {
-  var fields: List<(Text, Text)> = [("nuclide", "H-3"), ("collected_at", "2027-03-01T07:00:00Z")]
+  var fields: List<(Text, Text)> = [("nuclide", "H-3"), ("collected_at", "2026-03-01T07:00:00Z")]
   for number in 0..wipe_count {
     id = wipe_id(number)
     fields.push(("surface.{id}", number.zero_pad(200)))
     fields.push(("nuclide.{id}", "Tc-99m"))
-    fields.push(("collected_at.{id}", "2026-07-19T08:00:00.000000+00:00"))
+    fields.push(("collected_at.{id}", "2025-07-19T08:00:00.000000+00:00"))
   }
 
   var parts: List<multipart.Part> = [:file("file", "n".repeat(255), "text/csv", file)]
