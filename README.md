@@ -94,10 +94,11 @@ It's flagged if corrected > threshold.
 - **The format** is only the CSV above, so any other output has to be converted first.
 - **The half-lives** weren't checked against a reference. A nuclide that isn't listed is refused,
   and one that's fed by a parent is taken to decay by itself.
-- **`SMTP=log`** counts as a relay. One start with it on real records marks the alerts that were owed
-  as sent, and the officer never gets them.
+- **`SMTP=log`** counts as a relay. One start with it on real records marks the alerts that were
+  owed as sent, and the officer never gets them.
 - **Old records** keep their figures. Those from earlier builds were corrected to the middle of the
-  count, which is too high for a long one, and got no mail if none of their wipes was flagged.
+  count, which is too high for a long one, and got no mail if none of their wipes was flagged. Such
+  a build won't start on data that this one has added to, so take a backup before upgrading.
 
 ## What's proved
 The proofs take Stet's libraries on trust, including the store. They're about the calls that return:
@@ -123,7 +124,7 @@ they don't rule out a panic, which fails that request or that try at a mail.
 - A wipe that counted no faster than its background is never flagged.
 - Once it's been read, an upload is refused just when a wipe was counted over 24 hours after the
   desk's clock, or before it was collected, or a paired one over 900 half-lives after that. That the
-  route reads the clock is only tested.
+  route reads the clock, and which of the last two refusals is sent, are only tested.
 
 **The records, for every route and job, including those added later**
 - A new upload has at least one wipe. Each has the one outcome that its recorded counts and times
