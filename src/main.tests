@@ -621,6 +621,39 @@ test "an old record of a wipe from next year stays, though its form is now refus
   })
 }
 
+// A file whose background B1 has 100 counts. Its wipes, from W1 on, have these counts and name B1.
+// Each count began at two o'clock, and took a minute.
+fn file_counting(counts: [Int]) -> Text {
+  var file = "id,kind,counts,seconds,counted_at,background\nB1,background,100,60,{two_pm},\n"
+  for n, count in counts { file.add("W{n + 1},wipe,{count},60,{two_pm},B1\n") }
+  file
+}
+
+const five_wipes = file_counting([115, 350, 349, 90]) + "W5,wipe,100,60,{two_pm},\n"
+
+// The data folder of the program as it was before it measured activity, and what it answered. It
+// has one upload, of `five_wipes`, whose mail was sent.
+const unmeasured_data = embed "../test/unmeasured/data/"
+const unmeasured_report: [u8] = embed "../test/unmeasured/report.json"
+const unmeasured_list: [u8] = embed "../test/unmeasured/list.json"
+const unmeasured_id = "06647bd1165a51f8aca4248029482660"
+
+fn with_unmeasured_data(scene: fn()) {
+  paths = unmeasured_data.map(file => "data/{file.0}")
+  with_server_on(List.filled_by(paths.size, i => (paths[i][..], unmeasured_data[i].1)), scene)
+}
+
+test "a record from before wipes were measured reads just as it did, and answers its form" {
+  with_unmeasured_data(() => {
+    ann = signed_in("ann")
+    expect ann.get("/uploads/{unmeasured_id}").bytes() == unmeasured_report
+    expect ann.get("/uploads").bytes() == unmeasured_list
+    again = upload_january(five_wipes, "Tc-99m")
+    expect again.status() == 200 and again.bytes() == unmeasured_report
+    expect consistently(1m, () => scenarios.Checkpoint {}.outgoing_calls("MAIL").is_empty())
+  })
+}
+
 // This runs many times, each with a different crash, disk fault or relay fault inside `simulate`.
 test "whatever fails, an upload is recorded once with its file, and the officer is told" {
   set_time_limit(5m)

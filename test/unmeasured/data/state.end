@@ -1,0 +1,2 @@
+
+356449399 4588 7 2 2934
