@@ -119,8 +119,8 @@ fn describe_flagged(flagged: WipeResult, figures: Figures) -> Text {
   claim result.starts_with(heading(flagged))
 
   "- {flagged.surface} (wipe {flagged.id}, {flagged.nuclide}, collected {flagged.wipe.collected_at})\n"
-    + "  {figures.corrected_net.to_fixed(2)} corrected net counts, "
-    + "over a threshold of {figures.threshold.to_fixed(2)}\n\n"
+    + "  {figure_text(figures.corrected_net)} corrected net counts, "
+    + "over a threshold of {figure_text(figures.threshold)}\n\n"
 }
 
 fn describe_unpaired(unpaired: WipeResult, why: WhyUnpaired) -> Text {
@@ -129,4 +129,16 @@ fn describe_unpaired(unpaired: WipeResult, why: WhyUnpaired) -> Text {
   count = unpaired.wipe.count
   "- {unpaired.surface} (wipe {unpaired.id}, {why.name})\n"
     + "  {count.counts} counts in {count.seconds.text().without_trailing_zeros()} s\n\n"
+}
+
+// Two decimals, or like 3.69e55 from a billion up, since a late wipe's may have hundreds of digits.
+fn figure_text(figure: F64) -> Text {
+  sign = if figure <= -0.005 { "-" } else { "" }
+  if figure.abs() < 1e9 { return sign + figure.abs().to_fixed(2) }
+
+  digits = figure.abs().floor().without_exponent()
+  first_four = digits.first_bytes(4).to_int() else panic("a figure is finite")
+  rounded = (first_four + 5) / 10
+  if rounded == 1_000 { return "{sign}1.00e{digits.size}" }
+  "{sign}{rounded / 100}.{(rounded % 100).zero_pad(2)}e{digits.size - 1}"
 }

@@ -432,6 +432,16 @@ test "unpaired wipes are mailed after the flagged ones, in the file's order" {
   })
 }
 
+test "a mail writes a figure of a billion or more with an exponent, but counts in full" {
+  with_server(() => {
+    since = checkpoint()
+    rows: List<Text> = ["W1,wipe,101,60,{two_pm},B1,", "W2,wipe,4294967295,60,{two_pm},,"]
+    sent = only_mail_for(upload_january(file_with(rows), "O-15"), since)
+    expect sent.body.contains("  1.87e53 corrected net counts, over a threshold of 23.26")
+    expect sent.body.contains("  4294967295 counts in 60 s")
+  })
+}
+
 // The lines of the officer's latest mail that name a surface, up to the wipes' ids.
 fn surfaces_mailed(since: scenarios.Checkpoint) -> List<Text> {
   sent = last_as_reply(since.outgoing_calls("MAIL officer@example.com"))
