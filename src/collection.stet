@@ -1,17 +1,23 @@
 // Reads what the technician says about each wipe from the form's fields. A field such as `nuclide`
 // is for every wipe, and `nuclide.W1` takes its place for the wipe W1.
 import time
+import ./activity { ActionLevel, Amount, Area, Efficiency, Measure }
 import ./counter_file { WipeRow }
 import ./labels { Surface }
 import ./nuclides { Nuclide }
 import ./refusal { Refusal }
 
-pub data Collection { surface: Surface, nuclide: Nuclide, collected_at: Moment }
+// `measure` is none unless the form is measured.
+pub data Collection { surface: Surface, nuclide: Nuclide, collected_at: Moment, measure: Measure? }
 
 // Returns a collection for each wipe, in the same order.
 pub fn read_all(sent: [(Text, Text)], wipes: [WipeRow]) -> List<Collection> {
   claim if succeeds {
     result.size == wipes.size and every i, wipe in wipes { result[i].is_as_sent(sent, wipe.id) }
+  }
+
+  claim if succeeds {
+    every collected in result { (collected.measure is not none) == is_measured(sent) }
   }
 
   claim if succeeds {
@@ -26,7 +32,8 @@ pub fn read_all(sent: [(Text, Text)], wipes: [WipeRow]) -> List<Collection> {
   }
 
   fields = Fields.read(sent, Set.of(wipes.map(wipe => Text(wipe.id))))
-  wipes.map(wipe => fields.collection_of(wipe.id))
+  shared = if fields.is_measured() { fields.amounts("") } else { none }
+  wipes.map(wipe => fields.collection_of(wipe.id, shared))
 }
 
 // Whether this is what the technician said about the wipe `id`.
@@ -37,6 +44,32 @@ spec fn Collection.is_as_sent(self, sent: [(Text, Text)], id: Str) -> Bool {
     and identical(@nuclide, nuclide)
     and (filled_in(sent, "collected_at.{id}") else filled_in(sent, "collected_at")) is some(text)
     and time.parse(text) == @collected_at
+    and if @measure is some(measure) { is_measure_sent(measure, sent, id, nuclide) }
+}
+
+spec fn is_measure_sent(measure: Measure, sent: [(Text, Text)], id: Str, nuclide: Nuclide) -> Bool {
+  area = filled_in(sent, "area_cm2.{id}") else filled_in(sent, "area_cm2")
+  spells(sent_for_nuclide(sent, "efficiency", id, nuclide), measure.efficiency)
+    and spells(sent_for_nuclide(sent, "action_level", id, nuclide), measure.action_level)
+    and if area is none { measure.area == 100 } else { spells(area, measure.area) }
+}
+
+spec fn spells(value: Text?, amount: Amount) -> Bool {
+  value is some(text) and Amount.read(text) == amount
+}
+
+// The wipe's own field, or else the shared one if the wipe has the shared nuclide.
+spec fn sent_for_nuclide(sent: [(Text, Text)], name: Str, id: Str, nuclide: Nuclide) -> Text? {
+  if filled_in(sent, "{name}.{id}") is some(own) { return own }
+  shared = try nuclides.find(try filled_in(sent, "nuclide"))
+  if shared.symbol == nuclide.symbol { filled_in(sent, name) } else { none }
+}
+
+spec fn is_measured(sent: [(Text, Text)]) -> Bool {
+  any name: Text {
+    filled_in(sent, name) is not none
+      and name.cut('.').0 is "efficiency" | "area_cm2" | "action_level"
+  }
 }
 
 // The value of the field with this name, unless it's blank.
@@ -54,10 +87,17 @@ spec fn has_unique_names(sent: [(Text, Text)]) -> Bool {
 
 // Whether a field with this name is read for the wipe `id`.
 spec fn is_own_field(name: Str, id: Str) -> Bool {
-  name == "nuclide.{id}" or name == "collected_at.{id}" or name == "surface.{id}"
+  name == "nuclide.{id}"
+    or name == "collected_at.{id}"
+    or name == "surface.{id}"
+    or name == "efficiency.{id}"
+    or name == "area_cm2.{id}"
+    or name == "action_level.{id}"
 }
 
-spec fn is_shared_field(name: Str) -> Bool { name == "nuclide" or name == "collected_at" }
+spec fn is_shared_field(name: Str) -> Bool {
+  name is "nuclide" | "collected_at" | "efficiency" | "area_cm2" | "action_level"
+}
 
 type Fields { values: Map<Text, Text> }
 
@@ -86,8 +126,9 @@ fn Fields.read(sent: [(Text, Text)], wipe_ids: Set<Text>) -> Fields {
     }
 
     match name.cut('.') {
-      ("nuclide" | "collected_at", none) => {}
-      ("nuclide" | "collected_at" | "surface", some(id)) => {
+      ("nuclide" | "collected_at" | "efficiency" | "area_cm2" | "action_level", none) => {}
+      ("nuclide" | "collected_at" | "surface", some(id))
+          | ("efficiency" | "area_cm2" | "action_level", some(id)) => {
         if not wipe_ids.has(id) { fail bad_field(name, "names no wipe in the file") }
         prove is_own_field(name, id)
       }
@@ -107,17 +148,25 @@ spec fn fits(name: Str, wipe_ids: Set<Text>) -> Bool {
   is_shared_field(name) or any id: Text { wipe_ids.has(id) and is_own_field(name, id) }
 }
 
-fn Fields.collection_of(self, id: Str) -> Collection {
+// `shared` is the amounts that were sent for every wipe, or none if the form isn't measured.
+fn Fields.collection_of(self, id: Str, shared: Amounts?) -> Collection {
   (nuclide_field, symbol) = @required("nuclide", id)
   (time_field, timestamp) = @required("collected_at", id)
-  Collection {
+  var collected = Collection {
     surface: Surface.of(@values.get("surface.{id}") else id)
       else fail bad_field("surface.{id}", "must be at most 200 bytes, on one line"),
     nuclide: nuclides.find(symbol)
       else fail bad_field(nuclide_field, "isn't a nuclide that /nuclides lists"),
     collected_at: time.parse(timestamp)
       else fail bad_field(time_field, "must be a time with its offset, as in 2027-03-01T08:00:00Z"),
+    measure: none,
   }
+
+  if shared is some(amounts) {
+    collected.measure = @measure_of(id, collected.nuclide, amounts)
+  }
+
+  collected
 }
 
 // The name and value of the wipe's own field, or else of the one for every wipe.
@@ -125,6 +174,60 @@ fn Fields.required(self, name: Str, id: Str) -> (Text, Text) {
   own_name = "{name}.{id}"
   if @values.get(own_name) is some(value) { return (own_name, value) }
   (name, @values.get(name) else fail bad_field(name, "is needed for the wipe {id}"))
+}
+
+fn Fields.is_measured(self) -> Bool {
+  @values.any((name, _) => name.cut('.').0 is "efficiency" | "area_cm2" | "action_level")
+}
+
+const default_area: Area = 100
+
+fn Fields.measure_of(self, id: Str, nuclide: Nuclide, shared: Amounts) -> Measure {
+  var amounts = @amounts(".{id}")
+
+  // Another nuclide's efficiency or action level could pass a surface that's contaminated.
+  if @values.get("nuclide") is some(symbol) and nuclides.find(symbol)?.symbol == nuclide.symbol {
+    amounts.efficiency = amounts.efficiency else shared.efficiency
+    amounts.action_level = amounts.action_level else shared.action_level
+  }
+
+  Measure {
+    efficiency: amounts.efficiency else fail missing_amount("efficiency", id, nuclide),
+    area: amounts.area else shared.area else default_area,
+    action_level: amounts.action_level else fail missing_amount("action_level", id, nuclide),
+  }
+}
+
+fn missing_amount(name: Str, id: Str, nuclide: Nuclide) -> Refusal {
+  bad_field(name, "is needed for the wipe {id}, and has to be for its nuclide, {nuclide.symbol}")
+}
+
+type Amounts { efficiency: Efficiency?, area: Area?, action_level: ActionLevel? }
+
+// Reads the three fields whose names end in `suffix`, which is empty for the shared ones.
+fn Fields.amounts(self, suffix: Str) -> Amounts {
+  Amounts {
+    efficiency: @amount("efficiency{suffix}", it => Efficiency.of(it), "from 0.0001 to 1"),
+    area: @amount("area_cm2{suffix}", it => Area.of(it), "from 1 to 10000"),
+    action_level: @amount(
+      "action_level{suffix}",
+      it => ActionLevel.of(it),
+      "above 0 and at most 100000000",
+    ),
+  }
+}
+
+fn Fields.amount<T>(self, name: Str, in_range: fn(Amount) -> T?, range: Str) -> T? {
+  text = try @values.get(name)
+  if read_plain(text) is some(amount) and in_range(amount) is some(checked) { return checked }
+  fail bad_field(name, "must be a plain decimal of at most six places, {range}")
+}
+
+// `Amount.read` alone would also take a sign, an exponent, or zeros past the sixth place.
+fn read_plain(text: Str) -> Amount? {
+  places = text.cut('.').1 else ""
+  if places.size > 6 or not text.bytes.all(byte => byte.is_digit() or byte == '.') { return none }
+  Amount.read(text)
 }
 
 fn bad_field(name: Str, problem: Str) -> Refusal {

@@ -77,3 +77,112 @@ test "a surface can't break a line of the officer's mail, or hide text in it" {
   expect why_refused(["nuclide=H-3", "collected_at={eight}", "surface.W1=Sink{char}Floor"])
     .starts_with("surface.W1 must be")
 }
+
+// Reads these fields beside a shared nuclide of Tc-99m and a time.
+fn with_technetium(lines: [Text]) -> List<Text> {
+  lines + ["nuclide=Tc-99m", "collected_at={eight}"]
+}
+
+// Each wipe's efficiency, area and action level.
+fn measures(lines: [Text]) -> List<Text> {
+  read(lines).map(collected => {
+    measure = collected.measure else return "unmeasured"
+    amounts: List<Amount> = [measure.efficiency, measure.area, measure.action_level]
+    amounts.map(amount => Text(amount.text().without_trailing_zeros())).join(" ")
+  })
+}
+
+test "a wipe's own efficiency, area or action level takes the place of the shared one" {
+  shared = with_technetium(["efficiency=0.25", "action_level=2000"])
+  expect measures(shared) == ["0.25 100 2000", "0.25 100 2000"]
+  expect measures(shared + ["area_cm2=300", "area_cm2.W1=50", "efficiency.W.2=0.1"])
+    == ["0.25 50 2000", "0.1 300 2000"]
+  expect measures(shared + ["action_level.W1=200", "efficiency.W1= "])
+    == ["0.25 100 200", "0.25 100 2000"]
+}
+
+test "a form is measured if any of those fields is filled in" {
+  expect measures(with_technetium(["efficiency=", "area_cm2= ", "action_level.W1=\u{a0}"]))
+    == ["unmeasured", "unmeasured"]
+  (field, missing) = each(
+    ("area_cm2=100", "efficiency is needed for the wipe W1,"),
+    ("area_cm2.W.2=100", "efficiency is needed for the wipe W1,"),
+    ("action_level=5", "efficiency is needed for the wipe W1,"),
+    ("action_level.W.2=5", "efficiency is needed for the wipe W1,"),
+    ("efficiency=1", "action_level is needed for the wipe W1,"),
+    ("efficiency.W1=1", "action_level is needed for the wipe W1,"),
+  )
+  expect why_refused(with_technetium([field])).starts_with(missing)
+}
+
+test "the shared efficiency and action level serve only the shared nuclide, and the area any" {
+  shared = with_technetium(["efficiency=0.25", "action_level=2000", "area_cm2=300"])
+  expect measures(shared + ["nuclide.W1=tc-99M"])[0] == "0.25 300 2000"
+
+  other = shared + ["nuclide.W.2=I-131"]
+  expect why_refused(other)
+    == "efficiency is needed for the wipe W.2, and has to be for its nuclide, I-131"
+  expect why_refused(other + ["efficiency.W.2=0.2"]).starts_with("action_level is needed")
+  expect measures(other + ["efficiency.W.2=0.2", "action_level.W.2=200"])[1] == "0.2 300 200"
+}
+
+test "they serve no wipe if the shared nuclide is missing or isn't listed" {
+  own: List<Text> = ["nuclide.W1=H-3", "nuclide.W.2=H-3", "collected_at={eight}"]
+  expect why_refused(own + ["nuclide={each("", "Xx-1")}", "efficiency=1", "action_level=5"])
+    .starts_with("efficiency is needed for the wipe W1,")
+}
+
+test "an amount may be at either end of its range, and needn't have digits on both sides" {
+  (efficiency, area, level, read_as) = each(
+    ("0.0001", "1", "0.000001", "0.0001 1 0.000001"),
+    ("1.000000", "10000", "100000000", "1 10000 100000000"),
+    (".25", "100.", " 0020 ", "0.25 100 20"),
+  )
+  fields = with_technetium(["efficiency={efficiency}", "area_cm2={area}", "action_level={level}"])
+  expect measures(fields)[0] == read_as
+}
+
+test "an amount that's out of range or isn't plain is refused by its name, even if it's unused" {
+  (name, value) = if each(true, false) {
+    each(
+      ("efficiency", "0.000099"),
+      ("efficiency", "1.000001"),
+      ("area_cm2", "0.999999"),
+      ("area_cm2", "10000.000001"),
+      ("action_level", "0"),
+      ("action_level", "100000000.000001"),
+    )
+  } else {
+    (
+      each("efficiency", "area_cm2", "action_level"),
+      each(
+        "+1",
+        "-1",
+        "1e0",
+        "1.0000000",
+        "1,0",
+        "1 0",
+        "1.0.0",
+        ".",
+        "NaN",
+        "１",
+        "99999999999999999999",
+      ),
+    )
+  }
+
+  var own = with_technetium([])
+  for id in ["W1", "W.2"] {
+    own.extend(["efficiency.{id}=1", "area_cm2.{id}=1", "action_level.{id}=1"])
+  }
+
+  expect why_refused(own + ["{name}={value}"]).starts_with("{name} must be a plain decimal")
+  expect why_refused(with_technetium(["{name}.W1={value}"]))
+    .starts_with("{name}.W1 must be a plain")
+}
+
+test "an amount is refused if it's sent twice, or for a row that isn't a wipe" {
+  name = each("efficiency", "area_cm2", "action_level")
+  expect why_refused(with_technetium(["{name}=1", "{name}=1"])) == "{name} was sent twice"
+  expect why_refused(with_technetium(["{name}.B1=1"])) == "{name}.B1 names no wipe in the file"
+}
