@@ -641,6 +641,149 @@ fn file_counting(counts: [Int]) -> Text {
 
 const five_wipes = file_counting([115, 350, 349, 90]) + "W5,wipe,100,60,{two_pm},\n"
 
+// Uploads Tc-99m wipes at an efficiency of 0.25 and an action level of 2000, unless `changes`, such
+// as "nuclide=F-18", say otherwise.
+fn upload_measured(file: Str, changes: [Text] = []) -> Reply {
+  usual: List<Text> = [
+    "nuclide=Tc-99m", "collected_at=2027-01-05T08:00:00Z", "efficiency=0.25", "action_level=2000",
+  ]
+  var fields = Map<Text, Text>()
+  for line in usual + changes {
+    (name, value) = line.cut('=')
+    fields[name] = value else panic("a field has a value")
+  }
+
+  var parts: List<multipart.Part> = [:file("file", "run.csv", "text/csv", file)]
+  for name, value in fields { parts.push(:field(name, value)) }
+  send_form(signed_in("ann"), parts)
+}
+
+// A paired wipe's status, finding, activity and MDA.
+fn judged(report: Reply, n: Int) -> Text {
+  words = ["status", "finding"].map(name => report.text_at("wipes.{n}.{name}"))
+  figures = ["dpm_per_100cm2", "mda_dpm_per_100cm2"].map(name => figure(report, "wipes.{n}.{name}"))
+  "{words.join(" ")} {figures.join(" ")}"
+}
+
+fn finding_totals(reply: Reply, prefix: Str = "") -> List<Int> {
+  List.filled_by(3, i => reply.int_at(prefix + ["over", "within", "inconclusive"][i]))
+}
+
+test "a measured report gives each paired wipe an activity and a finding, which stay on record" {
+  with_server(() => {
+    (ann, report) = (signed_in("ann"), upload_measured(five_wipes))
+    expect [0, 1, 2, 3].map(n => judged(report, n)) == [
+      "flagged within 120.02 393.96",
+      "flagged over 2000.31 393.96",
+      "flagged within 1992.31 393.96",
+      "cleared within -40.00 393.96",
+    ]
+    expect figure(report, "wipes.1.bq_per_cm2", places: 6) == "0.333385"
+    expect statuses(report)[4] == "unpaired"
+      and report.json_at("wipes.4")
+        .ends_with(`,"efficiency":0.250000,"area_cm2":100.000000,"action_level":2000.000000}`)
+    expect finding_totals(report) == [1, 3, 0]
+    expect finding_totals(ann.get("/uploads"), "uploads.0.") == [1, 3, 0]
+
+    expect becomes_true(10s, () => mail_status(report) == "sent")
+    kept = ann.get("/uploads/{report.text_at("id")}")
+    power_loss()
+    start([])
+    expect ann.get("/uploads/{report.text_at("id")}").body == kept.body
+    expect record_in(kept) == record_in(report)
+  })
+}
+
+const late_fluorine: List<Text> = ["nuclide=F-18", "collected_at=2027-01-04T20:00:00Z"]
+
+test "a late wipe is inconclusive, flagged or not, unless its count was over the threshold" {
+  with_server(() => {
+    report = upload_measured(file_counting([100, 123, 124]), late_fluorine)
+    expect [0, 1, 2].map(n => judged(report, n)) == [
+      "cleared inconclusive 0.00 180920.41",
+      "flagged inconclusive 84511.98 180920.41",
+      "flagged over 88186.42 180920.41",
+    ]
+    expect finding_totals(report) == [1, 0, 2]
+  })
+}
+
+test "an activity allows for the counting times and the area" {
+  with_server(() => {
+    file = file_counting([400]).replace("100,60", "500,600").replace("400,60", "400,120")
+    report = upload_measured(file, ["area_cm2.W1=300"])
+    expect figure(report, "wipes.0.net_counts") == "300.00"
+    expect judged(report, 0) == "flagged within 400.45 51.72"
+  })
+}
+
+fn expect_bad_field(reply: Reply, message: Str) {
+  expect reply.status() == 422 and reply.text_at("error") == "bad_field"
+  expect reply.text_at("message").starts_with(message)
+  expect stored_rows("uploads").is_empty()
+}
+
+test "a wipe of another nuclide needs its own efficiency and action level" {
+  with_server(() => {
+    file = file_counting([130])
+    var own: List<Text> = ["nuclide.W1=I-131"]
+    expect_bad_field(upload_measured(file, own), "efficiency is needed for the wipe W1")
+    own.push("efficiency.W1=0.2")
+    expect_bad_field(upload_measured(file, own), "action_level is needed for the wipe W1")
+    own.push("action_level.W1=200")
+    expect judged(upload_measured(file, own), 0) == "flagged inconclusive 153.28 251.57"
+    expect judged(upload_measured(file_counting([160]), own), 0) == "flagged over 306.56 251.57"
+    expect judged(upload_measured(file, ["nuclide.W1=Tc-99m"]), 0) == "flagged within 240.04 393.96"
+  })
+}
+
+test "a bad or missing amount refuses the upload" {
+  with_server(() => {
+    file = file_counting([130])
+    for value in ["25", "0", "25%", "2.5e-1", "0.2500001"] {
+      expect_bad_field(upload_measured(file, ["efficiency={value}"]), "efficiency must be")
+    }
+
+    expect_bad_field(upload_measured(file, ["area_cm2=0.5"]), "area_cm2 must be")
+    expect_bad_field(upload_measured(file, ["action_level=0"]), "action_level must be")
+    unused = upload_measured(file, ["efficiency=25", "efficiency.W1=0.25"])
+    expect_bad_field(unused, "efficiency must be")
+    only_area = upload_january(file, "Tc-99m", fields: [:field("area_cm2", "100")])
+    expect_bad_field(only_area, "efficiency is needed for the wipe W1")
+  })
+}
+
+test "a form whose amounts are all blank is unmeasured, and its report has no new keys" {
+  with_server(() => {
+    report = upload_measured(five_wipes, ["efficiency=", "area_cm2=", "action_level="])
+    expect report.body.contains(`"unpaired":1,"mail":`)
+    expect unmeasured_report.ends_with(`"wipes":` + report.json_at("wipes") + "}")
+  })
+}
+
+test "a form is a repeat only if each wipe gets the same amounts, by value" {
+  with_server(() => {
+    since = checkpoint()
+    first = upload_measured(five_wipes)
+    same: List<List<Text>> = [["efficiency=0.250", "area_cm2=100"], ["action_level.W5=2000.0"]]
+    for changes in same {
+      again = upload_measured(five_wipes, changes)
+      expect again.status() == 200 and record_in(again) == record_in(first)
+    }
+
+    wait(1m)
+    expect since.outgoing_calls("MAIL").size == 1
+
+    raised = upload_measured(five_wipes, ["action_level=2500"])
+    expect raised.status() == 201 and raised.text_at("wipes.1.finding") == "within"
+    for name in ["efficiency", "area_cm2", "action_level"] {
+      expect upload_measured(five_wipes, ["{name}.W5=1"]).status() == 201
+    }
+
+    expect upload_january(five_wipes, "Tc-99m").status() == 201
+  })
+}
+
 // The data folder of the program as it was before it measured activity, and what it answered. It
 // has one upload, of `five_wipes`, whose mail was sent.
 const unmeasured_data = embed "../test/unmeasured/data/"
@@ -661,6 +804,21 @@ test "a record from before wipes were measured reads just as it did, and answers
     again = upload_january(five_wipes, "Tc-99m")
     expect again.status() == 200 and again.bytes() == unmeasured_report
     expect consistently(1m, () => scenarios.Checkpoint {}.outgoing_calls("MAIL").is_empty())
+  })
+}
+
+test "a measured form of that record's file is a new record, with the same results in counts" {
+  with_unmeasured_data(() => {
+    since = checkpoint()
+    (earlier, saved) =
+      (signed_in("ann").get("/uploads/{unmeasured_id}"), upload_measured(five_wipes))
+    for n in 0..5 {
+      expect saved.json_at("wipes.{n}")
+        .starts_with(earlier.json_at("wipes.{n}").trim_suffix("}") + ",")
+    }
+
+    expect only_mail_for(saved, since).contains(saved.text_at("id"))
+    expect signed_in("ann").get("/uploads/{unmeasured_id}").bytes() == unmeasured_report
   })
 }
 

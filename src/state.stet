@@ -17,6 +17,8 @@ pub data Upload {
   mails_unpaired: Bool = false,
 }
 
+pub fn Upload.is_measured(self) -> Bool { @wipes.any(wipe => wipe.measure is not none) }
+
 pub fn Upload.needs_alert(self) -> Bool {
   @wipes.any(wipe => wipe.is_flagged() or (@mails_unpaired and wipe.is_unpaired()))
 }
@@ -84,6 +86,14 @@ pub State is saved_state.Stored {
 
     has_sound_results = tx.keeps_rule("an upload has wipes, which deserve their outcomes", is_sound)
     proved require has_sound_results
+
+    is_uniform = uploads.all_changes(before.uploads, (_, _, saved) => {
+      upload = saved else return true
+      not upload.is_measured() or upload.wipes.all(wipe => wipe.measure is not none)
+    })
+
+    is_all_measured = tx.keeps_rule("every wipe of a measured upload is measured", is_uniform)
+    proved require is_all_measured
 
     // This isn't proved, since the clock may be set back after a route has read it.
     is_timely = uploads.all_changes(before.uploads, (_, _, saved) => {

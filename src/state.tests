@@ -1,6 +1,7 @@
 // These tests break each rule in `State.rules` on purpose. The routes never do, so nothing else
 // would notice if a rule were weakened.
 import server/attachments { fake_file }
+import ./activity { Activity, Measure }
 import ./collection
 import ./counter_file
 import ./decision { Figures, Wipe }
@@ -8,14 +9,15 @@ import ./decision { Figures, Wipe }
 const now = Moment.from_seconds(1_803_891_600)  // 2027-03-01T09:00:00Z
 
 // An upload of one wipe, which is flagged if it has any counts.
-fn upload_of(contents: Str, counts: Int = 0) -> Upload {
+fn upload_of(contents: Str, counts: Int = 0, fields: [(Text, Text)] = []) -> Upload {
   at = "2027-03-01T08:00:00Z"
   file = counter_file.parse("""
     id,kind,counts,seconds,counted_at,background
     B1,background,0,60,{at},
     W1,wipe,{counts},60,{at},B1
     """)
-  collections = collection.read_all([("nuclide", "F-18"), ("collected_at", at)], file.wipes)
+  collections =
+    collection.read_all(fields + [("nuclide", "F-18"), ("collected_at", at)], file.wipes)
   Upload {
     uploaded_by: "ann",
     uploaded_at: Moment.epoch(),
@@ -24,6 +26,11 @@ fn upload_of(contents: Str, counts: Int = 0) -> Upload {
     wipes: survey.assess(file, collections, now),
     mails_unpaired: true,
   }
+}
+
+// A count is about 1 dpm per 100 cm², and the MDA is 2.72.
+fn measured_upload(counts: Int, action_level: Str) -> Upload {
+  upload_of("b", counts, [("efficiency", "1"), ("action_level", action_level)])
 }
 
 fn unpaired_upload() -> Upload {
@@ -100,6 +107,44 @@ test "a result that its wipe doesn't deserve isn't saved" {
     == "an upload has wipes, which deserve their outcomes"
 }
 
+test "an activity or a finding that its wipe doesn't deserve isn't saved" {
+  (hot, clean) = (measured_upload(50, "10").wipes[0], measured_upload(0, "10").wipes[0])
+  unsure = measured_upload(0, "2").wipes[0]
+  measure = hot.measure else panic("that wipe is measured")
+  found = hot.activity else panic("that wipe is paired")
+  alone = WipeResult { ..unpaired_upload().wipes[0], measure }
+  expect is_allowed((state, tx) => add(edit state, edit tx, Upload {
+    ..upload_of("b"),
+    wipes: [hot, clean, unsure, alone],
+  }))
+
+  wrong = each(
+    WipeResult { ..hot, activity: Activity { ..found, finding: :within } },
+    WipeResult { ..hot, activity: Activity { ..found, finding: :inconclusive } },
+    WipeResult { ..hot, activity: Activity { ..found, dpm: 60.0, bq_per_cm2: 0.01 } },
+    WipeResult { ..hot, activity: Activity { ..found, bq_per_cm2: 0.01 } },
+    WipeResult { ..hot, activity: Activity { ..found, mda: 2.71 } },
+    WipeResult { ..hot, activity: none },
+    WipeResult { ..hot, measure: none },
+    WipeResult { ..hot, measure: Measure { ..measure, efficiency: 0.5 } },
+    WipeResult { ..hot, measure: Measure { ..measure, area: 50 } },
+    WipeResult { ..hot, measure: Measure { ..measure, action_level: 60 } },
+    WipeResult { ..unsure, activity: clean.activity },
+    WipeResult { ..clean, activity: unsure.activity },
+    WipeResult { ..alone, activity: clean.activity },
+  )
+  upload = Upload { ..upload_of("b"), wipes: [wrong] }
+  expect rule_broken_by((state, tx) => add(edit state, edit tx, upload))
+    == "an upload has wipes, which deserve their outcomes"
+}
+
+test "every wipe of a measured upload is measured" {
+  (measured, plain) = (measured_upload(0, "10").wipes, upload_of("b").wipes)
+  upload = Upload { ..upload_of("b"), wipes: each(measured + plain, plain + measured) }
+  expect rule_broken_by((state, tx) => add(edit state, edit tx, upload))
+    == "every wipe of a measured upload is measured"
+}
+
 test "no wipe is counted over 24 hours after it's saved" {
   var upload = unpaired_upload()
   upload.wipes[0].wipe.counted_at = now + 24h
@@ -166,10 +211,11 @@ test "a form is found by its file and fields, whatever its results were" {
 
   var again = upload_of("a", 50)
   expect state.find_same(again) is some(("first", _))
-  match each(0..4) {
+  match each(0..5) {
     0 => again.file = fake_file("b")
     1 => again.wipes[0].surface = "Sink"
     2 => again.wipes[0].nuclide = "H-3"
+    3 => again.wipes[0].measure = Measure { efficiency: 1, area: 100, action_level: 10 }
     else => again.wipes[0].wipe.collected_at -= 1us
   }
 

@@ -1,4 +1,5 @@
 // Decides every wipe in a counter file.
+import ./activity { Activity, Measure }
 import ./collection { Collection }
 import ./counter_file { CounterFile, WipeRow }
 import ./decay
@@ -15,13 +16,19 @@ pub data WipeResult {
   background_id: Text?,
   wipe: Wipe,
   outcome: Outcome,
+
+  // Every wipe of a measured form has a measure, and the paired ones have an activity too.
+  measure: Measure? = none,
+  activity: Activity? = none,
 }
 
 pub fn WipeResult.is_flagged(self) -> Bool { @outcome is :flagged(_) }
 pub fn WipeResult.is_unpaired(self) -> Bool { @outcome is :unpaired(_) }
 
 // What the form said about this wipe, beside the file.
-pub fn WipeResult.fields(self) -> (Text, Text, Moment) { (@surface, @nuclide, @wipe.collected_at) }
+pub fn WipeResult.fields(self) -> (Text, Text, Moment, Measure?) {
+  (@surface, @nuclide, @wipe.collected_at, @measure)
+}
 
 // Whether this result follows from what it records, and from today's half-lives.
 pub fn WipeResult.is_sound(self) -> Bool {
@@ -30,6 +37,12 @@ pub fn WipeResult.is_sound(self) -> Bool {
       known.symbol == @nuclide and known.half_life_seconds == @wipe.half_life
     })
     and (@background_id is not none or @wipe.background is none)
+    and @deserves_activity()
+}
+
+fn WipeResult.deserves_activity(self) -> Bool {
+  measure = @measure else return @activity is none
+  measure.gives(@wipe, @outcome, @activity)
 }
 
 // `collections` has one for each of the file's wipes, in the same order. `now` is the desk's clock.
@@ -63,6 +76,8 @@ spec fn WipeResult.is_for(self, file: CounterFile, row: WipeRow, collected: Coll
     and identical(@wipe, wipe_in(file, row, collected))
     and collected.collected_at <= row.counted_at
     and @wipe.deserves(@outcome)
+    and @measure == collected.measure
+    and @deserves_activity()
 }
 
 // The wipe that a row and its fields describe.
@@ -105,13 +120,16 @@ fn assess_wipe(file: CounterFile, row: WipeRow, collected: Collection, now: Mome
     background: file.background_of(row),
   }
 
+  outcome = decision.decide(wipe) catch why { fail refusal_of(row.id, wipe, why) }
   WipeResult {
     id: row.id,
     surface: collected.surface,
     nuclide: collected.nuclide.symbol,
     background_id: row.background,
     wipe,
-    outcome: decision.decide(wipe) catch why { fail refusal_of(row.id, wipe, why) },
+    outcome,
+    measure: collected.measure,
+    activity: if collected.measure is some(measure) { measure.judge(wipe, outcome) } else { none },
   }
 }
 

@@ -86,12 +86,14 @@ spec fn same_fields(these: [WipeResult], those: [WipeResult]) -> Bool {
     one.surface == those[i].surface
       and one.nuclide == those[i].nuclide
       and one.wipe.collected_at == those[i].wipe.collected_at
+      and one.measure == those[i].measure
   }
 }
 
 // A form's results. The claim takes what's known of them into the change that saves them.
 type Assessed { wipes: List<WipeResult> }
   claim @wipes.size > 0 and every wipe in @wipes { wipe.is_sound() }
+  claim every wipe in @wipes { (wipe.measure is none) == (@wipes[0].measure is none) }
 
 fn assess(form: UploadForm, now: Moment) -> Assessed {
   claim if succeeds and counter_file.parse(form.file) returns parsed {

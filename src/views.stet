@@ -1,6 +1,7 @@
 // What clients are sent. These types are apart from the stored ones, so that either can change.
 import format { Flat }
 import json { Json }
+import ./activity { Amount, Finding }
 import ./counting { Count, Seconds }
 import ./decision { Figures, WhyUnpaired }
 import ./nuclides { Nuclide }
@@ -15,6 +16,12 @@ pub data Summary {
   flagged: Int,
   cleared: Int,
   unpaired: Int,
+
+  // Only a measured upload has these three.
+  over: Int?,
+  within: Int?,
+  inconclusive: Int?,
+
   mail: MailStatus,
   mailed_at: Moment?,
 }
@@ -48,6 +55,15 @@ pub data WipeView {
   seconds: Seconds,
   background_id: Text?,
   background: Count?,
+
+  // Each wipe of a measured upload has the first three of these, and a paired one has them all.
+  efficiency: Amount?,
+  area_cm2: Amount?,
+  action_level: Amount?,
+  dpm_per_100cm2: F64?,
+  bq_per_cm2: F64?,
+  mda_dpm_per_100cm2: F64?,
+  finding: Finding?,
 }
 
 pub fn summary(state: State, id: Str, upload: Upload) -> Summary {
@@ -66,6 +82,9 @@ pub fn summary(state: State, id: Str, upload: Upload) -> Summary {
     flagged: upload.wipes.count(wipe => wipe.outcome is :flagged(_)),
     cleared: upload.wipes.count(wipe => wipe.outcome is :cleared(_)),
     unpaired: upload.wipes.count(wipe => wipe.outcome is :unpaired(_)),
+    over: total(upload, :over),
+    within: total(upload, :within),
+    inconclusive: total(upload, :inconclusive),
     mail: if mailed_at is not none {
       :sent
     } else if upload.needs_alert() {
@@ -77,15 +96,31 @@ pub fn summary(state: State, id: Str, upload: Upload) -> Summary {
   }
 }
 
+fn total(upload: Upload, finding: Finding) -> Int? {
+  if not upload.is_measured() { return none }
+  upload.wipes.count(wipe => wipe.activity?.finding == finding)
+}
+
 // Whether this has the upload's totals, and the state of its mail.
 spec fn Summary.sums_up(self, state: State, id: Str, upload: Upload) -> Bool {
   @flagged + @cleared + @unpaired == upload.wipes.size
     and @flagged == upload.wipes.count(wipe => wipe.outcome is :flagged(_))
     and @cleared == upload.wipes.count(wipe => wipe.outcome is :cleared(_))
+    and is_total(@over, upload, :over)
+    and is_total(@within, upload, :within)
+    and is_total(@inconclusive, upload, :inconclusive)
     // Nobody is told that the officer knows, or needn't know, while a mail is still owed.
     and (@mail == :sent) == (state.mailed_at.row(id) is not none)
     and (@mail != :not_needed or @flagged == 0)
     and (@mail != :not_needed or @unpaired == 0 or not upload.mails_unpaired)
+}
+
+spec fn is_total(shown: Int?, upload: Upload, finding: Finding) -> Bool {
+  match shown {
+    some(number) => any wipe in upload.wipes { wipe.measure is not none }
+      and number == upload.wipes.count(wipe => wipe.activity?.finding == finding)
+    none => every wipe in upload.wipes { wipe.measure is none }
+  }
 }
 
 pub fn report(state: State, id: Str, upload: Upload) -> Report {
@@ -96,13 +131,16 @@ pub fn report(state: State, id: Str, upload: Upload) -> Report {
   Report { summary: Flat(summary(state, id, upload)), wipes: upload.wipes.map(wipe_view) }
 }
 
-// Whether this names the wipe and its surface, and gives the outcome that's on record.
+// Whether this names the wipe and its surface, and gives the results that are on record.
 spec fn WipeView.shows(self, saved: WipeResult) -> Bool {
-  @id == saved.id and @surface == saved.surface and match saved.outcome {
-    :flagged(figures) => @status == :flagged and @has_figures(figures)
-    :cleared(figures) => @status == :cleared and @has_figures(figures)
-    :unpaired(why) => @status == :unpaired and @reason == why and @corrected_net_counts is none
-  }
+  @id == saved.id
+    and @surface == saved.surface
+    and @has_measurements(saved)
+    and match saved.outcome {
+      :flagged(figures) => @status == :flagged and @has_figures(figures)
+      :cleared(figures) => @status == :cleared and @has_figures(figures)
+      :unpaired(why) => @status == :unpaired and @reason == why and @corrected_net_counts is none
+    }
 }
 
 spec fn WipeView.has_figures(self, figures: Figures) -> Bool {
@@ -110,6 +148,16 @@ spec fn WipeView.has_figures(self, figures: Figures) -> Bool {
     and identical(@decay_factor, some(figures.decay_factor))
     and identical(@corrected_net_counts, some(figures.corrected_net))
     and identical(@threshold, some(figures.threshold))
+}
+
+spec fn WipeView.has_measurements(self, saved: WipeResult) -> Bool {
+  @efficiency == saved.measure?.efficiency
+    and @area_cm2 == saved.measure?.area
+    and @action_level == saved.measure?.action_level
+    and identical(@dpm_per_100cm2, saved.activity?.dpm)
+    and identical(@bq_per_cm2, saved.activity?.bq_per_cm2)
+    and identical(@mda_dpm_per_100cm2, saved.activity?.mda)
+    and @finding == saved.activity?.finding
 }
 
 fn wipe_view(saved: WipeResult) -> WipeView {
@@ -141,6 +189,13 @@ fn wipe_view(saved: WipeResult) -> WipeView {
     seconds: saved.wipe.count.seconds,
     background_id: saved.background_id,
     background: saved.wipe.background,
+    efficiency: saved.measure?.efficiency,
+    area_cm2: saved.measure?.area,
+    action_level: saved.measure?.action_level,
+    dpm_per_100cm2: saved.activity?.dpm,
+    bq_per_cm2: saved.activity?.bq_per_cm2,
+    mda_dpm_per_100cm2: saved.activity?.mda,
+    finding: saved.activity?.finding,
   }
 }
 
