@@ -1,4 +1,5 @@
-// Mails the safety officer the flagged and unpaired surfaces of each upload that has any.
+// Mails the safety officer the flagged, unpaired and inconclusive surfaces of each upload that has
+// any.
 import error
 import settings
 import smtp
@@ -45,8 +46,7 @@ fn Mailer.send(self, job: jobs.Job<Text>) -> Receipt {
     sent.to.size == 1
       and sent.to[0].address == @officer
       and any saved_state.Database<State>.state(_) returned saved {
-        saved.uploads.row(job.value) is some(on_record)
-          and lists_uncleared(sent.text, on_record.wipes)
+        saved.uploads.row(job.value) is some(on_record) and lists_owed(sent.text, on_record.wipes)
       }
   }
 
@@ -72,42 +72,67 @@ fn mark_sent(edit state: State, edit tx: Tx, _upload_id: Text, receipt: Receipt)
 }
 
 fn subject(upload: Upload) -> Text {
+  var line = "Wipe tests: "
+  if upload.is_measured() {
+    over = upload.wipes.count(wipe => wipe.has_finding(:over))
+    unsure = upload.wipes.count(wipe => wipe.has_finding(:inconclusive))
+    line.add("{over.with_commas()} over the action level, {unsure.with_commas()} inconclusive; ")
+  }
+
   flagged = upload.wipes.count(wipe => wipe.is_flagged())
   unpaired = upload.wipes.count(wipe => wipe.is_unpaired())
-  "Wipe tests: {flagged.with_noun("surface", "surfaces")} flagged"
-    + if unpaired > 0 { ", {unpaired.with_commas()} unpaired" } else { "" }
+  line.add("{flagged.with_noun("surface", "surfaces")} flagged")
+  if unpaired > 0 { line.add(", {unpaired.with_commas()} unpaired") }
+  line
 }
 
-spec fn lists_uncleared(body: [u8], wipes: [WipeResult]) -> Bool {
+// The parts of a mail, in order. `flagged` is for an upload that isn't measured.
+table Section  | title: Str {
+  flagged      | "These surfaces are flagged as contaminated."
+  over         | "These surfaces are over the action level, and so are contaminated."
+  inconclusive | "These surfaces are inconclusive, so they may or may not meet the action level."
+  within       | "These surfaces are flagged, but within the action level."
+  unpaired     | "These wipes are unpaired, so their surfaces are neither flagged nor cleared."
+}
+
+// Where a wipe is listed, or none if the officer needn't hear of it.
+fn section_of(wipe: WipeResult) -> Section? {
+  claim if is_owed(wipe) { result is not none }
+
+  // A measured surface is called contaminated just when it's over its action level.
+  claim if wipe.is_sound() and wipe.measure is not none {
+    (result is some(:flagged | :over)) == (wipe.activity?.finding == :over)
+  }
+
+  match (wipe.outcome, wipe.activity?.finding) {
+    (:unpaired(_), _) => :unpaired
+    (_, some(:over)) => :over
+    (_, some(:inconclusive)) => :inconclusive
+    (:flagged(_), some(:within)) => :within
+    (:flagged(_), none) => :flagged
+    (:cleared(_), some(:within) | none) => none
+  }
+}
+
+spec fn is_owed(wipe: WipeResult) -> Bool {
+  wipe.outcome is not :cleared(_) or wipe.activity?.finding == :inconclusive
+}
+
+spec fn lists_owed(body: [u8], wipes: [WipeResult]) -> Bool {
   every wipe in wipes {
-    if wipe.outcome is not :cleared(_) { body.contains(heading(wipe)) }
+    if is_owed(wipe) { body.contains(heading(wipe)) }
   }
 }
 
 spec fn heading(wipe: WipeResult) -> List<u8> { "- " + wipe.surface + " (wipe " + wipe.id + ", " }
 
 fn text(upload_id: Str, upload: Upload) -> Text {
-  claim lists_uncleared(result, upload.wipes)
+  claim lists_owed(result, upload.wipes)
 
   var body = ""
-  if upload.wipes.any(wipe => wipe.is_flagged()) {
-    body.add("These surfaces are flagged as contaminated.\n\n")
-  }
-
-  for wipe in upload.wipes {
-    if wipe.outcome is :flagged(figures) { body.add(describe_flagged(wipe, figures)) }
-  }
-
-  if upload.wipes.any(wipe => wipe.is_unpaired()) {
-    body.add("These wipes are unpaired, so their surfaces are neither flagged nor cleared.\n\n")
-  }
-
-  for done, wipe in upload.wipes {
-    invariant every i, other in upload.wipes {
-      if other.is_flagged() or (i < done and other.is_unpaired()) { body.contains(heading(other)) }
-    }
-
-    if wipe.outcome is :unpaired(why) { body.add(describe_unpaired(wipe, why)) }
+  for section in Section.all {
+    entries = entries_in(section, upload.wipes)
+    if not entries.is_empty() { body.add("{section.title}\n\n{entries}") }
   }
 
   body.add("Uploaded by {upload.uploaded_by} at {upload.uploaded_at}.\n")
@@ -115,12 +140,44 @@ fn text(upload_id: Str, upload: Upload) -> Text {
   body
 }
 
-fn describe_flagged(flagged: WipeResult, figures: Figures) -> Text {
-  claim result.starts_with(heading(flagged))
+fn entries_in(section: Section, wipes: [WipeResult]) -> Text {
+  claim every wipe in wipes {
+    if section_of(wipe) == section { result.contains(heading(wipe)) }
+  }
 
-  "- {flagged.surface} (wipe {flagged.id}, {flagged.nuclide}, collected {flagged.wipe.collected_at})\n"
-    + "  {figure_text(figures.corrected_net)} corrected net counts, "
-    + "over a threshold of {figure_text(figures.threshold)}\n\n"
+  var entries = ""
+  for wipe in wipes {
+    if section_of(wipe) == section { entries.add(describe(wipe)) }
+  }
+
+  entries
+}
+
+fn describe(wipe: WipeResult) -> Text {
+  claim result.starts_with(heading(wipe))
+
+  match wipe.outcome {
+    :unpaired(why) => describe_unpaired(wipe, why)
+    :flagged(figures) | :cleared(figures) => describe_paired(wipe, figures)
+  }
+}
+
+fn describe_paired(paired: WipeResult, figures: Figures) -> Text {
+  claim result.starts_with(heading(paired))
+
+  "- {paired.surface} (wipe {paired.id}, {paired.nuclide}, collected {paired.wipe.collected_at})\n"
+    + "  {results_of(paired, figures)}\n\n"
+}
+
+fn results_of(paired: WipeResult, figures: Figures) -> Text {
+  if paired.measure is some(measure) and paired.activity is some(activity) {
+    status = if paired.is_flagged() { "flagged" } else { "cleared" }
+    return "{status}; activity {figure_text(activity.dpm)}, MDA {figure_text(activity.mda)}, "
+      + "action level {figure_text(F64(measure.action_level))}, all in dpm per 100 cm²"
+  }
+
+  "{figure_text(figures.corrected_net)} corrected net counts, "
+    + "over a threshold of {figure_text(figures.threshold)}"
 }
 
 fn describe_unpaired(unpaired: WipeResult, why: WhyUnpaired) -> Text {

@@ -1,5 +1,7 @@
 // The wipe test upload desk. A technician uploads a counter's output file, each wipe in it is
 // flagged, cleared or unpaired, and the safety officer is mailed those that aren't cleared.
+// If the form gives action levels, each wipe is also judged against its own, and one that's
+// inconclusive is mailed too.
 // NOTES.md lists the rules that must always hold.
 
 import settings

@@ -784,6 +784,82 @@ test "a form is a repeat only if each wipe gets the same amounts, by value" {
   })
 }
 
+test "a measured upload's mail calls only the surfaces that are over their level contaminated" {
+  with_server(() => {
+    since = checkpoint()
+    saved = upload_measured(five_wipes, ["surface.W2=Hot lab sink"])
+    sent = only_mail_for(saved, since)
+    expect sent.header("subject")
+      == "Wipe tests: 1 over the action level, 0 inconclusive; 3 surfaces flagged, 1 unpaired"
+    expect sent.body.lines().join("\n") == """
+      These surfaces are over the action level, and so are contaminated.
+
+      - Hot lab sink (wipe W2, Tc-99m, collected 2027-01-05T08:00:00.000Z)
+        flagged; activity 2000.31, MDA 393.96, action level 2000.00, all in dpm per 100 cm²
+
+      These surfaces are flagged, but within the action level.
+
+      - W1 (wipe W1, Tc-99m, collected 2027-01-05T08:00:00.000Z)
+        flagged; activity 120.02, MDA 393.96, action level 2000.00, all in dpm per 100 cm²
+
+      - W3 (wipe W3, Tc-99m, collected 2027-01-05T08:00:00.000Z)
+        flagged; activity 1992.31, MDA 393.96, action level 2000.00, all in dpm per 100 cm²
+
+      These wipes are unpaired, so their surfaces are neither flagged nor cleared.
+
+      - W5 (wipe W5, no_background)
+        100 counts in 60 s
+
+      Uploaded by ann at {saved.text_at("uploaded_at")}.
+      All of the results are at /uploads/{saved.text_at("id")}
+      """
+  })
+}
+
+test "surfaces that are flagged but all within their level are mailed too" {
+  with_server(() => {
+    since = checkpoint()
+    sent = only_mail_for(upload_measured(five_wipes, ["action_level=2500"]), since)
+    expect sent.header("subject")
+      == "Wipe tests: 0 over the action level, 0 inconclusive; 3 surfaces flagged, 1 unpaired"
+    expect not sent.body.contains("contaminated")
+  })
+}
+
+test "inconclusive wipes follow those that are over, in the file's order, flagged or not" {
+  with_server(() => {
+    since = checkpoint()
+    sent = only_mail_for(upload_measured(file_counting([100, 123, 124]), late_fluorine), since)
+    expect sent.header("subject")
+      == "Wipe tests: 1 over the action level, 2 inconclusive; 2 surfaces flagged"
+    expect surfaces_mailed(since) == ["- W3 (wipe W3", "- W1 (wipe W1", "- W2 (wipe W2"]
+  })
+}
+
+test "a cleared wipe is mailed if it's inconclusive, and not if it's within its level" {
+  with_server(() => {
+    since = checkpoint()
+    passed = upload_measured(file_counting([100]))
+    expect judged(passed, 0) == "cleared within 0.00 393.96"
+    expect passed.text_at("mail") == "not_needed"
+
+    saved = upload_measured(file_counting([100]), ["nuclide=O-15"])
+    expect statuses(saved) == ["cleared"] and saved.text_at("wipes.0.finding") == "inconclusive"
+    sent = only_mail_for(saved, since)
+    expect sent.header("subject")
+      == "Wipe tests: 0 over the action level, 1 inconclusive; 0 surfaces flagged"
+    expect sent.body.lines().join("\n") == """
+      These surfaces are inconclusive, so they may or may not meet the action level.
+
+      - W1 (wipe W1, O-15, collected 2027-01-05T08:00:00.000Z)
+        cleared; activity 0.00, MDA 3.69e55, action level 2000.00, all in dpm per 100 cm²
+
+      Uploaded by ann at {saved.text_at("uploaded_at")}.
+      All of the results are at /uploads/{saved.text_at("id")}
+      """
+  })
+}
+
 // The data folder of the program as it was before it measured activity, and what it answered. It
 // has one upload, of `five_wipes`, whose mail was sent.
 const unmeasured_data = embed "../test/unmeasured/data/"

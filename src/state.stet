@@ -20,7 +20,9 @@ pub data Upload {
 pub fn Upload.is_measured(self) -> Bool { @wipes.any(wipe => wipe.measure is not none) }
 
 pub fn Upload.needs_alert(self) -> Bool {
-  @wipes.any(wipe => wipe.is_flagged() or (@mails_unpaired and wipe.is_unpaired()))
+  @wipes.any(wipe => {
+    wipe.is_flagged() or wipe.has_finding(:inconclusive) or (@mails_unpaired and wipe.is_unpaired())
+  })
 }
 
 // The mails that the safety officer is still owed. A job's owner and value are both an upload's id.
@@ -105,10 +107,13 @@ pub State is saved_state.Stored {
 
     is_owed = uploads.all_changes(before.uploads, (_, _, saved) => {
       upload = saved else return true
-      upload.needs_alert() == not upload.wipes.all(wipe => wipe.outcome is :cleared(_))
+      upload.needs_alert() == not upload.wipes.all(wipe => {
+        wipe.outcome is :cleared(_) and wipe.activity?.finding != :inconclusive
+      })
     })
 
-    officer_is_told = tx.keeps_rule("a new upload needs an alert unless it's all cleared", is_owed)
+    officer_is_told =
+      tx.keeps_rule("a new upload needs an alert unless it's all conclusively cleared", is_owed)
     proved require officer_is_told
 
     is_queued = uploads.all_changes(before.uploads, (id, _, saved) => {

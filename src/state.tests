@@ -161,9 +161,15 @@ test "an upload with no wipes isn't saved" {
   }))
 }
 
-test "an upload is saved with an alert just when it has a flagged or unpaired wipe" {
-  (upload, is_owed) =
-    each((upload_of("b", 50), true), (unpaired_upload(), true), (upload_of("b"), false))
+test "an upload is saved with an alert just when it has a flagged, unpaired or inconclusive wipe" {
+  (upload, is_owed) = each(
+    (upload_of("b", 50), true),
+    (unpaired_upload(), true),
+    (upload_of("b"), false),
+    (measured_upload(50, "100"), true),
+    (measured_upload(0, "2"), true),
+    (measured_upload(0, "10"), false),
+  )
   has_alert = each(true, false)
   allowed = is_allowed((state, tx) => {
     state.uploads.insert("second", upload)
@@ -176,7 +182,7 @@ test "an upload is saved with an alert just when it has a flagged or unpaired wi
 test "a new upload can't pass for an old one, whose unpaired wipes needed no mail" {
   upload = Upload { ..unpaired_upload(), mails_unpaired: false }
   expect rule_broken_by((state, tx) => add(edit state, edit tx, upload))
-    == "a new upload needs an alert unless it's all cleared"
+    == "a new upload needs an alert unless it's all conclusively cleared"
 }
 
 test "an upload has one alert, which is about that upload" {

@@ -1,5 +1,5 @@
 // Decides every wipe in a counter file.
-import ./activity { Activity, Measure }
+import ./activity { Activity, Finding, Measure }
 import ./collection { Collection }
 import ./counter_file { CounterFile, WipeRow }
 import ./decay
@@ -24,6 +24,7 @@ pub data WipeResult {
 
 pub fn WipeResult.is_flagged(self) -> Bool { @outcome is :flagged(_) }
 pub fn WipeResult.is_unpaired(self) -> Bool { @outcome is :unpaired(_) }
+pub fn WipeResult.has_finding(self, finding: Finding) -> Bool { @activity?.finding == finding }
 
 // What the form said about this wipe, beside the file.
 pub fn WipeResult.fields(self) -> (Text, Text, Moment, Measure?) {

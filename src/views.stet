@@ -98,7 +98,7 @@ pub fn summary(state: State, id: Str, upload: Upload) -> Summary {
 
 fn total(upload: Upload, finding: Finding) -> Int? {
   if not upload.is_measured() { return none }
-  upload.wipes.count(wipe => wipe.activity?.finding == finding)
+  upload.wipes.count(wipe => wipe.has_finding(finding))
 }
 
 // Whether this has the upload's totals, and the state of its mail.
@@ -113,6 +113,8 @@ spec fn Summary.sums_up(self, state: State, id: Str, upload: Upload) -> Bool {
     and (@mail == :sent) == (state.mailed_at.row(id) is not none)
     and (@mail != :not_needed or @flagged == 0)
     and (@mail != :not_needed or @unpaired == 0 or not upload.mails_unpaired)
+    and (@mail != :not_needed
+      or every wipe in upload.wipes { wipe.activity?.finding != :inconclusive })
 }
 
 spec fn is_total(shown: Int?, upload: Upload, finding: Finding) -> Bool {
