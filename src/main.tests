@@ -967,6 +967,12 @@ fn Swab.surface(self, n: Int) -> Text {
   if @has_surface { "Bench {n}" } else { "W{n}" }
 }
 
+fn Swab.factor(self) -> F64 {
+  half_life = (@isotope else :technetium).half_life
+  x = 60.0 * F64(@minutes) * 2.0.ln() / half_life
+  2.0.pow(3_600.0 * F64(@counted() - @hour()) / half_life) * x / -(-x).expm1()
+}
+
 // The status, and the corrected net count and threshold.
 fn Swab.verdict(self) -> (Text, F64, F64) {
   background = @background else return ("unpaired", 0.0, 0.0)
@@ -974,10 +980,7 @@ fn Swab.verdict(self) -> (Text, F64, F64) {
   seconds = 60.0 * F64(@minutes)
   share = F64(background.counts) * seconds / F64(background.seconds)
   net = F64(@counts()) - share
-  half_life = (@isotope else :technetium).half_life
-  x = seconds * 2.0.ln() / half_life
-  factor = 2.0.pow(3_600.0 * F64(@counted() - @hour()) / half_life) * x / -(-x).expm1()
-  corrected = max(net, net * factor)
+  corrected = max(net, net * @factor())
   threshold = 1.645 * (share + share * seconds / F64(background.seconds)).sqrt()
   (if corrected > threshold { "flagged" } else { "cleared" }, corrected, threshold)
 }
@@ -1074,6 +1077,139 @@ test "what's reported, kept and mailed agrees with a plain model" (swabs: Swabs)
     expect_results(ann.get("/uploads/{reply.text_at("id")}"), swabs)
     expect ann.get("/uploads/{reply.text_at("id")}/file").body == file
     expect upload(ann, file, as_parts(fields)).status() == 200
+  })
+}
+
+// A wipe of a measured form, with any amounts of its own. The shared ones are an efficiency of
+// 0.25, an area of 200 and an action level of 150, and the shared nuclide is Tc-99m.
+data Gauged { swab: Swab, percent: Percent?, area: SmallArea?, level: Level? }
+
+type Percent = Int where 10 <= it <= 99
+type SmallArea = Int where 50 <= it <= 300
+type Level = Int where 1 <= it <= 500
+type GaugedSwabs = List<Gauged> where 1 <= it.size <= 8
+
+fn Gauged.missing(self) -> Text? {
+  if @swab.isotope is none | some(:technetium) { return none }
+  if @percent is none { return "efficiency" }
+  if @level is none { "action_level" } else { none }
+}
+
+// The finding, or "unpaired", and the activity and the MDA.
+fn Gauged.verdict(self) -> (Text, F64, F64) {
+  (status, corrected, threshold) = @swab.verdict()
+  if status == "unpaired" { return ("unpaired", 0.0, 0.0) }
+  counts_per_dpm = F64(@swab.minutes * (@percent else 25) * (@area else 200)) / 10_000.0
+  dpm = corrected / counts_per_dpm
+  mda = (2.71 + 2.0 * threshold) * @swab.factor() / counts_per_dpm
+  level = F64(@level else 150)
+  if max(dpm, mda) <= level { return ("within", dpm, mda) }
+  is_detected = corrected / @swab.factor() > threshold
+  (if dpm > level and is_detected { "over" } else { "inconclusive" }, dpm, mda)
+}
+
+fn upload_gauged(wipes: [Gauged]) -> Reply {
+  swabs = wipes.map(wipe => wipe.swab)
+  var fields = fields_of(swabs)
+  fields.extend([("efficiency", "0.25"), ("area_cm2", "200"), ("action_level", "150")])
+  for n, wipe in wipes {
+    if wipe.percent is some(percent) { fields.push(("efficiency.W{n}", "0.{percent}")) }
+    if wipe.area is some(area) { fields.push(("area_cm2.W{n}", "{area}")) }
+    if wipe.level is some(level) { fields.push(("action_level.W{n}", "{level}")) }
+  }
+
+  upload(signed_in("ann"), file_of(swabs), as_parts(fields))
+}
+
+fn expect_findings(report: Reply, wipes: [Gauged]) {
+  expect finding_totals(report)
+    == ["over", "within", "inconclusive"].map(
+      name => wipes.count(wipe => wipe.verdict().0 == name)
+    )[..]
+  for n, wipe in wipes {
+    (finding, dpm, mda) = wipe.verdict()
+    var figures: List<(Text, F64)> = [
+      ("efficiency", F64(wipe.percent else 25) / 100.0),
+      ("area_cm2", F64(wipe.area else 200)),
+      ("action_level", F64(wipe.level else 150)),
+    ]
+
+    if finding == "unpaired" {
+      expect not report.json_at("wipes.{n}").contains("finding")
+    } else {
+      expect report.text_at("wipes.{n}.finding") == finding
+      figures.extend([
+        ("dpm_per_100cm2", dpm),
+        ("bq_per_cm2", dpm / 6e3),
+        ("mda_dpm_per_100cm2", mda),
+      ])
+    }
+
+    for (name, expected) in figures {
+      found = report.json_at("wipes.{n}.{name}").to_float() else panic("a figure is a number")
+      expect (found - expected).abs() <= 1e-9 * expected.abs()
+    }
+  }
+}
+
+fn expect_measured_mail(report: Reply, wipes: [Gauged], since: scenarios.Checkpoint) {
+  var listed = List<Text>()
+  for (finding, title) in [
+    ("over", "These surfaces are over the action level"),
+    ("inconclusive", "These surfaces are inconclusive"),
+    ("within", "These surfaces are flagged"),
+    ("unpaired", "These wipes are unpaired"),
+  ] {
+    var entries = List<Text>()
+    for n, wipe in wipes {
+      if finding == "within" and wipe.swab.verdict().0 == "cleared" { continue }
+      if wipe.verdict().0 == finding { entries.push("- {wipe.swab.surface(n)} (wipe W{n}") }
+    }
+
+    if entries.size > 0 { listed.extend([Text(title)] + entries) }
+  }
+
+  expect mail_status(report) == if listed.size > 0 { "sent" } else { "not_needed" }
+  expect since.outgoing_calls("MAIL").size == min(listed.size, 1)
+  if listed.is_empty() { return }
+
+  sent = last_as_reply(since.outgoing_calls("MAIL"))
+  lines = sent.body.lines().filter(line => line.starts_with("- ") or line.starts_with("These "))
+  expect lines.map(line => Text(line.cut(',').0)) == listed
+  (over, unsure) = (report.int_at("over"), report.int_at("inconclusive"))
+  expect sent.body.count("contaminated") == min(over, 1)
+  expect sent.header("subject").starts_with(
+    "Wipe tests: {over} over the action level, {unsure} inconclusive; {report.int_at("flagged")} surf"
+  )
+}
+
+test "a measured upload agrees with the model too" (drawn: GaugedSwabs) {
+  set_time_limit(5m)
+
+  // The test above covers wipes whose times are refused.
+  var wipes = drawn.filter(wipe => wipe.swab.refusal() is none)
+  if wipes.is_empty() { return }
+  with_server(() => {
+    for n in 0..wipes.size {
+      while wipes[n].missing() is some(name) {
+        expect_bad_field(upload_gauged(wipes), "{name} is needed for the wipe W{n},")
+        if name == "efficiency" { wipes[n].percent = 40 } else { wipes[n].level = 90 }
+      }
+    }
+
+    since = checkpoint()
+    reply = upload_gauged(wipes)
+    expect reply.status() == 201
+    expect_results(reply, wipes.map(wipe => wipe.swab))
+    expect_findings(reply, wipes)
+
+    wait(5s)
+    expect_measured_mail(reply, wipes, since)
+
+    power_loss()
+    start([])
+    again = upload_gauged(wipes)
+    expect again.status() == 200 and record_in(again) == record_in(reply)
   })
 }
 
