@@ -67,3 +67,4 @@ None.
 - A file may have 1 MiB, 2,000 rows and 1,000 columns, and each token's holder may store 1 GiB in
   100,000 files. An id may have 64 bytes, a surface 200 and a file's name 255. A count is at most
   4,294,967,295, and a counting time at most 1,000,000 s, to the millisecond.
+- A form may have 6 MiB in 12,006 parts, of which its fields' names and values may take 2 MiB.

@@ -860,6 +860,22 @@ test "a cleared wipe is mailed if it's inconclusive, and not if it's within its 
   })
 }
 
+test "a file of 2,000 wipes may have all six fields for each, beside the five shared ones" {
+  set_time_limit(2m)
+  with_server(() => {
+    var file = "id,kind,counts,seconds,counted_at,background\n", fields: List<Text> = ["area_cm2=1"]
+    for n in 0..2_000 {
+      file.add("{n},wipe,100,60,{two_pm},\n")
+      fields.extend(["surface.{n}=Sink", "nuclide.{n}=H-3", "collected_at.{n}={two_pm}"])
+      fields.extend(["efficiency.{n}=0.5", "area_cm2.{n}=50", "action_level.{n}=20"])
+    }
+
+    saved = upload_measured(file, fields)
+    expect saved.status() == 201 and saved.int_at("unpaired") == 2_000
+    expect finding_totals(saved) == [0, 0, 0]
+  })
+}
+
 // The data folder of the program as it was before it measured activity, and what it answered. It
 // has one upload, of `five_wipes`, whose mail was sent.
 const unmeasured_data = embed "../test/unmeasured/data/"

@@ -1,5 +1,6 @@
-// Sends the built server the largest upload that its limits allow, with every wipe flagged, and
-// reads it back after a kill. It runs in an empty folder, with PROGRAM, PORT and URL set.
+// Sends the built server the largest uploads that its limits allow, measured and not, with every
+// wipe flagged, and reads each back after a kill. It runs in an empty folder, with PROGRAM, PORT
+// and URL set.
 import exec
 import json { Json }
 import multipart
@@ -11,8 +12,15 @@ const token = "ann-0123456789abcdef"
 const wipe_count = 1_999  // With their background, that's the most rows that a file may have.
 const file_bytes = 1 << 20
 
-data Report is Json { id: Text, flagged: Int, mail: Text, wipes: List<Wipe> }
-data Wipe is Json { id: Text, surface: Text, status: Text, corrected_net_counts: F64 }
+data Report is Json { id: Text, flagged: Int, over: Int?, mail: Text, wipes: List<Wipe> }
+
+data Wipe is Json {
+  id: Text,
+  surface: Text,
+  status: Text,
+  corrected_net_counts: F64,
+  dpm_per_100cm2: F64?,
+}
 
 // Starts the server, and waits until it says that it's ready.
 fn start() -> exec.Child {
@@ -46,14 +54,25 @@ fn largest_file() -> Text {
   file + "x".repeat(file_bytes - file.size)
 }
 
-// Each wipe has all three of its own fields, and is counted nearly 900 half-lives late.
-fn largest_form(file: Str) -> multipart.EncodedForm {
+// The longest of each amount, which the measured form sends for every wipe and for each.
+const amounts: List<(Text, Text)> = [
+  ("efficiency", "0.000100"),
+  ("area_cm2", "10000.000000"),
+  ("action_level", "100000000.000000"),
+]
+
+// Each wipe has all of its own fields, and is counted nearly 900 half-lives late.
+fn largest_form(file: Str, is_measured: Bool) -> multipart.EncodedForm {
   var fields: List<(Text, Text)> = [("nuclide", "H-3"), ("collected_at", "2026-03-01T07:00:00Z")]
+  if is_measured { fields.extend(amounts) }
   for number in 0..wipe_count {
     id = wipe_id(number)
     fields.push(("surface.{id}", number.zero_pad(200)))
     fields.push(("nuclide.{id}", "Tc-99m"))
     fields.push(("collected_at.{id}", "2025-07-19T08:00:00.000000+00:00"))
+    if is_measured {
+      fields.extend(amounts.map(((name, value)) => ("{name}.{id}", value)))
+    }
   }
 
   var parts: List<multipart.Part> = [:file("file", "n".repeat(255), "text/csv", file)]
@@ -61,14 +80,26 @@ fn largest_form(file: Str) -> multipart.EncodedForm {
   multipart.encode(parts)
 }
 
+// Some clients give every field these headers too.
+fn with_more_headers(body: [u8]) -> List<u8> {
+  headers = "Content-Type: text/plain; charset=UTF-8\r\nContent-Transfer-Encoding: 8bit"
+  body.replace("\"\r\n\r\n", "\"\r\n{headers}\r\n\r\n")
+}
+
 fn main() {
+  for is_measured in [false, true] { send_and_read_back(is_measured) }
+}
+
+fn send_and_read_back(is_measured: Bool) {
   url = settings.url("URL") else panic("URL isn't set")
   api = web.Client { site: web.site(url), auth: web.bearer_from_secret(token, url) }
   var server = start()
   file = largest_file()
-  form = largest_form(file)
-  saved = api.post("/uploads", :bytes(form.content_type, form.body)).parse_json<Report>()
+  form = largest_form(file, is_measured)
+  body = with_more_headers(form.body)
+  saved = api.post("/uploads", :bytes(form.content_type, body)).parse_json<Report>()
   if saved.flagged != wipe_count { panic("{saved.flagged} wipes were flagged") }
+  if is_measured and saved.over != wipe_count { panic("not every wipe was over its level") }
 
   _ = exec.stop(server, :kill, 0s)
   server = start()
