@@ -79,6 +79,7 @@ pub fn Measure.judge(self, wipe: Wipe, outcome: Outcome) -> Activity? {
         <= F64(@action_level)
   }
 
+  proof decision.deserved_figures(wipe, outcome)
   :flagged(figures) | :cleared(figures) = outcome else return none
   (scale, level) = (@scale(wipe.count.seconds), F64(@action_level))
   dpm = figures.corrected_net * scale
@@ -86,6 +87,9 @@ pub fn Measure.judge(self, wipe: Wipe, outcome: Outcome) -> Activity? {
   // Currie's detection limit at 95%, in net counts.
   detection_limit = 2.71 + 2.0 * figures.threshold
   mda = detection_limit * figures.decay_factor * scale
+  prove figures.threshold <= detection_limit
+  prove figures.threshold * figures.decay_factor <= detection_limit * figures.decay_factor
+  prove figures.threshold * figures.decay_factor * scale <= mda
   Activity {
     dpm,
     bq_per_cm2: dpm / dpm_per_bq_per_cm2,

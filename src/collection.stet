@@ -32,8 +32,20 @@ pub fn read_all(sent: [(Text, Text)], wipes: [WipeRow]) -> List<Collection> {
   }
 
   fields = Fields.read(sent, Set.of(wipes.map(wipe => Text(wipe.id))))
+  prove fields.is_measured() == is_measured(sent)
   shared = if fields.is_measured() { fields.amounts("") } else { none }
-  wipes.map(wipe => fields.collection_of(wipe.id, shared))
+  var collections = List<Collection>()
+  for wipe in wipes {
+    var collected = fields.collection_of(wipe.id)
+    if shared is some(amounts) {
+      collected.measure = fields.measure_of(wipe.id, collected.nuclide, amounts)
+    }
+
+    prove collected.is_as_sent(sent, wipe.id)
+    collections.push(collected)
+  }
+
+  collections
 }
 
 // Whether this is what the technician said about the wipe `id`.
@@ -101,6 +113,10 @@ spec fn is_shared_field(name: Str) -> Bool {
 
 type Fields { values: Map<Text, Text> }
 
+spec fn Fields.hold(self, sent: [(Text, Text)]) -> Bool {
+  every name: Text { @values.get(name) == filled_in(sent, name) }
+}
+
 // A field that fits no wipe is refused. If it were skipped, a slip in its name would have a wipe
 // corrected for the wrong time or nuclide, and a wipe that was never counted would go unnoticed.
 fn Fields.read(sent: [(Text, Text)], wipe_ids: Set<Text>) -> Fields {
@@ -148,11 +164,10 @@ spec fn fits(name: Str, wipe_ids: Set<Text>) -> Bool {
   is_shared_field(name) or any id: Text { wipe_ids.has(id) and is_own_field(name, id) }
 }
 
-// `shared` is the amounts that were sent for every wipe, or none if the form isn't measured.
-fn Fields.collection_of(self, id: Str, shared: Amounts?) -> Collection {
+fn Fields.collection_of(self, id: Str) -> Collection {
   (nuclide_field, symbol) = @required("nuclide", id)
   (time_field, timestamp) = @required("collected_at", id)
-  var collected = Collection {
+  Collection {
     surface: Surface.of(@values.get("surface.{id}") else id)
       else fail bad_field("surface.{id}", "must be at most 200 bytes, on one line"),
     nuclide: nuclides.find(symbol)
@@ -161,12 +176,6 @@ fn Fields.collection_of(self, id: Str, shared: Amounts?) -> Collection {
       else fail bad_field(time_field, "must be a time with its offset, as in 2027-03-01T08:00:00Z"),
     measure: none,
   }
-
-  if shared is some(amounts) {
-    collected.measure = @measure_of(id, collected.nuclide, amounts)
-  }
-
-  collected
 }
 
 // The name and value of the wipe's own field, or else of the one for every wipe.
@@ -182,7 +191,14 @@ fn Fields.is_measured(self) -> Bool {
 
 const default_area: Area = 100
 
+// `shared` is the amounts that were sent for every wipe.
 fn Fields.measure_of(self, id: Str, nuclide: Nuclide, shared: Amounts) -> Measure {
+  claim if succeeds and shared.are_in(self, "") {
+    every sent: List<(Text, Text)> {
+      if @hold(sent) { is_measure_sent(result, sent, id, nuclide) }
+    }
+  }
+
   var amounts = @amounts(".{id}")
 
   // Another nuclide's efficiency or action level could pass a surface that's contaminated.
@@ -204,8 +220,20 @@ fn missing_amount(name: Str, id: Str, nuclide: Nuclide) -> Refusal {
 
 type Amounts { efficiency: Efficiency?, area: Area?, action_level: ActionLevel? }
 
+spec fn Amounts.are_in(self, fields: Fields, suffix: Str) -> Bool {
+  is_read(fields.values.get("efficiency{suffix}"), @efficiency)
+    and is_read(fields.values.get("area_cm2{suffix}"), @area)
+    and is_read(fields.values.get("action_level{suffix}"), @action_level)
+}
+
+spec fn is_read(value: Text?, amount: Amount?) -> Bool {
+  if amount is some(found) { spells(value, found) } else { value is none }
+}
+
 // Reads the three fields whose names end in `suffix`, which is empty for the shared ones.
 fn Fields.amounts(self, suffix: Str) -> Amounts {
+  claim if succeeds { result.are_in(self, suffix) }
+
   Amounts {
     efficiency: @amount("efficiency{suffix}", it => Efficiency.of(it), "from 0.0001 to 1"),
     area: @amount("area_cm2{suffix}", it => Area.of(it), "from 1 to 10000"),

@@ -43,6 +43,22 @@ pub proof fn only_one_outcome_is_deserved(wipe: Wipe, one: Outcome, other: Outco
   claim if wipe.deserves(one) and wipe.deserves(other) { one == other }
 }
 
+// What the figures of any paired wipe are like, whichever its status.
+pub proof fn deserved_figures(wipe: Wipe, outcome: Outcome) {
+  require wipe.deserves(outcome)
+
+  claim if outcome is :flagged(figures) | :cleared(figures) {
+    figures.corrected_net >= figures.net
+      and 1.0 <= figures.decay_factor <= 1e272
+      and figures.threshold >= 0.0
+  }
+
+  if outcome is :flagged(figures) | :cleared(figures) {
+    prove 1.0 <= figures.decay_factor <= 1e272
+    prove figures.corrected_net == decay.correct(figures.net, figures.decay_factor)
+  }
+}
+
 // Whether the rules give this wipe any outcome.
 pub spec fn Wipe.is_decidable(self) -> Bool {
   @collected_at <= @counted_at and (not @is_paired() or @decay_factor() is not none)
