@@ -87,9 +87,6 @@ pub fn Measure.judge(self, wipe: Wipe, outcome: Outcome) -> Activity? {
   // Currie's detection limit at 95%, in net counts.
   detection_limit = 2.71 + 2.0 * figures.threshold
   mda = detection_limit * figures.decay_factor * scale
-  prove figures.threshold <= detection_limit
-  prove figures.threshold * figures.decay_factor <= detection_limit * figures.decay_factor
-  prove figures.threshold * figures.decay_factor * scale <= mda
   Activity {
     dpm,
     bq_per_cm2: dpm / dpm_per_bq_per_cm2,

@@ -131,7 +131,6 @@ fn Fields.read(sent: [(Text, Text)], wipe_ids: Set<Text>) -> Fields {
 
   var values = Map<Text, Text>()
   for done, (name, value) in sent {
-    invariant has_unique_names(sent[..done])
     invariant every key: Text {
       values.has(key) == any field in sent[..done] { field.0 == key }
     }

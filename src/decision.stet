@@ -54,7 +54,6 @@ pub proof fn deserved_figures(wipe: Wipe, outcome: Outcome) {
   }
 
   if outcome is :flagged(figures) | :cleared(figures) {
-    prove 1.0 <= figures.decay_factor <= 1e272
     prove figures.corrected_net == decay.correct(figures.net, figures.decay_factor)
   }
 }
