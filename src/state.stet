@@ -17,7 +17,10 @@ pub data Upload {
   mails_unpaired: Bool = false,
 }
 
-pub fn Upload.is_measured(self) -> Bool { @wipes.any(wipe => wipe.measure is not none) }
+// A rule below keeps the other wipes like the first.
+pub fn Upload.is_measured(self) -> Bool {
+  @wipes.first() is some(wipe) and wipe.measure is not none
+}
 
 pub fn Upload.needs_alert(self) -> Bool {
   @wipes.any(wipe => {
@@ -91,7 +94,7 @@ pub State is saved_state.Stored {
 
     is_uniform = uploads.all_changes(before.uploads, (_, _, saved) => {
       upload = saved else return true
-      not upload.is_measured() or upload.wipes.all(wipe => wipe.measure is not none)
+      upload.wipes.all(wipe => (wipe.measure is not none) == upload.is_measured())
     })
 
     is_all_measured = tx.keeps_rule("every wipe of a measured upload is measured", is_uniform)

@@ -118,11 +118,10 @@ spec fn Summary.sums_up(self, state: State, id: Str, upload: Upload) -> Bool {
 }
 
 spec fn is_total(shown: Int?, upload: Upload, finding: Finding) -> Bool {
-  match shown {
-    some(number) => any wipe in upload.wipes { wipe.measure is not none }
-      and number == upload.wipes.count(wipe => wipe.activity?.finding == finding)
-    none => every wipe in upload.wipes { wipe.measure is none }
-  }
+  (shown is not none) == upload.is_measured()
+    and if shown is some(number) {
+      number == upload.wipes.count(wipe => wipe.activity?.finding == finding)
+    }
 }
 
 pub fn report(state: State, id: Str, upload: Upload) -> Report {
