@@ -12,14 +12,15 @@ None.
 4. A wipe with no background, or a counting time of zero, is unpaired: never flagged or cleared.
 5. In a file that's accepted, every line after the header that isn't a blank row is one wipe or one
    background. Each wipe gets one result: flagged, cleared or unpaired.
-6. The safety officer is mailed every flagged, unpaired or inconclusive surface of a new upload, also
-   through a relay that needs a login. A mail shows as sent only once the relay has accepted it.
+6. The safety officer is mailed every flagged, unpaired or inconclusive surface of a new upload,
+   also through a relay that needs a login. A mail shows as sent only once the relay has accepted
+   it.
 7. A result stays on record, unchanged, with the file that it came from.
 8. A result is saved only if it follows from the counts, times, half-life, and any efficiency, area
    and action level that are saved with it.
 9. A form that's on record, and is still acceptable, gets that record again, with no new mail.
-10. A wipe is `within` only if its activity is at or under its action level, and its count could have
-    detected that level.
+10. A wipe is `within` only if its activity is at or under its action level, and its count could
+    have detected that level.
 11. Measuring never changes a wipe's status or its figures in counts, and every `over` wipe is
     flagged.
 12. In a measured upload, every wipe has an efficiency, an area and an action level, and just the
@@ -44,9 +45,9 @@ None.
 - Unpaired wipes need a nuclide and a collection time too.
 - A plain decimal is digits with at most one point, so `.25` and `100.` are read. A sign is refused,
   and so is a seventh place, even if it's 0.
-- The shared efficiency and action level serve a wipe whose own nuclide is the shared one in any case
-  of letters. If the shared `nuclide` is missing or isn't listed, they serve no wipe. The shared area
-  serves every wipe.
+- The shared efficiency and action level serve a wipe whose own nuclide is the shared one in any
+  case of letters. If the shared `nuclide` is missing or isn't listed, they serve no wipe. The
+  shared area serves every wipe.
 - A bad shared efficiency, area or action level is named before any wipe's missing one, and a wipe's
   missing efficiency before its missing action level.
 - A line break is LF, CR LF or a lone CR. One in a cell refuses the upload even if its row is blank.
@@ -54,13 +55,13 @@ None.
   its corrected count might not fit in a number. That's measured to the middle of its count.
 - A refusal names only the first problem. Wipes' times are checked in the file's order, and for each
   `counted_in_future` comes before `counted_before_collected` and `too_decayed`.
-- The same file with the same surfaces, nuclides, times, efficiencies, areas and action levels is the
-  same form, whoever sends it, and even if its figures would now differ. What counts is the value
-  that each wipe gets. With any of those corrected, added or left out it's a separate record.
+- The same file with the same surfaces, nuclides, times, efficiencies, areas and action levels is
+  the same form, whoever sends it, and even if its figures would now differ. What counts is the
+  value that each wipe gets. With any of those corrected, added or left out it's a separate record.
 - A record from before unpaired wipes were mailed needs a mail only if it has a flagged wipe. If
   that mail is still waiting, it lists the unpaired wipes too.
-- In a mail, a figure is written like 3.69e55 if it's a billion or more from zero before rounding, so
-  a negative activity may be too. An unpaired wipe's counts are always written in full. An action
+- In a mail, a figure is written like 3.69e55 if it's a billion or more from zero before rounding,
+  so a negative activity may be too. An unpaired wipe's counts are always written in full. An action
   level has two decimals like any figure, and a figure that rounds to zero has no sign.
 - A mail is tried until the relay accepts it, and goes to the address that's set at that time. After
   a crash it may arrive twice.

@@ -4,7 +4,8 @@ An HTTP service for radiation wipe tests. A technician uploads the counter's out
 the wipes were taken and which nuclide was in use. Each wipe is paired with its background,
 decay-corrected to its collection time, and **flagged**, **cleared** or reported as **unpaired**.
 The safety officer is mailed the flagged and unpaired surfaces, and the results stay on record with
-the raw file.
+the raw file. If the form also gives an efficiency and an action level, each paired wipe gets an
+activity and a finding too: **over**, **within** or **inconclusive**.
 
 ## Running it
 
@@ -38,7 +39,7 @@ That's a build to try. `stet release` writes one to ship, in out/.
 
 That flags W1, clears W2, and reports W3 as unpaired. The officer gets one mail, "Wipe tests: 1
 surface flagged, 1 unpaired", which lists W1, and then W3 under its own heading, with its reason,
-counts and seconds. An upload whose wipes are all cleared sends none.
+counts and seconds. An upload whose wipes are all cleared sends none, unless one is inconclusive.
 
 The file is UTF-8 CSV with those six columns, in any order, and others are ignored. `counts` is the
 total and not a rate, `counted_at` is when the count began, and `background` is the id of a wipe's
@@ -50,6 +51,20 @@ such as ditto marks look the same, and could hide a wipe.
 
 The fields `nuclide` and `collected_at` are for every wipe. `nuclide.ID` and `collected_at.ID` take
 their place for one wipe, and `surface.ID` names its surface, which is otherwise called by its id.
+
+A form with any of these fields is *measured*. Each is a plain decimal of at most six places, and
+may also be sent as `NAME.ID` for one wipe.
+
+| Field | |
+|-|-|
+| `efficiency` | Counts per decay, from 0.0001 to 1 |
+| `area_cm2` | The area wiped, from 1 to 10000. It's 100 if it isn't sent |
+| `action_level` | In dpm per 100 cm², above 0 and at most 100000000 |
+
+Every wipe of a measured form, paired or not, needs an efficiency and an action level. Both depend
+on the nuclide, so the shared ones serve only wipes whose nuclide is the one in the shared `nuclide`
+field. In the example, W2 would need `efficiency.W2` and `action_level.W2`. A value that's missing
+gets 422 `bad_field`, and so does one that's bad, even if no wipe uses it.
 
 One wipe's times can refuse the whole upload, with 422 and a message that names the wipe:
 
@@ -81,12 +96,42 @@ with r = t / b and x = t × ln 2 / H:
 
 It's flagged if corrected > threshold.
 
+## How a measured wipe is judged
+Measuring changes none of that. A paired wipe gets three more figures, as of its collection:
+
+    scale              = 60 / t / efficiency × 100 / area_cm2
+    dpm_per_100cm2     = corrected × scale
+    bq_per_cm2         = dpm_per_100cm2 / 6000
+    mda_dpm_per_100cm2 = (2.71 + 2 × threshold) × factor × scale
+
+The activity may be negative. The MDA is the least activity that this count would reliably detect.
+**Nothing allows for what a wipe leaves behind:** these figures are for what it picked up.
+
+| `finding` | Comparing unrounded figures |
+|-|-|
+| `over` | The activity exceeds the action level, and net, before correction, exceeds the threshold |
+| `within` | Neither the activity nor the MDA exceeds the action level |
+| `inconclusive` | Any other paired wipe, whether it's flagged or cleared |
+
+A measured report also gives each wipe its `efficiency`, `area_cm2` and `action_level`. It and the
+list's summary have the totals `over`, `within` and `inconclusive`. Other reports have none of
+these.
+
+The officer gets one mail if any wipe is flagged, unpaired or inconclusive, such as "Wipe tests: 1
+over the action level, 0 inconclusive; 3 surfaces flagged, 1 unpaired". It lists those that are
+over, which alone are called contaminated, then the inconclusive, then those that are flagged but
+within their level, and then the unpaired. In any mail, a figure of a billion or more is written
+like 3.69e55.
+
 ## Limits
 - **The threshold** is Currie's critical level at 95%, which is 0 for a background of no counts. It
   isn't decay-corrected, though the correction multiplies counting noise. So a clean wipe that's
   counted several half-lives late is flagged up to half of the time.
 - **A late wipe** is decided like any other. After many half-lives nothing is left to count, so it
-  may be cleared however dirty the surface was. Its result shows the decay factor.
+  may be cleared however dirty the surface was. Its result shows the decay factor. If it's measured
+  and its MDA exceeds its action level, it's never `within`.
+- **An efficiency or an action level** is taken as it's sent, if it's in range. A mail gives the
+  level to two decimals, so one under 0.005 shows there as 0.00.
 - **A background's date** isn't checked, so one from ten years ago, or from next year, is used.
 - **A corrected form** is a separate record, and nothing links the two. If it's corrected back, it
   gets its first record, and the wrong one stays the newest.
@@ -98,7 +143,8 @@ It's flagged if corrected > threshold.
   owed as sent, and the officer never gets them.
 - **Old records** keep their figures. Those from earlier builds were corrected to the middle of the
   count, which is too high for a long one, and got no mail if none of their wipes was flagged. Such
-  a build won't start on data that this one has added to, so take a backup before upgrading.
+  a build won't start on data that this one has added to, and no earlier build will once a measured
+  upload is saved, so take a backup before upgrading.
 
 ## What's proved
 The proofs take Stet's libraries on trust, including the store. They're about the calls that return:
@@ -110,6 +156,10 @@ they don't rule out a panic, which fails that request or that try at a mail.
   background. Finding the columns, decoding the cells, and refusing a lone CR are only tested.
 - Each wipe gets its own surface, nuclide and collection time if they were sent, and otherwise its
   id and the fields for every wipe. No field is repeated, unknown or for a wipe that isn't there.
+- Every wipe is measured if any efficiency, area or action level was filled in, and otherwise none
+  is. It gets its own values, or else the shared ones, or an area of 100. It never gets the shared
+  efficiency or action level unless it has the shared nuclide. The ranges, and refusing a value that
+  isn't plain or isn't used, are only tested.
 
 **Deciding**
 - Each wipe gets exactly one result, from its own count, times, nuclide and named background.
@@ -126,21 +176,35 @@ they don't rule out a panic, which fails that request or that try at a mail.
   desk's clock, or before it was collected, or a paired one over 900 half-lives after that. That the
   route reads the clock, and which of the last two refusals is sent, are only tested.
 
+**Judging**
+- Just the paired wipes of a measured form get an activity, an MDA and a finding, which follow the
+  formulas and the table above, apart from rounding. That they're finite is only tested.
+- A wipe is `within` only if its activity and its MDA are at or under its action level. A surface at
+  that level would then be expected to give a net count of at least the threshold.
+- Every `over` wipe is flagged, and was over the threshold before it was corrected.
+- A wipe's status and its figures in counts follow from its counts, times and nuclide alone, so
+  measuring doesn't change them.
+
 **The records, for every route and job, including those added later**
 - A new upload has at least one wipe. Each has the one outcome that its recorded counts and times
   deserve, with its nuclide's listed half-life, and none was counted before it was collected. This
   rule can't see the file, so that those counts are the file's is only tested.
+- Either all of its wipes are measured or none is, and each has the activity and finding that its
+  recorded figures, efficiency, area and action level give.
 - No upload is edited or removed.
-- A new upload needs an alert just when it has a flagged or unpaired wipe.
+- A new upload needs an alert just when it has a flagged, unpaired or inconclusive wipe.
 - Only an upload that needs an alert is marked as mailed, and that mark is never changed or removed.
 
 **Reports and mail**
 - A report has every stored wipe in order, with its id, surface, status, and reason or four figures,
-  and its totals add up. It says `sent` just when the upload is marked as mailed, and never says
-  `not_needed` if a wipe is flagged. Nor does it if one is unpaired, except in a record from before
+  and its totals add up. It has each wipe's stored efficiency, area, action level, activity, MDA and
+  finding, and the findings' totals just if it's measured.
+- A report says `sent` just when the upload is marked as mailed, and never says `not_needed` if a
+  wipe is flagged or inconclusive. Nor does it if one is unpaired, except in a record from before
   those were mailed.
-- An alert is addressed to the officer alone, and its text names every flagged or unpaired surface
-  that's on record for its upload. Sending it succeeds only if the relay, or `SMTP=log`, accepted it.
+- An alert is addressed to the officer alone, and its text names every flagged, unpaired or
+  inconclusive surface that's on record for its upload. Sending it succeeds only if the relay, or
+  `SMTP=log`, accepted it.
 
 ## What the compiler enforces
 Marking an upload as mailed takes a receipt, which only src/alerts.stet can make. No module may
@@ -155,10 +219,11 @@ Every save is checked against the rules on records above, and three more that ar
 ## What's only tested
 - Reading the multipart form, and that a well-formed file and fields are accepted.
 - That the routes join the proved parts up, from the form to the stored file, the JSON and the mail.
-  Generated uploads are compared with a plain model of the whole desk.
+  Generated uploads, measured and not, are compared with a plain model of the whole desk.
 - That a mail names no other surface, which heading each is under, the rest of its text, and a
   report's other fields.
-- That old records open unchanged, on a data folder that an earlier build wrote (test/old-data).
+- That old records open unchanged, on data folders that earlier builds wrote (test/old-data and
+  test/unmeasured).
 - The half-lives, against a second list in seconds. That catches a wrong unit or a later slip, but
   neither list was checked against a reference.
 - Who may call, that a repeated form is recorded once, and that an upload and its mail survive

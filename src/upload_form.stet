@@ -9,8 +9,7 @@ pub const max_file_bytes = 1 << 20
 const max_file_name_bytes = 255
 
 // There's room for six fields for each wipe, the five for every wipe, and the file. With the
-// longest ids and surfaces, those fields come to 1.4 MiB, and their parts' headers may take 2.5
-// MiB.
+// longest ids and surfaces, those fields come to 1.4 MiB, and their parts' headers to over 2 MiB.
 const max_parts = 6 * counter_file.max_rows + 6
 const max_field_bytes = 2 << 20
 
