@@ -1,7 +1,11 @@
 # Notes
 
 ## Open questions
-None.
+- **Should withdrawing an upload stop a mail that's still waiting?** The ticket on withdrawals says
+  that the officer gets no more mail about one, but it doesn't lift rule 6, or say what `mail` would
+  then read. So rule 6 holds: a mail that's owed still goes, unchanged, and its link shows the
+  withdrawal. Otherwise any token's holder could keep a contaminated surface from the officer by
+  withdrawing it while the relay is down. The cost is a mail about an upload that no longer counts.
 
 ## Rules that must always hold
 1. A surface is flagged when its wipe's decay-corrected net count exceeds the threshold from that
@@ -13,18 +17,23 @@ None.
 5. In a file that's accepted, every line after the header that isn't a blank row is one wipe or one
    background. Each wipe gets one result: flagged, cleared or unpaired.
 6. The safety officer is mailed every flagged, unpaired or inconclusive surface of a new upload,
-   also through a relay that needs a login. A mail shows as sent only once the relay has accepted
-   it.
+   also through a relay that needs a login, and even if the upload is withdrawn first. A mail shows
+   as sent only once the relay has accepted it.
 7. A result stays on record, unchanged, with the file that it came from.
 8. A result is saved only if it follows from the counts, times, half-life, and any efficiency, area
    and action level that are saved with it.
-9. A form that's on record, and is still acceptable, gets that record again, with no new mail.
+9. A form that's on record, and is still acceptable, gets that record again, with no new mail. A
+   withdrawn upload doesn't count as its form's record.
 10. A wipe is `within` only if its activity is at or under its action level, and its count could
     have detected that level.
 11. Measuring never changes a wipe's status or its figures in counts, and every `over` wipe is
     flagged.
 12. In a measured upload, every wipe has an efficiency, an area and an action level, and just the
     paired ones have a finding. In any other, none does.
+13. A withdrawal always shows who made it, when and why, and is never changed or removed. It causes
+    no mail.
+14. Withdrawing one upload changes no other, and the ordinary list has every upload that isn't
+    withdrawn.
 
 ## Other rules
 - The threshold is Currie's critical level at 95%, and isn't decay-corrected. A late wipe is decided
@@ -69,3 +78,9 @@ None.
   100,000 files. An id may have 64 bytes, a surface 200 and a file's name 255. A count is at most
   4,294,967,295, and a counting time at most 1,000,000 s, to the millisecond.
 - A form may have 6 MiB in 12,006 parts, of which its fields' names and values may take 2 MiB.
+- A withdrawal's reason is trimmed of every kind of Unicode space, and is refused if only zero-width
+  spaces are left.
+- A withdrawal's body is read as JSON whatever its content type, and is refused if it has any other
+  key, or `reason` twice. A bad body is refused before the upload is looked for, even if that's
+  already withdrawn. One over the server's 64 KiB gets 413.
+- A withdrawn upload's file still counts toward its sender's quota.
