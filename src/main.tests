@@ -914,6 +914,35 @@ test "a measured form of that record's file is a new record, with the same resul
   })
 }
 
+// W1 is flagged in form A, and cleared in form B. Form C is A, measured.
+fn send_a() -> Reply { upload_january(file_counting([115]), "Tc-99m") }
+fn send_c() -> Reply { upload_measured(file_counting([115])) }
+
+// The data folder of the program as it was before uploads could be withdrawn, and what it answered.
+// It took forms A and C, and sent both mails.
+const earlier_data = embed "../test/before-withdrawals/data/"
+const earlier_report_a: [u8] = embed "../test/before-withdrawals/report-a.json"
+const earlier_report_c: [u8] = embed "../test/before-withdrawals/report-c.json"
+const earlier_list: [u8] = embed "../test/before-withdrawals/list.json"
+const earlier_a = "06647cdc8f83392478b25d11e7e27fce"
+const earlier_c = "06647cdc9f13984b794fee45db6ff984"
+
+fn with_earlier_data(scene: fn()) {
+  paths = earlier_data.map(file => "data/{file.0}")
+  with_server_on(List.filled_by(paths.size, i => (paths[i][..], earlier_data[i].1)), scene)
+}
+
+test "records from before withdrawals read just as they did, and answer their forms" {
+  with_earlier_data(() => {
+    ann = signed_in("ann")
+    expect ann.get("/uploads/{earlier_a}").bytes() == earlier_report_a
+    expect ann.get("/uploads/{earlier_c}").bytes() == earlier_report_c
+    expect ann.get("/uploads").bytes() == earlier_list
+    expect send_a().bytes() == earlier_report_a and send_c().bytes() == earlier_report_c
+    expect consistently(1m, () => scenarios.Checkpoint {}.outgoing_calls("MAIL").is_empty())
+  })
+}
+
 // This runs many times, each with a different crash, disk fault or relay fault inside `simulate`.
 test "whatever fails, an upload is recorded once with its file, and the officer is told" {
   set_time_limit(5m)

@@ -1,0 +1,2 @@
+
+2726664276 5603 9 2 3219

@@ -1,0 +1,1 @@
+Ÿòˆ¶ý†Å^M‰¶ÙP1O•Oøp@ä~&‚÷æ‰Õ¡™‘Q
