@@ -1,5 +1,6 @@
 // These tests run the real server on a simulated network, disk and clock.
 import codec
+import json
 import multipart
 import tasks
 import server/access_test { Customer }
@@ -300,11 +301,12 @@ test "uploads are listed newest first, a page at a time" {
   })
 }
 
-test "nothing can be uploaded or read without a token" {
+test "nothing can be uploaded, withdrawn or read without a token" {
   with_server(() => {
     id = upload(signed_in("ann"), round).text_at("id")
     for stranger in [anonymous(), signed_in("eve")] {
       expect upload(stranger, round).status() == 401
+      expect stranger.post("/uploads/{id}/withdraw", `{"reason":"Mine"}`).status() == 401
       for path in ["/uploads", "/uploads/{id}", "/uploads/{id}/file"] {
         expect stranger.get(path).status() == 401
       }
@@ -916,7 +918,140 @@ test "a measured form of that record's file is a new record, with the same resul
 
 // W1 is flagged in form A, and cleared in form B. Form C is A, measured.
 fn send_a() -> Reply { upload_january(file_counting([115]), "Tc-99m") }
+fn send_b() -> Reply { upload_january(file_counting([115]), "I-131") }
 fn send_c() -> Reply { upload_measured(file_counting([115])) }
+
+// Waits until an upload's mail has gone, and returns its report from then.
+fn once_mailed(saved: Reply) -> Reply {
+  expect becomes_true(10s, () => mail_status(saved) == "sent")
+  report_of(saved)
+}
+
+fn report_of(saved: Reply) -> Reply { signed_in("ann").get("/uploads/{saved.text_at("id")}") }
+fn withdrawal_path(saved: Reply) -> Text { "/uploads/{saved.text_at("id")}/withdraw" }
+
+fn withdraw(name: Str, saved: Reply, reason: Str) -> Reply {
+  signed_in(name).post(withdrawal_path(saved), json.object().put("reason", reason).finish())
+}
+
+// What a report has to read, once it has gained a withdrawal.
+fn with_withdrawal(report: Reply, name: Str, at: Str, reason: Str) -> Text {
+  keys = "\"withdrawn_by\":\"{name}\",\"withdrawn_at\":\"{at}\",\"withdrawn_reason\":\"{reason}\""
+  report.body.replace(`,"wipes":`, ",{keys},\"wipes\":")
+}
+
+test "a withdrawn upload's report says who, when and why, and nothing else changes" {
+  with_server(() => {
+    since = checkpoint()
+    (a, b) = (once_mailed(send_a()), send_b())
+    wait(1h)
+    withdrawn = withdraw("bo", a, " Wrong nuclide ")
+    expect withdrawn.status() == 200 and withdrawn.is_time_near("withdrawn_at", 0s)
+    expect withdrawn.body
+      == with_withdrawal(a, "bo", withdrawn.text_at("withdrawn_at"), "Wrong nuclide")
+    expect withdrawn.text_at("uploaded_by") == "ann" and withdrawn.text_at("mail") == "sent"
+    expect figure(withdrawn, "wipes.0.corrected_net_counts") == "30.00"
+
+    if each(false, true) {
+      power_loss()
+      start([])
+    }
+
+    expect report_of(a).body == withdrawn.body and report_of(b).body == b.body
+    expect not b.contains("withdrawn")
+    expect signed_in("ann").get("/uploads/{a.text_at("id")}/file").body == file_counting([115])
+    expect consistently(1m, () => since.outgoing_calls("MAIL").size == 1)
+  })
+}
+
+test "a second withdrawal leaves the first as it is" {
+  with_server(() => {
+    since = checkpoint()
+    b = send_b()
+    first = withdraw("ann", b, "Wrong file")
+    expect first.body == with_withdrawal(b, "ann", first.text_at("withdrawn_at"), "Wrong file")
+    wait(1m)
+    second = withdraw("bo", b, "Duplicate")
+    expect second.status() == 200 and second.body == first.body
+    expect second.text_at("mail") == "not_needed"
+    expect withdraw("bo", b, "").status() == 400
+    expect consistently(1m, () => since.outgoing_calls("MAIL").is_empty())
+  })
+}
+
+test "it does so under an idempotency key too, whatever its reason" {
+  with_server(() => {
+    (bo, b) = (signed_in("bo").with_header("idempotency-key", "one"), send_b())
+    first = bo.post(withdrawal_path(b), `{"reason":"Wrong file"}`)
+    second = bo.post(withdrawal_path(b), `{"reason":"Duplicate"}`)
+    expect second.status() == 200 and second.body == first.body
+  })
+}
+
+test "a withdrawal that's refused changes nothing" {
+  with_server(() => {
+    (bo, b) = (signed_in("bo"), send_b())
+    bodies = [
+      `{}`,
+      `{"reason": 5}`,
+      `not json`,
+      "",
+      `{"reason": null}`,
+      `["Wrong"]`,
+      `"Wrong"`,
+      `{"reason": "a", "by": "ann"}`,
+      `{"reason": "a", "reason": "b"}`,
+      `{"reason": "\ud800"}`,
+    ]
+    reasons: List<Text> = [
+      "",
+      "  ",
+      "\u{a0}\u{3000}",
+      "\u{200b}",
+      "a\nb",
+      "a\rb",
+      "a\tb",
+      "a\u{2028}b",
+      "a\u{202e}b",
+      "a".repeat(201),
+      "é".repeat(100) + "a",
+    ]
+
+    var replies = bodies.map(body => bo.post(withdrawal_path(b), body))
+    replies.append(reasons.map(reason => withdraw("bo", b, reason)))
+    replies.push(bo.post(withdrawal_path(b), "reason=Wrong", :form))
+    replies.push(bo.post("/uploads/abc/withdraw", `{}`))
+    for reply in replies {
+      expect reply.status() == 400 and reply.text_at("error") == "bad_request"
+    }
+
+    expect anonymous().post(withdrawal_path(b), `{"reason":"Wrong"}`).status() == 401
+    expect bo.post("/uploads/abc/withdraw", `{"reason":"Wrong"}`).status() == 404
+    expect withdraw("bo", b, "a".repeat(65_536)).status() == 413
+    expect report_of(b).body == b.body and stored_rows("withdrawals").is_empty()
+    listed = bo.get("/uploads")
+    expect listed.text_at("uploads.0.id") == b.text_at("id") and not listed.contains("withdrawn")
+  })
+}
+
+test "a reason may have 1 to 200 bytes once it's trimmed, in a body of any content type" {
+  with_server(() => {
+    reason: Text = each("a".repeat(200), "é".repeat(100), "x", `"流し" <b>\`)
+    padding = each("", " \n\u{a0}")
+    body = json.object().put("reason", padding + reason + padding).finish()
+    reply = signed_in("bo").post(withdrawal_path(send_b()), body, each(:json, :form))
+    expect reply.status() == 200 and reply.text_at("withdrawn_reason") == reason
+  })
+}
+
+test "when two technicians withdraw an upload at once, both are shown the same withdrawal" {
+  with_server(() => {
+    (names, b) = (["ann", "bo"], send_b())
+    replies = simulate(only: [], () => tasks.map_index(2, i => withdraw(names[i], b, names[i])))
+    expect replies.all(reply => reply.status() == 200 and reply.body == report_of(b).body)
+    expect replies[0].text_at("withdrawn_by") == replies[0].text_at("withdrawn_reason")
+  })
+}
 
 // The data folder of the program as it was before uploads could be withdrawn, and what it answered.
 // It took forms A and C, and sent both mails.
@@ -1258,10 +1393,12 @@ test "a measured upload agrees with the model too" (drawn: GaugedSwabs) {
   })
 }
 
-// The next two tests find each route by themselves, and copy this upload.
+// The next two tests find each route by themselves, and copy these requests.
 fn set_up_technician(name: Str) -> Customer {
   technician = signed_in(name)
   expect upload(technician, round, [:field("surface.W1", "The bench of {name}")]).status() == 201
+  mistaken: multipart.Part = :field("surface.W1", "The sink of {name}")
+  expect withdraw(name, upload(technician, round, [mistaken]), "Wrong room").status() == 200
   Customer { people: [technician] }
 }
 

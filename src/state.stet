@@ -4,6 +4,7 @@ import server/jobs
 import server/saved_state { Tx }
 import server/store
 import ./alerts { Receipt }
+import ./labels { WithdrawalReason }
 import ./survey { WipeResult }
 
 pub data Upload {
@@ -28,6 +29,10 @@ pub fn Upload.needs_alert(self) -> Bool {
   })
 }
 
+// Who took an upload back, when and why.
+pub data Withdrawal { by: Text, at: Moment, reason: Text }
+  where not by.is_empty() and not reason.is_empty()
+
 // The mails that the safety officer is still owed. A job's owner and value are both an upload's id.
 pub data AlertQueue {}
 pub AlertQueue is jobs.Queue { name = "alerts" }
@@ -44,6 +49,9 @@ pub type State {
 
   // When the relay accepted each upload's alert, by the upload's id.
   pub readonly mailed_at: store.Table<Text, Moment> = store.Table(),
+
+  // The uploads that were withdrawn, by the upload's id.
+  pub readonly withdrawals: store.Table<Text, Withdrawal> = store.Table(),
 }
 
 pub State is store.Tables
@@ -72,12 +80,21 @@ pub fn State.mark_mailed(edit self, tx: Tx, receipt: Receipt) {
   @mailed_at.insert(receipt.upload_id, tx.now)
 }
 
+// Withdraws an upload in the caller's name, unless it already is withdrawn.
+pub fn State.withdraw(edit self, tx: Tx, id: Str, reason: WithdrawalReason) {
+  require @uploads.has(id)
+
+  if @withdrawals.has(id) { return }
+  @withdrawals.insert(id, Withdrawal { by: tx.user_id, at: tx.now, reason })
+}
+
 pub State is saved_state.Stored {
   keeps_files = true
   keeps_jobs = true
 
   fn rules(before: State, after: State, edit tx: Tx) {
-    State { uploads, mailed_at } = after  // A new table won't compile until it's listed here.
+    // A new table won't compile until it's listed here.
+    State { uploads, mailed_at, withdrawals } = after
 
     is_untouched = uploads.all_old_rows(before.uploads, _ => false)
     stays_on_record = tx.keeps_rule("an upload is never edited or removed", is_untouched)
@@ -145,5 +162,17 @@ pub State is saved_state.Stored {
     is_done =
       mailed_at.all_changes(before.mailed_at, (id, _, _) => AlertQueue {}.count_for(tx, id) == 0)
     tx.guard_rule("an alert that's still queued isn't marked as sent", is_done)
+
+    is_withdrawn_once = withdrawals.all_changes(before.withdrawals, (id, earlier, saved) => {
+      withdrawal = saved else return false
+      earlier is none
+        and uploads.has(id)
+        and withdrawal.by == tx.user_id
+        and withdrawal.at == tx.now
+    })
+
+    withdrawals_are_fixed =
+      tx.keeps_rule("a withdrawal says who made it and when, and stays so", is_withdrawn_once)
+    proved require withdrawals_are_fixed
   }
 }

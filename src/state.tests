@@ -41,13 +41,14 @@ fn unpaired_upload() -> Upload {
 }
 
 // The rule that this change breaks, if any. It starts from three uploads: "first" is clean, and
-// "waiting" and "sent" have a flagged wipe.
+// "waiting" and "sent" have a flagged wipe. Bo has withdrawn "sent".
 fn rule_broken_by(change: fn(edit State, edit Tx)) -> Text? {
   var before = State {}
   before.uploads.insert("first", upload_of("a"))
   before.uploads.insert("waiting", upload_of("a", 50))
   before.uploads.insert("sent", upload_of("a", 60))
   before.mailed_at.insert("sent", Moment.epoch())
+  before.withdrawals.insert("sent", Withdrawal { by: "bo", at: Moment.epoch(), reason: "Twice" })
   var after = copy before, tx = saved_state.fake_tx("ann", now)
   change(edit after, edit tx)
   saved_state.run_rules(before, after, edit tx)
@@ -207,6 +208,19 @@ test "an alert that's still queued isn't marked as sent" {
     add(edit state, edit tx, upload_of("b", 50))
     state.mailed_at.put("second", tx.now)
   }) == "an alert that's still queued isn't marked as sent"
+}
+
+test "a withdrawal says who made it and when, and stays so" {
+  right = Withdrawal { by: "ann", at: now, reason: "Wrong file" }
+  expect is_allowed((state, _) => state.withdrawals.put("first", right))
+  expect rule_broken_by((state, _) => match each(0..6) {
+    0 => state.withdrawals.put("first", Withdrawal { ..right, by: "bo" })
+    1 => state.withdrawals.put("first", Withdrawal { ..right, at: now - 1s })
+    2 => state.withdrawals.put("missing", right)
+    3 => state.withdrawals.put("sent", right)
+    4 => _ = state.withdrawals.update("sent", withdrawal => { withdrawal.reason = "Other" })
+    else => state.withdrawals.remove("sent")
+  }) == "a withdrawal says who made it and when, and stays so"
 }
 
 test "a form is found by its file and fields, whatever its results were" {

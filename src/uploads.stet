@@ -1,7 +1,8 @@
 // The routes for uploads. Everyone who has a token works for one site, and shares its records.
 import error
-import json
+import json { Json }
 import streams
+import unicode
 import server/attachments
 import server/http { Created, Reply, Request, Response, SignedIn }
 import server/jobs { Queue }
@@ -10,6 +11,7 @@ import server/saved_state { Tx }
 import server/verbs { Verbs }
 import ./collection
 import ./counter_file
+import ./labels { WithdrawalReason }
 import ./refusal { Refusal }
 import ./state { AlertQueue, State, Upload, database }
 import ./survey { WipeResult }
@@ -21,6 +23,7 @@ pub fn add_routes(edit router: http.Router<Text>) {
     group.write("POST /uploads", add)
   })
 
+  router.write("POST /uploads/:id/withdraw", withdraw)
   router.read("GET /uploads", list)
   router.read("GET /uploads/:id", show)
   router.stream("GET /uploads/:id/file", download)
@@ -110,6 +113,29 @@ fn refuse(refusal: Refusal) -> Response {
     422,
     json.object().put("error", refusal.reason.name).put("message", refusal.message).finish(),
   )
+}
+
+// This can safely be repeated, so it ignores an idempotency key, whose repeat would get 409 if the
+// report were too large to keep.
+fn withdraw(caller: SignedIn<Text>, id: Str, body: http.Body) -> views.Report {
+  reason = reason_in(body.bytes)
+  database.change(rules.caller(caller), (state, tx) => {
+    upload = error.found(state.uploads.get(id))
+    state.withdraw(tx, id, reason)
+    views.report(state, id, upload)
+  })
+}
+
+data WithdrawalBody is Json { reason: Text }
+
+// The router would refuse another content type with 415, but every bad body has to get 400.
+fn reason_in(body: [u8]) -> WithdrawalReason {
+  sent = json.decode_strict<WithdrawalBody>(body) catch _ {
+    fail error.bad_request("the body must be JSON whose one key is reason, which is text")
+  }
+
+  WithdrawalReason.of(unicode.trim(sent.reason))
+    else fail error.bad_request("reason must be 1 to 200 bytes, on one line")
 }
 
 type PageSize = Int where 1 <= it <= 200

@@ -24,6 +24,11 @@ pub data Summary {
 
   mail: MailStatus,
   mailed_at: Moment?,
+
+  // Only a withdrawn upload has these three.
+  withdrawn_by: Text?,
+  withdrawn_at: Moment?,
+  withdrawn_reason: Text?,
 }
 
 pub type MailStatus = not_needed | waiting | sent
@@ -70,6 +75,7 @@ pub fn summary(state: State, id: Str, upload: Upload) -> Summary {
   claim result.sums_up(state, id, upload)
 
   mailed_at = state.mailed_at.get(id)
+  withdrawal = state.withdrawals.get(id)
   Summary {
     id,
     uploaded_by: upload.uploaded_by,
@@ -93,6 +99,9 @@ pub fn summary(state: State, id: Str, upload: Upload) -> Summary {
       :not_needed
     },
     mailed_at,
+    withdrawn_by: withdrawal?.by,
+    withdrawn_at: withdrawal?.at,
+    withdrawn_reason: withdrawal?.reason,
   }
 }
 
