@@ -1053,6 +1053,73 @@ test "when two technicians withdraw an upload at once, both are shown the same w
   })
 }
 
+fn ids_in(page: Reply) -> List<Text> {
+  List.filled_by(page.int_at("uploads.size"), i => page.text_at("uploads.{i}.id"))
+}
+
+// The ids on each page of the list, following `next` until it's null.
+fn pages_of(query: Str) -> List<List<Text>> {
+  var pages = List<List<Text>>(), cursor = ""
+  loop {
+    page = signed_in("bo").get("/uploads?{query}&from={cursor}")
+    pages.push(ids_in(page))
+    if page.json_at("next") == "null" { return pages }
+    cursor = page.text_at("next")
+  }
+}
+
+test "a withdrawn upload is listed only with all=true, in its usual place" {
+  with_server(() => {
+    (ann, a, b) = (signed_in("ann"), once_mailed(send_a()), send_b())
+    withdrawn = withdraw("bo", a, " Wrong nuclide ")
+    if each(false, true) {
+      power_loss()
+      start([])
+    }
+
+    (ordinary, whole) = (ann.get("/uploads"), ann.get("/uploads?all=true"))
+    expect ids_in(ordinary) == [b.text_at("id")] and not ordinary.contains("withdrawn")
+    expect ann.get("/uploads?all=false").body == ordinary.body
+    expect ids_in(whole) == [b.text_at("id"), a.text_at("id")]
+    expect whole.json_at("uploads.0") == ordinary.json_at("uploads.0")
+    expect whole.json_at("uploads.1") == withdrawn.body.cut_text(`,"wipes":`).0 + "}"
+    expect ann.get("/uploads?all=maybe").status() == 400
+
+    expect withdraw("ann", b, "Wrong file").status() == 200
+    expect ann.get("/uploads").body == `{"uploads":[],"next":null}`
+  })
+}
+
+fn send_b_as(surface: Str) -> Reply {
+  upload_january(file_counting([115]), "I-131", fields: [:field("surface.W1", surface)])
+}
+
+test "pages are still full, and the last is the last that has an upload to list" {
+  with_server(() => {
+    saved = List.filled_by(7, i => send_b_as("S{i + 1}"))
+    ids = saved.map(reply => reply.text_at("id"))
+    for i in [2, 3, 4, 6] {
+      expect withdraw("bo", saved[i], "Wrong file").status() == 200
+    }
+
+    expect pages_of("limit=2") == [[ids[5], ids[1]], [ids[0]]]
+    expect pages_of("limit=2&all=true")
+      == [[ids[6], ids[5]], [ids[4], ids[3]], [ids[2], ids[1]], [ids[0]]]
+
+    expect withdraw("bo", saved[0], "Wrong file").status() == 200
+    expect pages_of("limit=2") == [[ids[5], ids[1]]]
+  })
+}
+
+test "a cursor keeps its place if the upload that it follows is withdrawn" {
+  with_server(() => {
+    (ann, saved) = (signed_in("ann"), List.filled_by(3, i => send_b_as("S{i}")))
+    next = ann.get("/uploads?limit=2").text_at("next")
+    expect withdraw("bo", saved[1], "Wrong file").status() == 200
+    expect ids_in(ann.get("/uploads?limit=2&from={next}")) == [saved[0].text_at("id")]
+  })
+}
+
 // The data folder of the program as it was before uploads could be withdrawn, and what it answered.
 // It took forms A and C, and sent both mails.
 const earlier_data = embed "../test/before-withdrawals/data/"
@@ -1075,6 +1142,21 @@ test "records from before withdrawals read just as they did, and answer their fo
     expect ann.get("/uploads").bytes() == earlier_list
     expect send_a().bytes() == earlier_report_a and send_c().bytes() == earlier_report_c
     expect consistently(1m, () => scenarios.Checkpoint {}.outgoing_calls("MAIL").is_empty())
+  })
+}
+
+test "an old record can be withdrawn, and keeps its findings" {
+  with_earlier_data(() => {
+    ann = signed_in("ann")
+    c = ann.get("/uploads/{earlier_c}")
+    withdrawn = withdraw("bo", c, "Wrong level")
+    expect withdrawn.body
+      == with_withdrawal(c, "bo", withdrawn.text_at("withdrawn_at"), "Wrong level")
+    expect withdrawn.int_at("within") == 1
+      and judged(withdrawn, 0) == "flagged within 120.02 393.96"
+    expect ids_in(ann.get("/uploads")) == [earlier_a]
+    again = send_a()
+    expect again.status() == 200 and again.bytes() == earlier_report_a
   })
 }
 

@@ -139,18 +139,21 @@ fn reason_in(body: [u8]) -> WithdrawalReason {
 }
 
 type PageSize = Int where 1 <= it <= 200
-data Wanted is http.Query { from: Text = "", limit: PageSize = 50 }
+data Wanted is http.Query { from: Text = "", limit: PageSize = 50, all: Bool = false }
 
 fn list(_: SignedIn<Text>, request: Request, wanted: Wanted) -> views.Page {
   database.read(request, state => {
     newest_first = state.uploads.all().reversed()
-    page = newest_first.page(
-      wanted.from,
-      wanted.limit,
-      (id, upload) => some(views.summary(state, id, upload)),
-    )
+    page =
+      newest_first.page(wanted.from, wanted.limit, (id, upload) => entry(state, id, upload, wanted))
     views.Page { uploads: page.items, next: page.next }
   })
+}
+
+// An upload's entry in the list, or none if it's left out.
+fn entry(state: State, id: Str, upload: Upload, wanted: Wanted) -> views.Summary? {
+  if not wanted.all and state.withdrawals.has(id) { return none }
+  views.summary(state, id, upload)
 }
 
 fn show(_: SignedIn<Text>, request: Request, id: Str) -> views.Report {
