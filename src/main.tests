@@ -1120,6 +1120,41 @@ test "a cursor keeps its place if the upload that it follows is withdrawn" {
   })
 }
 
+test "a withdrawn form that's sent again is a new upload, which repeats then get" {
+  with_server(() => {
+    since = checkpoint()
+    first = withdraw("ann", once_mailed(send_a()), "Wrong nuclide")
+    second = send_a()
+    expect second.status() == 201 and second.text_at("id") != first.text_at("id")
+    expect not second.contains("withdrawn")
+    mailed = once_mailed(second)
+    expect last_as_reply(since.outgoing_calls("MAIL")).body.contains(second.text_at("id"))
+
+    third = send_a()
+    expect third.status() == 200 and third.body == mailed.body
+    expect consistently(1m, () => since.outgoing_calls("MAIL").size == 2)
+    expect report_of(first).body == first.body
+
+    // A late repeat of the first withdrawal doesn't touch the new record.
+    expect withdraw("ann", first, "Wrong nuclide").body == first.body
+    expect pages_of("limit=2") == [[second.text_at("id")]]
+  })
+}
+
+test "a form that's sent while its record is being withdrawn is a repeat or new, and not both" {
+  with_server(() => {
+    b = send_b()
+    replies = simulate(only: [], () => tasks.map_index(3, i => {
+      if i == 0 { withdraw("bo", b, "Wrong file") } else { send_b() }
+    }))
+
+    expect replies[0].text_at("withdrawn_by") == "bo"
+    expect replies[1..].all(reply => not reply.contains("withdrawn"))
+    added = replies.filter(reply => reply.status() == 201).map(reply => reply.text_at("id"))
+    expect added.size <= 1 and pages_of("limit=2") == [added]
+  })
+}
+
 // The data folder of the program as it was before uploads could be withdrawn, and what it answered.
 // It took forms A and C, and sent both mails.
 const earlier_data = embed "../test/before-withdrawals/data/"

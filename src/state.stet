@@ -60,9 +60,11 @@ pub const database = saved_state.Database<State>.new()
 
 // Finds an upload of the same file with the same fields, as when a client sends a form again
 // because it got no reply. The results aren't compared, since a formula may have been revised.
+// A withdrawn upload is passed over.
 pub fn State.find_same(self, upload: Upload) -> (Text, Upload)? {
   fields = upload.wipes.map(wipe => wipe.fields())
   for row in @uploads.all_with_key(it => it.sha256, upload.file.sha256) {
+    if @withdrawals.has(row.key()) { continue }
     earlier = row.value()
     if earlier.wipes.map(wipe => wipe.fields()) == fields { return (row.key(), earlier) }
   }
