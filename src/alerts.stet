@@ -27,7 +27,8 @@ fn address_in(name: Literal) -> smtp.Address {
 }
 
 // Sends the queued alerts until the server stops. None is ever given up, since the surfaces stay
-// contaminated however long the relay is down.
+// contaminated however long the relay is down. That holds even if its upload is withdrawn in the
+// meantime, or any token's holder could keep a surface from the officer (rule 6 in NOTES.md).
 pub fn Mailer.run(self) {
   options = jobs.Options { give_up: :not_ever }
   AlertQueue {}.run(database, :one_peer, job => @send(job), mark_sent, options)

@@ -1155,6 +1155,26 @@ test "a form that's sent while its record is being withdrawn is a repeat or new,
   })
 }
 
+test "a mail that's still waiting when its upload is withdrawn goes all the same, once" {
+  with_server(() => {
+    set_peer("smtp", :down)
+    a = send_a()
+    withdrawn = withdraw("bo", a, "Wrong nuclide")
+    expect withdrawn.status() == 200 and withdrawn.text_at("mail") == "waiting"
+    wait(1m)
+
+    since = checkpoint()
+    set_peer("smtp", :ok)
+    wait(15m, jumps: 10)
+    expect mail_status(a) == "sent" and since.outgoing_calls("MAIL").size == 1
+    expect surfaces_mailed(since) == ["- W1 (wipe W1"]
+    sent = last_as_reply(since.outgoing_calls("MAIL"))
+    expect not sent.contains("Wrong nuclide") and not sent.contains("ithdraw")
+    link = sent.body.cut_text("results are at ").1 else panic("a mail has a link")
+    expect signed_in("ann").get(link.trim()).text_at("withdrawn_reason") == "Wrong nuclide"
+  })
+}
+
 // The data folder of the program as it was before uploads could be withdrawn, and what it answered.
 // It took forms A and C, and sent both mails.
 const earlier_data = embed "../test/before-withdrawals/data/"
@@ -1216,6 +1236,21 @@ test "whatever fails, an upload is recorded once with its file, and the officer 
     expect becomes_true(30m, () => mail_status(saved) == "sent")
     ids = since.outgoing_calls("MAIL officer@example.com").map(sent => sent.header("message-id"))
     expect ids.first() is some(id) and ids.all(other => other == id)
+  })
+}
+
+test "whatever fails, a withdrawal that was confirmed is kept, and no other upload changes" {
+  set_time_limit(5m)
+  with_server(() => {
+    (mistake, other) = (send_b_as("S1"), send_b_as("S2"))
+    first = simulate(() => withdraw("ann", mistake, "Wrong file"))
+
+    second = withdraw("bo", mistake, "Duplicate")
+    if first.end is :status(200) { expect second.body == first.body }
+    (name, reason) = (second.text_at("withdrawn_by"), second.text_at("withdrawn_reason"))
+    expect "{name}: {reason}" is "ann: Wrong file" | "bo: Duplicate"
+    expect second.body == with_withdrawal(mistake, name, second.text_at("withdrawn_at"), reason)
+    expect report_of(other).body == other.body and pages_of("limit=2") == [[other.text_at("id")]]
   })
 }
 
