@@ -86,6 +86,15 @@ pub fn State.mark_mailed(edit self, tx: Tx, receipt: Receipt) {
 pub fn State.withdraw(edit self, tx: Tx, id: Str, reason: WithdrawalReason) {
   require @uploads.has(id)
 
+  claim @withdrawals.row(id) is some(saved) and match (old @withdrawals).row(id) {
+    some(first) => saved == first
+    none => saved.by == tx.user_id and saved.at == tx.now and saved.reason == reason
+  }
+
+  // No other upload is withdrawn, and no record or mark of a mail is touched.
+  claim @withdrawals.differs_only_at(old @withdrawals, id)
+  claim identical(@uploads, old @uploads) and identical(@mailed_at, old @mailed_at)
+
   if @withdrawals.has(id) { return }
   @withdrawals.insert(id, Withdrawal { by: tx.user_id, at: tx.now, reason })
 }

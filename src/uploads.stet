@@ -51,13 +51,14 @@ fn record(
   file: attachments.File,
   assessed: Assessed,
 ) -> Response {
-  // These results are then on record with a file of this content, unless the same form already was.
+  // These results are then on record with a file of this content, unless the same form already
+  // was, in an upload that isn't withdrawn.
   claim if succeeds {
     any id: Text {
       state.uploads.row(id) is some(saved) and saved.file.sha256 == file.sha256 and {
         is_repeat = (old state).uploads.row(id) is not none
         if is_repeat {
-          same_fields(saved.wipes, assessed.wipes)
+          same_fields(saved.wipes, assessed.wipes) and state.withdrawals.row(id) is none
         } else {
           saved.wipes == assessed.wipes
         }
@@ -152,6 +153,8 @@ fn list(_: SignedIn<Text>, request: Request, wanted: Wanted) -> views.Page {
 
 // An upload's entry in the list, or none if it's left out.
 fn entry(state: State, id: Str, upload: Upload, wanted: Wanted) -> views.Summary? {
+  claim (result is none) == (state.withdrawals.row(id) is not none and not wanted.all)
+
   if not wanted.all and state.withdrawals.has(id) { return none }
   views.summary(state, id, upload)
 }

@@ -5,7 +5,7 @@ import ./activity { Amount, Finding }
 import ./counting { Count, Seconds }
 import ./decision { Figures, WhyUnpaired }
 import ./nuclides { Nuclide }
-import ./state { State, Upload }
+import ./state { State, Upload, Withdrawal }
 import ./survey { WipeResult }
 
 pub data Summary {
@@ -110,7 +110,7 @@ fn total(upload: Upload, finding: Finding) -> Int? {
   upload.wipes.count(wipe => wipe.has_finding(finding))
 }
 
-// Whether this has the upload's totals, and the state of its mail.
+// Whether this has the upload's totals, the state of its mail, and any withdrawal.
 spec fn Summary.sums_up(self, state: State, id: Str, upload: Upload) -> Bool {
   @flagged + @cleared + @unpaired == upload.wipes.size
     and @flagged == upload.wipes.count(wipe => wipe.outcome is :flagged(_))
@@ -118,12 +118,17 @@ spec fn Summary.sums_up(self, state: State, id: Str, upload: Upload) -> Bool {
     and is_total(@over, upload, :over)
     and is_total(@within, upload, :within)
     and is_total(@inconclusive, upload, :inconclusive)
+    and @shows_withdrawal(state.withdrawals.row(id))
     // Nobody is told that the officer knows, or needn't know, while a mail is still owed.
     and (@mail == :sent) == (state.mailed_at.row(id) is not none)
     and (@mail != :not_needed or @flagged == 0)
     and (@mail != :not_needed or @unpaired == 0 or not upload.mails_unpaired)
     and (@mail != :not_needed
       or every wipe in upload.wipes { wipe.activity?.finding != :inconclusive })
+}
+
+spec fn Summary.shows_withdrawal(self, saved: Withdrawal?) -> Bool {
+  @withdrawn_by == saved?.by and @withdrawn_at == saved?.at and @withdrawn_reason == saved?.reason
 }
 
 spec fn is_total(shown: Int?, upload: Upload, finding: Finding) -> Bool {
