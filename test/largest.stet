@@ -1,6 +1,6 @@
 // Sends the built server the largest uploads that its limits allow, measured and not, with every
-// wipe flagged, and reads each back after a kill. It runs in an empty folder, with PROGRAM, PORT
-// and URL set.
+// wipe flagged, reads each back after a kill, and then withdraws it and sends it again. It runs in
+// an empty folder, with PROGRAM, PORT and URL set.
 import exec
 import json { Json }
 import multipart
@@ -12,7 +12,14 @@ const token = "ann-0123456789abcdef"
 const wipe_count = 1_999  // With their background, that's the most rows that a file may have.
 const file_bytes = 1 << 20
 
-data Report is Json { id: Text, flagged: Int, over: Int?, mail: Text, wipes: List<Wipe> }
+data Report is Json {
+  id: Text,
+  flagged: Int,
+  over: Int?,
+  mail: Text,
+  withdrawn_reason: Text?,
+  wipes: List<Wipe>,
+}
 
 data Wipe is Json {
   id: Text,
@@ -114,6 +121,15 @@ fn send_and_read_back(is_measured: Bool) {
     if Clock.monotonic() > deadline { panic("the alert wasn't sent") }
     _ = tasks.sleep(100ms)
   }
+
+  reason = "r".repeat(200)
+  asked = json.object().put("reason", reason).finish()
+  withdrawn = api.post("/uploads/{saved.id}/withdraw", :json(asked)).parse_json<Report>()
+  if withdrawn.withdrawn_reason != reason { panic("the upload wasn't withdrawn") }
+  if withdrawn.wipes != saved.wipes { panic("withdrawing changed the results") }
+
+  again = api.post("/uploads", :bytes(form.content_type, body)).parse_json<Report>()
+  if again.id == saved.id { panic("the withdrawn upload is still its form's record") }
 
   if exec.stop(server, :term, 10s) is not :exited(0) { panic("the server didn't stop cleanly") }
 }
