@@ -5,7 +5,8 @@ the wipes were taken and which nuclide was in use. Each wipe is paired with its 
 decay-corrected to its collection time, and **flagged**, **cleared** or reported as **unpaired**.
 The safety officer is mailed the flagged and unpaired surfaces, and the results stay on record with
 the raw file. If the form also gives an efficiency and an action level, each paired wipe gets an
-activity and a finding too: **over**, **within** or **inconclusive**.
+activity and a finding too: **over**, **within** or **inconclusive**. An upload that was sent by
+mistake can be **withdrawn**.
 
 ## Running it
 
@@ -17,7 +18,7 @@ That's a build to try. `stet release` writes one to ship, in out/.
 
 | Setting | |
 |-|-|
-| `TOKENS` | Comma-separated `name:token` pairs. Each holder may upload, and read every record |
+| `TOKENS` | Comma-separated `name:token` pairs. Each holder may upload, and read or withdraw any record |
 | `OFFICER_EMAIL`, `MAIL_FROM` | Who is mailed, and from which address |
 | `SMTP` | The relay's `host:port`, which has to offer TLS, or `log` to print mail instead. Printed mail counts as sent, so don't use `log` on real records |
 | `SMTP_LOGIN` | `user:password@host`, if the relay needs a login |
@@ -78,12 +79,29 @@ These are all of the routes:
 
 | Route | |
 |-|-|
-| `POST /uploads` | 201 with the results, or 200 with its first record if the form was sent before. A file or field that's wrong gets 422, a form that's malformed or too large 400 or 413, and one past the holder's quota 403. Each has an `error` and a `message`, and nothing is kept |
-| `GET /uploads` | Summaries, newest first. Pass `limit`, and a page's `next` as `from` |
+| `POST /uploads` | 201 with the results, or 200 with its record if the form was sent before, and that wasn't withdrawn. A file or field that's wrong gets 422, a form that's malformed or too large 400 or 413, and one past the holder's quota 403. Each has an `error` and a `message`, and nothing is kept |
+| `GET /uploads` | Summaries, newest first. Pass `limit`, and a page's `next` as `from`. Withdrawn uploads are listed only with `all=true` |
 | `GET /uploads/ID` | Each wipe's result, and whether the `mail` is `waiting`, `sent` or `not_needed` |
 | `GET /uploads/ID/file` | The raw file |
+| `POST /uploads/ID/withdraw` | 200 with the report. A bad body or reason gets 400 `bad_request`, and an unknown upload 404 |
 | `GET /nuclides` | The nuclides that it knows, and their half-lives |
 | `GET /healthz` | Whether it's up. Only this needs no token |
+
+## Withdrawing
+
+    curl 127.0.0.1:8080/uploads/ID/withdraw -H 'Authorization: Bearer [REDACTED]' \
+      -H 'Content-Type: application/json' -d '{"reason": "Wrong nuclide"}'
+
+The reason is trimmed, and must then be 1 to 200 bytes on one line, with only the characters that a
+surface's name may have. The upload's report and summary gain `withdrawn_by`, `withdrawn_at` and
+`withdrawn_reason`, which never change, even if it's withdrawn again. Its report and raw file can
+still be read by its id, but it leaves the ordinary list.
+
+It's no longer the record of its form. So to undo a withdrawal, send the form again, which makes a
+new upload that's mailed like any other.
+
+The officer isn't mailed about a withdrawal. **A mail that's still `waiting` goes all the same,** so
+that withdrawing can't keep a flagged surface from the officer. Its link shows the withdrawal.
 
 ## How a wipe is decided
 For a wipe of G counts in t seconds, a background of B counts in b seconds, and a half-life of H,
@@ -133,8 +151,9 @@ like 3.69e55.
 - **An efficiency or an action level** is taken as it's sent, if it's in range. A mail gives the
   level to two decimals, so one under 0.005 shows there as 0.00.
 - **A background's date** isn't checked, so one from ten years ago, or from next year, is used.
-- **A corrected form** is a separate record, and nothing links the two. If it's corrected back, it
-  gets its first record, and the wrong one stays the newest.
+- **A corrected form** is a separate record, and nothing links the two. Both are listed until one
+  is withdrawn. If it's corrected back, it gets its first record, unless that was withdrawn.
+- **A withdrawal** can't be undone if its form would now be refused, as an old record's may be.
 - **One early wipe** refuses its whole file, so no other wipe in it is decided until that's mended.
 - **The format** is only the CSV above, so any other output has to be converted first.
 - **The half-lives** weren't checked against a reference. A nuclide that isn't listed is refused,
@@ -144,7 +163,8 @@ like 3.69e55.
 - **Old records** keep their figures. Those from earlier builds were corrected to the middle of the
   count, which is too high for a long one, and got no mail if none of their wipes was flagged. Such
   a build won't start on data that this one has added to, and no earlier build will once a measured
-  upload is saved, so take a backup before upgrading.
+  upload is saved, so take a backup before upgrading. Nor will a build from before withdrawals, once
+  one is saved.
 
 ## What's proved
 The proofs take Stet's libraries on trust, including the store. They're about the calls that return:
@@ -194,8 +214,19 @@ they don't rule out a panic, which fails that request or that try at a mail.
 - No upload is edited or removed.
 - A new upload needs an alert just when it has a flagged, unpaired or inconclusive wipe.
 - Only an upload that needs an alert is marked as mailed, and that mark is never changed or removed.
+- A withdrawal is of an upload that's on record, has its caller's name and the time of its change,
+  and is never changed or removed. That its name and reason aren't empty is checked on every save.
+
+**Withdrawing**
+- Withdrawing saves the reason that it's given, unless the upload already has a withdrawal, which
+  then stays. It changes no other withdrawal, no upload and no mark of a mail. Reading, trimming and
+  refusing the reason are only tested.
+- A form is never taken for a repeat of a withdrawn upload.
+- The list's filter leaves an upload out just when it's withdrawn and `all` isn't asked for. That
+  the pages are full, and give each of the others once, is only tested.
 
 **Reports and mail**
+- A report or a summary has its upload's stored withdrawal, and otherwise none of its three values.
 - A report has every stored wipe in order, with its id, surface, status, and reason or four figures,
   and its totals add up. It has each wipe's stored efficiency, area, action level, activity, MDA and
   finding, and the findings' totals just if it's measured.
@@ -219,13 +250,15 @@ Every save is checked against the rules on records above, and three more that ar
 ## What's only tested
 - Reading the multipart form, and that a well-formed file and fields are accepted.
 - That the routes join the proved parts up, from the form to the stored file, the JSON and the mail.
-  Generated uploads, measured and not, are compared with a plain model of the whole desk.
+  Generated uploads, measured and not, and runs of forms, withdrawals, outages and restarts, are
+  compared with a plain model of the whole desk.
 - That a mail names no other surface, which heading each is under, the rest of its text, and a
   report's other fields.
-- That old records open unchanged, on data folders that earlier builds wrote (test/old-data and
-  test/unmeasured).
+- That old records open unchanged, on data folders that earlier builds wrote (test/old-data,
+  test/unmeasured and test/before-withdrawals).
 - The half-lives, against a second list in seconds. That catches a wrong unit or a later slip, but
   neither list was checked against a reference.
 - Who may call, that a repeated form is recorded once, and that an upload and its mail survive
   crashes, disk faults and relay outages.
+- That a withdrawal survives crashes and disk faults, causes no mail, and stops none that's owed.
 - That `SMTP_LOGIN` is sent to a relay that needs it. The tests use only simulated relays and TLS.
