@@ -167,85 +167,90 @@ like 3.69e55.
   one is saved.
 
 ## What's proved
-The proofs take Stet's libraries on trust, including the store. They're about the calls that return:
-they don't rule out a panic, which fails that request or that try at a mail.
+Each proof covers one step, such as reading the file, deciding a wipe or saving a change. That the
+routes join those steps up, and reply with the right record, is only tested. The proofs take Stet's
+libraries on trust, including the store. They don't rule out a panic, which fails that request or
+that try at a mail.
 
 **Reading an upload that's accepted**
-- No line is dropped, and no row is made up. The file has as many wipes and backgrounds as it has
-  lines after the header that aren't blank rows, and each decoded row becomes its own wipe or
-  background. Finding the columns, decoding the cells, and refusing a lone CR are only tested.
-- Each wipe gets its own surface, nuclide and collection time if they were sent, and otherwise its
-  id and the fields for every wipe. No field is repeated, unknown or for a wipe that isn't there.
+- The file gives as many wipes and backgrounds as it has lines after the header, not counting blank
+  rows. Each row that's read becomes its own wipe or background. Finding the columns, reading each
+  line's cells, and refusing a lone CR are only tested.
+- Each wipe gets its own surface, nuclide and collection time if they were sent. Otherwise its
+  surface is its id, and it gets the shared nuclide and time.
+- No field is repeated, unknown or for a wipe that isn't there.
 - Every wipe is measured if any efficiency, area or action level was filled in, and otherwise none
   is. It gets its own values, or else the shared ones, or an area of 100. It never gets the shared
-  efficiency or action level unless it has the shared nuclide. The ranges, and refusing a value that
-  isn't plain or isn't used, are only tested.
+  efficiency or action level unless it has the shared nuclide. The ranges, and refusing a bad value
+  even if no wipe uses it, are only tested.
 
 **Deciding**
 - Each wipe gets exactly one result, from its own count, times, nuclide and named background.
 - It's unpaired just when it has no background, or one of the two counting times is zero, and the
   reason that's given is true. Otherwise it's flagged just when its corrected net count exceeds the
   threshold.
-- The net count, the corrected count, the threshold, and the half-lives before and during the count
-  follow the formulas above, apart from rounding. That covers delays of up to 31,000 years, which is
-  more than a four-digit year allows. The factor's value is only tested, to eleven digits.
+- The net count, the corrected count and the threshold follow the formulas above, apart from
+  rounding. The decay factor is worked out from the wipe's own times and half-life, but **its value
+  is only tested,** to eleven digits. The corrected count, the activity and the MDA depend on it.
 - Decay correction never lowers a count, and never clears a wipe that was over the threshold as it
-  was counted. That the factor is at least 1 is checked on every call.
+  was counted. This rests on the factor being at least 1, which is checked on every call.
 - A wipe that counted no faster than its background is never flagged.
-- Once it's been read, an upload is refused just when a wipe was counted over 24 hours after the
-  desk's clock, or before it was collected, or a paired one over 900 half-lives after that. That the
-  route reads the clock, and which of the last two refusals is sent, are only tested.
+- Deciding refuses an upload just when a wipe was counted over 24 hours after the desk's clock, or
+  before it was collected, or is paired and was counted over 900 half-lives after it was collected.
+  Which `error` the last two get is only tested. An upload that passes may still be refused when
+  it's saved, as it is past the holder's quota.
 
 **Judging**
 - Just the paired wipes of a measured form get an activity, an MDA and a finding, which follow the
-  formulas and the table above, apart from rounding. That they're finite is only tested.
+  formulas and the table above, apart from rounding. That the figures are finite is only tested.
 - A wipe is `within` only if its activity and its MDA are at or under its action level. A surface at
   that level would then be expected to give a net count of at least the threshold.
 - Every `over` wipe is flagged, and was over the threshold before it was corrected.
-- A wipe's status and its figures in counts follow from its counts, times and nuclide alone, so
-  measuring doesn't change them.
+- Measuring doesn't change a wipe's status or its figures in counts.
 
 **The records, for every route and job, including those added later**
-- A new upload has at least one wipe. Each has the one outcome that its recorded counts and times
-  deserve, with its nuclide's listed half-life, and none was counted before it was collected. This
-  rule can't see the file, so that those counts are the file's is only tested.
-- Either all of its wipes are measured or none is, and each has the activity and finding that its
-  recorded figures, efficiency, area and action level give.
-- No upload is edited or removed.
-- A new upload needs an alert just when it has a flagged, unpaired or inconclusive wipe.
-- Only an upload that needs an alert is marked as mailed, and that mark is never changed or removed.
-- A withdrawal is of an upload that's on record, has its caller's name and the time of its change,
-  and is never changed or removed. That its name and reason aren't empty is checked on every save.
+- A new upload has at least one wipe, and none was counted before it was collected. Each result
+  follows from the counts and times that are saved with it, and its nuclide's listed half-life. That
+  those counts and times are the ones that were sent is only tested.
+- Either all of its wipes are measured or none is. Each activity and finding follows from the
+  figures, efficiency, area and action level that are saved with it.
+- No upload's record is edited or removed. That its raw file is kept is only tested.
+- A new upload needs a mail just when it has a flagged, unpaired or inconclusive wipe. That the mail
+  is queued is checked on every save, and that it goes out in the end is only tested.
+- Only an upload that needs a mail is marked as mailed, and that mark is never changed or removed.
+- A withdrawal is of an upload that's on record, says who made it and when, and is never changed or
+  removed. That its name and reason aren't empty is checked on every save.
 
 **Withdrawing**
 - Withdrawing saves the reason that it's given, unless the upload already has a withdrawal, which
-  then stays. It changes no other withdrawal, no upload and no mark of a mail. Reading, trimming and
-  refusing the reason are only tested.
-- A form is never taken for a repeat of a withdrawn upload.
+  then stays. It changes no other withdrawal, no upload's results, and no mark of a mail. Reading,
+  trimming and refusing the reason are only tested.
+- A form that's accepted is saved as a new upload, unless it already has a record that isn't
+  withdrawn. That a repeat is answered with that record, and never a withdrawn one, is only tested.
 - The list's filter leaves an upload out just when it's withdrawn and `all` isn't asked for. That
   the pages are full, and give each of the others once, is only tested.
 
 **Reports and mail**
-- A report or a summary has its upload's stored withdrawal, and otherwise none of its three values.
-- A report has every stored wipe in order, with its id, surface, status, and reason or four figures,
-  and its totals add up. It has each wipe's stored efficiency, area, action level, activity, MDA and
-  finding, and the findings' totals just if it's measured.
+- A report or a summary shows who withdrew its upload, when and why, just if it's withdrawn.
+- A report has every saved wipe in order, with its id, surface and status, and either its figures in
+  counts or why it's unpaired. A measured one also has each wipe's saved efficiency, area, action
+  level, activity, MDA and finding. The totals match the wipes.
 - A report says `sent` just when the upload is marked as mailed, and never says `not_needed` if a
   wipe is flagged or inconclusive. Nor does it if one is unpaired, except in a record from before
   those were mailed.
-- An alert is addressed to the officer alone, and its text names every flagged, unpaired or
-  inconclusive surface that's on record for its upload. Sending it succeeds only if the relay, or
-  `SMTP=log`, accepted it.
+- A mail is addressed to the officer, and names every flagged, unpaired or inconclusive surface of
+  its upload. That nobody else gets a copy is only tested.
+- Sending a mail succeeds only if the relay, or `SMTP=log`, accepted it.
 
 ## What the compiler enforces
 Marking an upload as mailed takes a receipt, which only src/alerts.stet can make. No module may
-cancel or remove a queued alert, or skip a rule's proof.
+cancel or remove a queued mail, or skip a rule's proof.
 
 ## What's checked at run time
 Every save is checked against the rules on records above, and three more that aren't proved:
 - No wipe in a new upload is counted over 24 hours after it's saved.
-- A new upload has one alert queued, about itself, if it needs one, and otherwise none.
-- An upload isn't marked as mailed while its alert is still queued.
+- A new upload has one mail queued, about itself, if it needs one, and otherwise none.
+- An upload isn't marked as mailed while its mail is still queued.
 
 ## What's only tested
 - Reading the multipart form, and that a well-formed file and fields are accepted.
