@@ -72,3 +72,55 @@ The claims were still proved, though tests failed for both.
 
 A third, that an upload which has been read is refused "just when" its times are wrong, left out the
 quota and faults in saving.
+
+## 2027-01-07, a second review, at e7d1c13
+I found no new bug. The code is the same as for the review above, so its bug and its questions still
+stand. I looked where it didn't, and didn't check what's called proved.
+
+*The file* and *form A* are as above. *Form B* is A with `nuclide=I-131`, which clears W1.
+
+### For the owner to decide
+I saw each of these, and they're numbered on from those above.
+
+12. **A wipe that's labeled as a background drops out, and nobody is told.** Add the row
+    `W2,background,9000,60,2027-01-05T14:00:00Z,B1` to the file, and send form B. It gets 201 with
+    only W1, and no mail. It's refused only if the form has a field for W2. Should a background that
+    names a background of its own be refused, or one that no wipe uses be reported?
+13. **A count that's cut short clears a dirty surface.** With form B, W1 at 180 counts in 60 s is
+    flagged. The same rate for 1 s is cleared with no mail, and so is 0 counts in 0.001 s. If the
+    form is measured, the last is inconclusive and is mailed. A short background does the same: W1
+    at 250 counts is flagged against 120 counts in 60 s, and cleared against 2 counts in 1 s. Should
+    there be a least counting time?
+14. **An old record's unpaired wipe is never mailed** (known). The build at aa03075 took form B with
+    an unpaired W2 of 9,000 counts. Today's build shows `not_needed`, and sending the form again
+    mails nothing. Withdrawing it and then sending it again does get it mailed.
+15. **An efficiency of 1% that's typed as `1` is read as 100%** (known, in that any value in range
+    is taken). With form B, W1 at 200 counts and `action_level=2000`, it's `within` at 102 dpm,
+    where `0.01` makes it `over` at 10,219. It's still flagged and mailed, but as within its level.
+16. **The desk looks healthy while it can't mail or save.** `/healthz` got 200 with a relay whose
+    certificate it didn't trust, with one that offered no TLS, and while every write got 507. So
+    whoever watches only that won't learn that the officer is getting no mail.
+17. **Two reasonable inputs are refused.** Both get 422, so nothing is lost.
+    - `collected_at=2027-01-05T08:00Z`, with no seconds, is told that it "must be a time with its
+      offset", which it has. The file's `counted_at` may be written that way.
+    - A file whose lines all end in a lone CR is refused, though NOTES.md calls that a line break.
+
+### What I tried, on the built server
+- **Upgrades and rollbacks:** I built aa03075, 06ec11c and be6e76a, and killed each with mail still
+  waiting. Today's build, and its release, kept every figure and raw file, knew every repeat, and
+  sent each owed mail once. After a withdrawal, each old build refused the data and left it as it
+  was.
+- **No room:** memory filled at `STET_MEMORY=128M`, and writes made to fail by a limit on file size.
+  Uploads and withdrawals got 507, and reads went on. Owed mails each went once, even 134 of them
+  with memory full. 1,199 repeats of a 1 MB form used up no quota, and a repeat got 200 at the
+  quota.
+- **Mail:** TLS from the start on port 465, AUTH LOGIN, a password with `@` and `:` in it,
+  greylisting, a lost final reply, and surfaces that look like mail syntax. No login or mail went to
+  a relay that was untrusted or had no TLS.
+- **Input:** byte order marks, thousands separators, odd ids in fields' names, invisible and
+  right-to-left text, forms that were chunked, cut short or in .NET's style, and idempotency keys.
+  Times with microseconds, or from the year 0, were still repeats after a kill.
+- **Work:** 64 of the largest forms at once (3 s), a list behind 50,000 withdrawn uploads (35 ms),
+  1,000 forms for one full file (0.25 s for the last), and files of a million blank lines. Only a
+  `collected_at` with two million decimal places, shared by 1,999 wipes, ran out of CPU time. It got
+  500 and saved nothing, and no real user would send it.
