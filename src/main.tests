@@ -238,6 +238,29 @@ test "a remark may have commas and quotes, but not a line break" {
   })
 }
 
+// The file of form B, with a row W2 of 9,000 counts whose kind is `background`.
+fn with_second_background(naming: Str) -> Text {
+  file_counting([115]) + "W2,background,9000,60,{two_pm},{naming}\n"
+}
+
+test "a wipe that's labeled as a background is refused, even if the one that it names is missing" {
+  with_server(() => {
+    reply = upload_january(with_second_background(naming: each("B1", "B9")), "I-131")
+    expect reply.status() == 422 and reply.text_at("error") == "bad_file"
+    expect reply.text_at("message").contains("W2")
+    expect stored_rows("uploads").is_empty()
+  })
+}
+
+test "a background that no wipe uses, or that names itself, is taken" {
+  with_server(() => {
+    filled_down = file_counting([115]).replace("{two_pm},\n", "{two_pm},B1\n")
+    saved = upload_january(each(with_second_background(naming: ""), filled_down), "I-131")
+    expect saved.status() == 201 and statuses(saved) == ["cleared"]
+    expect saved.text_at("wipes.0.id") == "W1"
+  })
+}
+
 test "a flagged surface isn't named by a space that was pasted in" {
   with_server(() => {
     ann = signed_in("ann")
