@@ -38,6 +38,14 @@ pub fn parse(bytes: [u8]) -> CounterFile {
     bytes.utf8() is some(text) and if read_rows(text) returns rows { result.is_made_of(rows) }
   }
 
+  // A row that names another as its background was meant as a wipe, so it can't go without a
+  // result.
+  claim if succeeds and bytes.utf8() is some(text) and read_rows(text) returns rows {
+    every row in rows {
+      if row.background is some(named) and named != row.id { result.wipes.has(row.as_wipe()) }
+    }
+  }
+
   claim if succeeds { result.wipes.size > 0 }
 
   text = bytes.utf8() else fail bad_file("the file isn't UTF-8 text")

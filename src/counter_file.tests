@@ -181,6 +181,13 @@ test "each wipe that's written is read back with its own cells and its own backg
     }
   }
 
+  // A background may name only itself. Each that names another is refused in turn, and mended.
+  for i in 0..vials.size {
+    if vials[i].is_wipe or vials[i].names is none or vials[i].names == i { continue }
+    expect why_refused(write_file(vials, seed, line_ending)).starts_with("the row {id_at(i)} ")
+    vials[i].names = Position.of(i)
+  }
+
   file = parse(write_file(vials, seed, line_ending))
   var wipes_seen = 0
   for i, vial in vials {
