@@ -15,7 +15,8 @@
    refused.
 4. A wipe with no background, or a counting time of zero, is unpaired: never flagged or cleared.
 5. In a file that's accepted, every line after the header that isn't a blank row is one wipe or one
-   background. Each wipe gets one result: flagged, cleared or unpaired.
+   background. Every row that names another row as its background is a wipe. Each wipe gets one
+   result: flagged, cleared or unpaired.
 6. The safety officer is mailed every flagged, unpaired or inconclusive surface of a new upload,
    also through a relay that needs a login, and even if the upload is withdrawn first. A mail shows
    as sent only once the relay has accepted it.

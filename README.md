@@ -46,6 +46,9 @@ The file is UTF-8 CSV with those six columns, in any order, and others are ignor
 total and not a rate, `counted_at` is when the count began, and `background` is the id of a wipe's
 background row. Times need an offset or a Z.
 
+A background row may leave its `background` cell empty, or name itself. One that has any other id
+there may be a mislabeled wipe, so it gets 422 `bad_file` with its id.
+
 A row is one line. A cell with a line break, in any column or the header, gets 422 `bad_file` with
 the line where its row starts. That refuses an honest remark of two lines too, since stray quotes
 such as ditto marks look the same, and could hide a wipe.
@@ -150,6 +153,8 @@ like 3.69e55.
   and its MDA exceeds its action level, it's never `within`.
 - **An efficiency or an action level** is taken as it's sent, if it's in range. A mail gives the
   level to two decimals, so one under 0.005 shows there as 0.00.
+- **A wipe that's labeled as a background,** and names none, can't be told from a spare background.
+  It gets no result.
 - **A background's date** isn't checked, so one from ten years ago, or from next year, is used.
 - **A corrected form** is a separate record, and nothing links the two. Both are listed until one
   is withdrawn. If it's corrected back, it gets its first record, unless that was withdrawn.
@@ -174,8 +179,9 @@ that try at a mail.
 
 **Reading an upload that's accepted**
 - The file gives as many wipes and backgrounds as it has lines after the header, not counting blank
-  rows. Each row that's read becomes its own wipe or background. Finding the columns, reading each
-  line's cells, and refusing a lone CR are only tested.
+  rows. Each row that's read becomes its own wipe or background, and one that names another as its
+  background is a wipe. Finding the columns, reading each line's cells, and refusing a lone CR are
+  only tested.
 - Each wipe gets its own surface, nuclide and collection time if they were sent. Otherwise its
   surface is its id, and it gets the shared nuclide and time.
 - No field is repeated, unknown or for a wipe that isn't there.

@@ -61,16 +61,26 @@ pub fn parse(bytes: [u8]) -> CounterFile {
 }
 
 fn from_rows(rows: [Row]) -> CounterFile {
-  claim succeeds == (has_unique_ids(rows) and rows.any(row => row.kind == :wipe))
+  claim succeeds
+    == (has_unique_ids(rows)
+      and has_no_mislabeled_wipe(rows)
+      and rows.any(row => row.kind == :wipe))
   claim if succeeds { result.is_made_of(rows) and result.wipes.size > 0 }
 
   var file = CounterFile { wipes: [], backgrounds: Map() }, ids = Set<Text>()
   for done, row in rows {
     invariant file.is_made_of(rows[..done]) and has_unique_ids(rows[..done])
+    invariant has_no_mislabeled_wipe(rows[..done])
     invariant every id: Text { ids.has(id) == rows[..done].any(earlier => earlier.id == id) }
 
     if ids.has(row.id) { fail bad_file("two rows have the id {row.id}") }
     ids.add(row.id)
+
+    // It may name itself, as when the column is filled down.
+    if row.kind == :background and row.background is some(named) and named != row.id {
+      fail bad_file("the row {row.id} is labeled as a background, but names {named} as its own")
+    }
+
     count = Count { counts: row.counts, seconds: row.seconds }
     match row.kind {
       :background => file.backgrounds[row.id] = count
@@ -90,6 +100,12 @@ fn from_rows(rows: [Row]) -> CounterFile {
 spec fn has_unique_ids(rows: [Row]) -> Bool {
   every i in 0..rows.size {
     every j in 0..i { rows[i].id != rows[j].id }
+  }
+}
+
+spec fn has_no_mislabeled_wipe(rows: [Row]) -> Bool {
+  every row in rows {
+    row.kind == :wipe or row.background is none or row.background == row.id
   }
 }
 
