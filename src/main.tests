@@ -1238,6 +1238,93 @@ test "an old record can be withdrawn, and keeps its findings" {
   })
 }
 
+// Like `file_counting`, but B1 has these counts and seconds.
+fn file_against(background: Str, counts: [Int]) -> Text {
+  file_counting(counts).replace("B1,background,100,60,", "B1,background,{background},")
+}
+
+// Form M is B, measured.
+fn send_m(file: Str) -> Reply { upload_measured(file, ["nuclide=I-131"]) }
+
+test "a wipe that counts far below its background is unpaired, and the others are still decided" {
+  with_server(() => {
+    since = checkpoint()
+    saved = send_m(file_against("9000,60", [5_000, 9_100, 20_000]))
+    expect statuses(saved)[0] == "unpaired"
+    expect saved.text_at("wipes.0.reason") == "background_too_high"
+    expect not saved.json_at("wipes.0").contains("finding")
+    expect judged(saved, 1) == "cleared within 408.74 1815.27"
+    expect judged(saved, 2) == "flagged over 44961.79 1815.27"
+
+    sent = only_mail_for(saved, since)
+    expect sent.header("subject")
+      == "Wipe tests: 1 over the action level, 0 inconclusive; 1 surface flagged, 1 unpaired"
+    expect sent.body.lines().join("\n") == """
+      These surfaces are over the action level, and so are contaminated.
+
+      - W3 (wipe W3, I-131, collected 2027-01-05T08:00:00.000Z)
+        flagged; activity 44961.79, MDA 1815.27, action level 2000.00, all in dpm per 100 cm²
+
+      These wipes are unpaired, so their surfaces are neither flagged nor cleared.
+
+      - W1 (wipe W1, background_too_high)
+        5000 counts in 60 s
+
+      Uploaded by ann at {saved.text_at("uploaded_at")}.
+      All of the results are at /uploads/{saved.text_at("id")}
+      """
+  })
+}
+
+test "a wipe is cleared down to three thresholds below its background, and no further" {
+  with_server(() => {
+    (background, least, threshold) = each(("100,60", 31, "23.26"), ("1000,600", 49, "17.25"))
+    since = checkpoint()
+    cleared = upload_january(file_against(background, [least]), "I-131")
+    expect statuses(cleared) == ["cleared"] and figure(cleared, "wipes.0.threshold") == threshold
+    expect cleared.text_at("mail") == "not_needed"
+    expect statuses(upload_january(file_against("0,60", [0]), "I-131")) == ["cleared"]
+
+    saved = upload_january(file_against(background, [least - 1]), "I-131")
+    expect statuses(saved) == ["unpaired"]
+    expect only_mail_for(saved, since).contains("- W1 (wipe W1, background_too_high)")
+  })
+}
+
+test "a wipe that's too decayed is refused, however high its background is" {
+  with_server(() => {
+    reply = upload_january(file_against("9000,60", [5_000]), "O-15", "2027-01-03T14:00:00Z")
+    expect reply.status() == 422 and reply.text_at("error") == "too_decayed"
+  })
+}
+
+// The data folder of the program as it was before a background could be too high, and what it
+// answered. It took form M, with B1 at 9,000 counts and W1 at 5,000.
+const high_background_data = embed "../test/high-background/data/"
+const high_background_report: [u8] = embed "../test/high-background/report.json"
+const high_background_id = "06647e23266681ad9fdcbbad6f59a0c0"
+
+test "an old record whose background was too high stays cleared, until its form is sent anew" {
+  paths = high_background_data.map(file => "data/{file.0}")
+  with_server_on(List.filled_by(paths.size, i => (paths[i][..], high_background_data[i].1)), () => {
+    earlier = signed_in("ann").get("/uploads/{high_background_id}")
+    expect earlier.bytes() == high_background_report
+    expect judged(earlier, 0) == "cleared within -16000.00 1815.27"
+    expect earlier.text_at("mail") == "not_needed"
+
+    file = file_against("9000,60", [5_000])
+    again = send_m(file)
+    expect again.status() == 200 and again.bytes() == high_background_report
+    expect consistently(1m, () => scenarios.Checkpoint {}.outgoing_calls("MAIL").is_empty())
+
+    since = checkpoint()
+    expect withdraw("ann", earlier, "Dirty background").status() == 200
+    saved = send_m(file)
+    expect statuses(saved) == ["unpaired"]
+    expect only_mail_for(saved, since).contains("- W1 (wipe W1, background_too_high)")
+  })
+}
+
 // This runs many times, each with a different crash, disk fault or relay fault inside `simulate`.
 test "whatever fails, an upload is recorded once with its file, and the officer is told" {
   set_time_limit(5m)
