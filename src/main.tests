@@ -1376,6 +1376,7 @@ table Reading | counts: Int | seconds: Int {
   usual       | 100         | 60
   long        | 1_000       | 600
   untimed     | 100         | 0
+  dirty       | 200         | 60  // Some wipes are over three thresholds below this, and some aren't.
 }
 
 // A wipe that's counted at 08:00, unless it says otherwise. Its own fields are sent only if it has
@@ -1424,6 +1425,7 @@ fn Swab.verdict(self) -> (Text, F64, F64) {
   net = F64(@counts()) - share
   corrected = max(net, net * @factor())
   threshold = 1.645 * (share + share * seconds / F64(background.seconds)).sqrt()
+  if -net > 3.0 * threshold { return ("unpaired", 0.0, 0.0) }
   (if corrected > threshold { "flagged" } else { "cleared" }, corrected, threshold)
 }
 

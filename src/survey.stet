@@ -2,6 +2,7 @@
 import ./activity { Activity, Finding, Measure }
 import ./collection { Collection }
 import ./counter_file { CounterFile, WipeRow }
+import ./counting
 import ./decay
 import ./decision { Outcome, Undecidable, Wipe }
 import ./nuclides
@@ -33,6 +34,15 @@ pub fn WipeResult.fields(self) -> (Text, Text, Moment, Measure?) {
 
 // Whether this result follows from what it records, and from today's half-lives.
 pub fn WipeResult.is_sound(self) -> Bool {
+  // No surface passes on a background that counted far more than its wipe did. Only sound results
+  // are saved, so this holds for every route.
+  claim if result and (@outcome is :cleared(_) or @has_finding(:within)) {
+    @wipe.background is some(background)
+      and background.seconds > 0
+      and counting.net(@wipe.count, background)
+        >= -3.0 * counting.threshold(background, @wipe.count.seconds)
+  }
+
   @wipe.deserves(@outcome)
     and nuclides.all.any(known => {
       known.symbol == @nuclide and known.half_life_seconds == @wipe.half_life
