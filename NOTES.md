@@ -35,6 +35,8 @@
     no mail.
 14. Withdrawing one upload changes no other, and the ordinary list has every upload that isn't
     withdrawn.
+15. No wipe of a new upload is cleared or `within` if its net count is more than three thresholds
+    below zero. It's unpaired.
 
 ## Other rules
 - The threshold is Currie's critical level at 95%, and isn't decay-corrected. A late wipe is decided
@@ -45,8 +47,8 @@
 - `SMTP=log` stands in for the relay in rule 6.
 - Several wipes may share a background. One that names a missing row, or another wipe, is unpaired,
   and so is one whose background has a counting time of zero. Ids are case-sensitive.
-- An unpaired wipe's `reason` is the first that's true of `no_background`, `zero_counting_time` and
-  `zero_background_time`.
+- An unpaired wipe's `reason` is the first that's true of `no_background`, `zero_counting_time`,
+  `zero_background_time` and `background_too_high`.
 - Headings may be in either case, and only the six that are read have to be unique. A blank row
   after the header is skipped.
 - A row that can't be read, an id that's used twice, or a file with no wipes refuses the upload.
@@ -61,8 +63,8 @@
 - A bad shared efficiency, area or action level is named before any wipe's missing one, and a wipe's
   missing efficiency before its missing action level.
 - A line break is LF, CR LF or a lone CR. One in a cell refuses the upload even if its row is blank.
-- A paired wipe that's counted over 900 half-lives after its collection refuses the upload, since
-  its corrected count might not fit in a number. That's measured to the middle of its count.
+- `too_decayed` refuses an upload because a corrected count might not fit in a number. Its 900
+  half-lives are measured to the middle of the count.
 - A refusal names only the first problem. Wipes' times are checked in the file's order, and for each
   `counted_in_future` comes before `counted_before_collected` and `too_decayed`.
 - The same file with the same surfaces, nuclides, times, efficiencies, areas and action levels is

@@ -76,7 +76,7 @@ One wipe's times can refuse the whole upload, with 422 and a message that names 
 |-|-|
 | `counted_in_future` | Over 24 hours after the desk's clock |
 | `counted_before_collected` | Before it was collected |
-| `too_decayed` | Over 900 half-lives after it was collected, and it's paired |
+| `too_decayed` | Over 900 half-lives after it was collected, and it's paired or its background is too high |
 
 These are all of the routes:
 
@@ -117,6 +117,10 @@ with r = t / b and x = t × ln 2 / H:
 
 It's flagged if corrected > threshold.
 
+If net < -3 × threshold, comparing unrounded figures, one of the two counts is wrong. The wipe is
+then unpaired, with the reason `background_too_high`. Other wipes that name the same background are
+each decided by themselves.
+
 ## How a measured wipe is judged
 Measuring changes none of that. A paired wipe gets three more figures, as of its collection:
 
@@ -155,6 +159,8 @@ like 3.69e55.
   level to two decimals, so one under 0.005 shows there as 0.00.
 - **A wipe that's labeled as a background,** and names none, can't be told from a spare background.
   It gets no result.
+- **A contaminated background** isn't noticed unless a wipe counts far below it. Until then it's
+  subtracted like any other, and may clear a dirty surface.
 - **A background's date** isn't checked, so one from ten years ago, or from next year, is used.
 - **A corrected form** is a separate record, and nothing links the two. Both are listed until one
   is withdrawn. If it's corrected back, it gets its first record, unless that was withdrawn.
@@ -169,7 +175,9 @@ like 3.69e55.
   count, which is too high for a long one, and got no mail if none of their wipes was flagged. Such
   a build won't start on data that this one has added to, and no earlier build will once a measured
   upload is saved, so take a backup before upgrading. Nor will a build from before withdrawals, once
-  one is saved.
+  one is saved, or one from before `background_too_high`, once a wipe has that reason. A wipe that
+  such a build cleared against too high a background stays cleared, and isn't mailed. To have it
+  decided again, withdraw its upload and send the form again.
 
 ## What's proved
 Each proof covers one step, such as reading the file, deciding a wipe or saving a change. That the
@@ -192,9 +200,9 @@ that try at a mail.
 
 **Deciding**
 - Each wipe gets exactly one result, from its own count, times, nuclide and named background.
-- It's unpaired just when it has no background, or one of the two counting times is zero, and the
-  reason that's given is true. Otherwise it's flagged just when its corrected net count exceeds the
-  threshold.
+- It's unpaired just when it has no background, one of the two counting times is zero, or its net
+  count is more than three thresholds below zero, and the reason that's given is true. Otherwise
+  it's flagged just when its corrected net count exceeds the threshold.
 - The net count, the corrected count and the threshold follow the formulas above, apart from
   rounding. The decay factor is worked out from the wipe's own times and half-life, but **its value
   is only tested,** to eleven digits. The corrected count, the activity and the MDA depend on it.
@@ -202,9 +210,9 @@ that try at a mail.
   was counted. This rests on the factor being at least 1, which is checked on every call.
 - A wipe that counted no faster than its background is never flagged.
 - Deciding refuses an upload just when a wipe was counted over 24 hours after the desk's clock, or
-  before it was collected, or is paired and was counted over 900 half-lives after it was collected.
-  Which `error` the last two get is only tested. An upload that passes may still be refused when
-  it's saved, as it is past the holder's quota.
+  before it was collected, or over 900 half-lives after it was collected, with a background and
+  neither counting time zero. Which `error` the last two get is only tested. An upload that passes
+  may still be refused when it's saved, as it is past the holder's quota.
 
 **Judging**
 - Just the paired wipes of a measured form get an activity, an MDA and a finding, which follow the
@@ -218,6 +226,7 @@ that try at a mail.
 - A new upload has at least one wipe, and none was counted before it was collected. Each result
   follows from the counts and times that are saved with it, and its nuclide's listed half-life. That
   those counts and times are the ones that were sent is only tested.
+- None of its wipes is cleared or `within` with a net count more than three thresholds below zero.
 - Either all of its wipes are measured or none is. Each activity and finding follows from the
   figures, efficiency, area and action level that are saved with it.
 - No upload's record is edited or removed. That its raw file is kept is only tested.
@@ -266,7 +275,7 @@ Every save is checked against the rules on records above, and three more that ar
 - That a mail names no other surface, which heading each is under, the rest of its text, and a
   report's other fields.
 - That old records open unchanged, on data folders that earlier builds wrote (test/old-data,
-  test/unmeasured and test/before-withdrawals).
+  test/unmeasured, test/before-withdrawals and test/high-background).
 - The half-lives, against a second list in seconds. That catches a wrong unit or a later slip, but
   neither list was checked against a reference.
 - Who may call, that a repeated form is recorded once, and that an upload and its mail survive

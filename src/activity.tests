@@ -36,8 +36,8 @@ test "an activity that only equals the action level is within it" {
 }
 
 test "a wipe is within its action level only if its MDA is, before any rounding" {
-  expect finding_at(196.950505, wipe_of(each(0, 100, 140))) == :within
-  expect finding_at(196.950504, wipe_of(each(0, 100, 140))) == :inconclusive
+  expect finding_at(196.950505, wipe_of(each(31, 100, 140))) == :within
+  expect finding_at(196.950504, wipe_of(each(31, 100, 140))) == :inconclusive
 
   silent = Wipe { ..wipe_of(0), background: Count { counts: 0, seconds: 60 } }
   expect finding_at(10.84, silent) == :within and finding_at(10.839999, silent) == :inconclusive
@@ -50,6 +50,7 @@ test "a wipe is over its action level only if it was over the threshold as it wa
 }
 
 expect activity_of(Wipe { ..wipe_of(9_000), background: none }) is none
+expect activity_of(wipe_of(0)) is none
 
 fn Activity.is_finite(self) -> Bool { [@dpm, @bq_per_cm2, @mda].all(n => n.is_finite()) }
 
@@ -64,10 +65,16 @@ test "the most extreme wipes get figures that JSON can hold" {
     background,
   }
 
-  expect activity_of(wipe, Measure { efficiency: 0.0001, area: 1, action_level: 0.000001 })
-      is some(found)
-    and found.is_finite()
-    and found.finding != :within
+  judged = activity_of(wipe, Measure { efficiency: 0.0001, area: 1, action_level: 0.000001 })
+
+  // In these cases the background's share is billions of counts more than the wipe had.
+  if background.counts > 0
+      and (count.seconds > background.seconds
+        or (count.seconds == background.seconds and count.counts == 0)) {
+    expect judged is none
+  } else {
+    expect judged is some(found) and found.is_finite() and found.finding != :within
+  }
 }
 
 test "any wipe that's judged gets figures that JSON can hold" (wipe: Wipe, measure: Measure) {

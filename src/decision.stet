@@ -13,15 +13,32 @@ pub data Wipe {
 }
 
 pub type Outcome = flagged(Figures) | cleared(Figures) | unpaired(WhyUnpaired)
-pub type WhyUnpaired = no_background | zero_counting_time | zero_background_time
+
+pub type WhyUnpaired =
+  | no_background
+  | zero_counting_time
+  | zero_background_time
+  | background_too_high
 
 // The numbers behind a decision. All but the factor are in counts, over the wipe's counting time.
 pub data Figures { net: F64, decay_factor: F64, corrected_net: F64, threshold: F64 }
 
 pub type Undecidable = counted_before_collected | too_decayed
 
-pub fn Wipe.is_paired(self) -> Bool {
+// A wipe that's more than this many thresholds below its background is too low to be noise, so one
+// of the two counts is wrong.
+const max_thresholds_below = 3.0
+
+pub fn Wipe.is_paired(self) -> Bool { @has_net_count() and not @is_far_below_background() }
+
+fn Wipe.has_net_count(self) -> Bool {
   @count.seconds > 0 and @background is some(background) and background.seconds > 0
+}
+
+fn Wipe.is_far_below_background(self) -> Bool {
+  @has_net_count()
+    and @background is some(background)
+    and counting.net(@count, background) < -3.0 * counting.threshold(background, @count.seconds)
 }
 
 // Whether `outcome` is what the rules give this wipe. The claims on `decide` and the rule on saved
@@ -35,6 +52,7 @@ pub fn Wipe.deserves(self, outcome: Outcome) -> Bool {
     :unpaired(:zero_background_time) => {
       @background is some(background) and background.seconds == 0 and @count.seconds > 0
     }
+    :unpaired(:background_too_high) => @is_far_below_background() and @decay_factor() is not none
   }
 }
 
@@ -60,7 +78,7 @@ pub proof fn deserved_figures(wipe: Wipe, outcome: Outcome) {
 
 // Whether the rules give this wipe any outcome.
 pub spec fn Wipe.is_decidable(self) -> Bool {
-  @collected_at <= @counted_at and (not @is_paired() or @decay_factor() is not none)
+  @collected_at <= @counted_at and (not @has_net_count() or @decay_factor() is not none)
 }
 
 fn Wipe.has_figures(self, figures: Figures) -> Bool {
@@ -80,7 +98,7 @@ fn Wipe.decay_factor(self) -> F64? {
 
 pub fn decide(wipe: Wipe) -> Outcome {
   claim (fails Undecidable.counted_before_collected) == (wipe.counted_at < wipe.collected_at)
-  claim if fails Undecidable.too_decayed { wipe.is_paired() and wipe.decay_factor() is none }
+  claim if fails Undecidable.too_decayed { wipe.has_net_count() and wipe.decay_factor() is none }
   claim succeeds == wipe.is_decidable()
   claim if succeeds { wipe.deserves(result) }
   claim if succeeds { (result is :unpaired(_)) == not wipe.is_paired() }
@@ -105,11 +123,14 @@ pub fn decide(wipe: Wipe) -> Outcome {
   decay_factor =
     decay.factor(wipe.half_life, delay, wipe.count.duration()) else fail Undecidable.too_decayed
   net = counting.net(wipe.count, background)
+  threshold = counting.threshold(background, wipe.count.seconds)
+  if net < -max_thresholds_below * threshold { return :unpaired(:background_too_high) }
+
   figures = Figures {
     net,
     decay_factor,
     corrected_net: decay.correct(net, decay_factor),
-    threshold: counting.threshold(background, wipe.count.seconds),
+    threshold,
   }
 
   if figures.corrected_net > figures.threshold { :flagged(figures) } else { :cleared(figures) }

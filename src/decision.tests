@@ -21,7 +21,7 @@ test "decay correction flags a wipe that's under the threshold by the time it's 
   expect decide(wipe_of(111, 59m + 30s)) is :cleared(_)
 }
 
-test "a wipe at or under its background is cleared, however late it's counted" {
+test "a wipe at or a little under its background is cleared, however late it's counted" {
   expect decide(wipe_of(100, 800h)) is :cleared(level) and level.corrected_net == 0.0
   expect decide(wipe_of(90, 800h)) is :cleared(under) and under.corrected_net == -10.0
 }
@@ -30,6 +30,19 @@ test "a count that only equals the threshold is cleared" {
   silent = Count { counts: 0, seconds: 60 }
   expect decide(Wipe { ..wipe_of(0), background: silent }) is :cleared(_)
   expect decide(Wipe { ..wipe_of(1), background: silent }) is :flagged(_)
+}
+
+test "a wipe that's exactly three thresholds below its background is cleared" {
+  high = Count { counts: 20_000, seconds: 60 }
+  expect decide(Wipe { ..wipe_of(19_013), background: high }) is :cleared(tie)
+    and (tie.net, tie.threshold) == (-987.0, 329.0)
+  expect decide(Wipe { ..wipe_of(19_012), background: high }) is :unpaired(:background_too_high)
+}
+
+test "how late a wipe is counted doesn't change whether its background is too high" {
+  delay = each(0s, 800h)
+  expect decide(wipe_of(31, delay)) is :cleared(_)
+  expect decide(wipe_of(30, delay)) is :unpaired(:background_too_high)
 }
 
 test "a wipe with no background, or no counting time, is unpaired however hot it is" {
@@ -44,6 +57,7 @@ test "a wipe that's unpaired for several reasons is given the first" {
   wipe = Wipe { ..wipe_of(0), count: untimed }
   expect decide(Wipe { ..wipe, background: none }) is :unpaired(:no_background)
   expect decide(Wipe { ..wipe, background: untimed }) is :unpaired(:zero_counting_time)
+  expect decide(Wipe { ..wipe_of(0), background: untimed }) is :unpaired(:zero_background_time)
 }
 
 test "a wipe that was counted before it was collected is refused, even if it's unpaired" {
@@ -53,6 +67,7 @@ test "a wipe that was counted before it was collected is refused, even if it's u
 }
 
 expect decide(wipe_of(100, 900h)) fails :too_decayed
+expect decide(wipe_of(0, 900h)) fails :too_decayed
 
 test "any wipe is refused or gets figures that JSON can hold" (wipe: Wipe) {
   outcome = decide(wipe) catch _ { return }

@@ -4,6 +4,7 @@ import server/attachments { fake_file }
 import ./activity { Activity, Measure }
 import ./collection
 import ./counter_file
+import ./counting { Count }
 import ./decision { Figures, Wipe }
 
 const now = Moment.from_seconds(1_803_891_600)  // 2027-03-01T09:00:00Z
@@ -99,11 +100,26 @@ test "a result that its wipe doesn't deserve isn't saved" {
     WipeResult { ..hot, background_id: none },
     WipeResult { ..clean, outcome: :flagged(clean_figures) },
     WipeResult { ..clean, outcome: :cleared(Figures { ..clean_figures, corrected_net: -1.0 }) },
+    WipeResult { ..clean, outcome: :unpaired(:background_too_high) },
     WipeResult { ..alone, outcome: hot.outcome },
     WipeResult { ..alone, outcome: :unpaired(:zero_counting_time) },
     WipeResult { ..alone, wipe: Wipe { ..alone.wipe, collected_at: alone.wipe.counted_at + 1us } },
   )
   upload = Upload { ..upload_of("b"), wipes: [hot, wrong, clean] }
+  expect rule_broken_by((state, tx) => add(edit state, edit tx, upload))
+    == "an upload has wipes, which deserve their outcomes"
+}
+
+test "a wipe that's far below its background is saved only as unpaired" {
+  var upload = upload_of("b")
+  high = Count { counts: 100, seconds: 60 }
+  upload.wipes[0].wipe.background = high
+  upload.wipes[0].outcome = :unpaired(:background_too_high)
+  expect is_allowed((state, tx) => add(edit state, edit tx, upload))
+
+  :cleared(figures) = upload_of("b").wipes[0].outcome else panic("that wipe is cleared")
+  (net, threshold) = (-100.0, counting.threshold(high, 60))
+  upload.wipes[0].outcome = :cleared(Figures { ..figures, net, corrected_net: net, threshold })
   expect rule_broken_by((state, tx) => add(edit state, edit tx, upload))
     == "an upload has wipes, which deserve their outcomes"
 }
