@@ -554,50 +554,89 @@ test "an alert outlasts a week of refusals or an outage, and goes to the correct
   })
 }
 
-// Plays a relay for one connection, and returns the mails that it accepted, which it does only
-// after the login desk:s3cret. The scene's own relay won't do, since it takes mail with no login.
-fn play_relay_with_login() -> List<Text> {
-  login = "AUTH PLAIN {codec.base64("\u{0}desk\u{0}s3cret")}"
-  var mails = List<Text>(), is_signed_in = false, command = relay_says("220 ready")
-  while command is not "" | "QUIT" {
-    answer = match command.cut(' ').0 {
-      "EHLO" => "250-relay\r\n250-STARTTLS\r\n250 AUTH PLAIN"
+// A relay that a test plays itself. It takes mail only after the login desk:s3cret, where the
+// scene's own takes any. One that `pipelines` is sent several commands at once, and answers each in
+// turn. It takes `delay` over every reply, or just over that to the command `slow_at`.
+data Relay {
+  pipelines: Bool = false,
+  login: Login = :plain,
+  delay: Duration = 0s,
+  slow_at: Text? = none,
+}
+
+type Login = plain | login
+
+// Restarts the desk, to mail through such a relay.
+fn use_played_relay() {
+  scenarios.kill()
+  scenarios.listen_at("relay", 2525)
+  start(["SMTP=localhost:2525", "SMTP_LOGIN=desk:s3cret@localhost"])
+}
+
+// Plays one connection, and returns the mails that it accepted.
+fn Relay.play(self) -> List<Text> {
+  plain_login = "AUTH PLAIN {codec.base64("\u{0}desk\u{0}s3cret")}"
+  (user, password) = (codec.base64("desk"), codec.base64("s3cret"))
+  offers = "250-STARTTLS\r\n{if @pipelines { "250-PIPELINING\r\n" } else { "" }}"
+    + "250 AUTH {@login.name.upper_ascii()}"
+  var mails = List<Text>(), is_signed_in = false
+  var unanswered = @answer("greeting", "220 ready").lines().map(line => Text(line))
+  while not unanswered.is_empty() and unanswered[0] != "QUIT" {
+    command = unanswered.remove(0)
+    var verb = Text(command.cut(' ').0)
+    answer = match verb {
+      "EHLO" => "250-relay\r\n{offers}"
       "STARTTLS" => "220 go ahead"
-      "AUTH" if command == login => {
+      "AUTH" if command == "AUTH LOGIN" => "334 {codec.base64("Username:")}"
+      _ if command == user => "334 {codec.base64("Password:")}"
+      _ if command == password or command == plain_login => {
         is_signed_in = true
         "235 signed in"
       }
       "MAIL" | "RCPT" if is_signed_in => "250 ok"
       "DATA" if is_signed_in => {
-        mails.push(relay_says("354 go ahead"))
+        message = @answer(verb, "354 go ahead")
+        if not message.ends_with("\r\n.") { break }
+        mails.push(message)
+        verb = "."
         "250 accepted"
       }
       else => "530 5.7.0 sign in first"
     }
 
-    command = relay_says(answer)
+    unanswered.extend(@answer(verb, answer).lines().map(line => Text(line)))
   }
 
   mails
 }
 
-// Returns what the desk says next.
-fn relay_says(line: Str) -> Text {
-  heard = scenarios.write_bytes("relay", "{line}\r\n", 5s).bytes()
-  heard.utf8_lossy().trim()
+// Returns what the desk says next, or nothing if it has hung up.
+fn Relay.answer(self, step: Str, line: Str) -> Text {
+  is_slow = @delay > 0s and (@slow_at else step) == step
+  if is_slow and scenarios.write_bytes("relay", "", @delay).is_closed() { return "" }
+  scenarios.write_bytes("relay", "{line}\r\n", 100ms).bytes().utf8_lossy().trim()
 }
 
 test "the officer is mailed through a relay that needs a login" {
   with_server(() => {
-    scenarios.kill()
-    scenarios.listen_at("relay", 2525)
-    start(["SMTP=localhost:2525", "SMTP_LOGIN=desk:s3cret@localhost"])
+    use_played_relay()
     saved = upload_january(file_with(["W1,wipe,200,60,{two_pm},B1,"]))
-    mails = play_relay_with_login()
+    mails = Relay {}.play()
     expect mails.size == 1 and mails[0].contains("Subject: Wipe tests: 1 surface flagged\r\n")
     expect mails[0].contains("officer@example.com") and mails[0].contains("- W1 (wipe W1, ")
     expect becomes_true(10s, () => mail_status(saved) == "sent")
     expect scenarios.write_bytes("relay", "", 1m).bytes().is_empty()
+  })
+}
+
+test "the officer is mailed through a relay that's slow to greet, or to answer the recipient" {
+  with_server(() => {
+    (step, delay) = each(("greeting", 25s), ("greeting", 110s), ("RCPT", 110s))
+    use_played_relay()
+    saved = send_a()
+    mails = Relay { delay, slow_at: step }.play()
+    expect mails.size == 1 and mails[0].contains("- W1 (wipe W1, ")
+    expect becomes_true(10s, () => mail_status(saved) == "sent")
   })
 }
 
