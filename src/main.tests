@@ -640,6 +640,55 @@ test "the officer is mailed through a relay that's slow to greet, or to answer t
   })
 }
 
+test "any relay that gives each reply within two minutes gets the mail, at the first try" {
+  set_time_limit(2m)
+  with_server(() => {
+    relay = Relay { pipelines: each(false, true), login: each(Login.all), delay: 2m }
+    use_played_relay()
+    saved = send_a()
+    expect relay.play().size == 1
+    expect becomes_true(10s, () => mail_status(saved) == "sent")
+  })
+}
+
+test "a relay that takes longer is tried again" {
+  set_time_limit(2m)
+  with_server(() => {
+    use_played_relay()
+    saved = send_a()
+    expect Relay { delay: 10m, slow_at: each("greeting", "RCPT") }.play().is_empty()
+    expect mail_status(saved) == "waiting"
+    expect Relay { delay: 5s, slow_at: "greeting" }.play().size == 1
+    expect becomes_true(10s, () => mail_status(saved) == "sent")
+  })
+}
+
+test "waiting for a relay holds up no request, and a stop cuts it short and leaves the mail owed" {
+  with_server(() => {
+    use_played_relay()
+    (began, saved) = (checkpoint().at, send_a())
+    step = each("greeting", "STARTTLS", "AUTH", "RCPT", "DATA", ".")
+    _ = tasks.all(
+      () => Relay { delay: 2m, slow_at: step }.play(),
+      () => {
+        wait(5s)
+        expect mail_status(saved) == "waiting" and send_b().status() == 201
+        expect checkpoint().at - began < 5_500
+
+        // A stop gives any job 5 s to finish, and a relay that has the whole mail 25 s to confirm
+        // it.
+        scenarios.send_sigterm()
+        expect checkpoint().at - began < 5_500 + if step == "." { 25_000 } else { 5_000 }
+      },
+    )
+
+    scenarios.listen_at("relay", 2525)
+    start([])
+    expect Relay { delay: 5s, slow_at: "greeting" }.play().size == 1
+    expect becomes_true(10s, () => mail_status(saved) == "sent")
+  })
+}
+
 // The data folder of the program as it was before it mailed unpaired wipes. It has four uploads.
 const old_data = embed "../test/old-data/"
 const old_unpaired = "06647b3d1be42974304b15ac8fce2410"
