@@ -37,6 +37,7 @@
     withdrawn.
 15. No wipe of a new upload is cleared or `within` if its net count is more than three thresholds
     below zero. It's unpaired.
+16. A relay that gives each reply within two minutes gets every mail that's owed.
 
 ## Other rules
 - The threshold is Currie's critical level at 95%, and isn't decay-corrected. A late wipe is decided
@@ -77,6 +78,10 @@
   level has two decimals like any figure, and a figure that rounds to zero has no sign.
 - A mail is tried until the relay accepts it, and goes to the address that's set at that time. After
   a crash it may arrive twice.
+- A try at a mail is dropped after six and a half minutes of waiting for a reply, or for the three
+  replies to commands that are sent at once. The last reply, which confirms the mail, may take ten.
+- Waiting for a relay holds up no request. A stop gives a try 5 s to finish, or 25 s if the relay
+  has the whole mail.
 - A file may have 1 MiB, 2,000 rows and 1,000 columns, and each token's holder may store 1 GiB in
   100,000 files. An id may have 64 bytes, a surface 200 and a file's name 255. A count is at most
   4,294,967,295, and a counting time at most 1,000,000 s, to the millisecond.

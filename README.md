@@ -169,6 +169,8 @@ like 3.69e55.
 - **The format** is only the CSV above, so any other output has to be converted first.
 - **The half-lives** weren't checked against a reference. A nuclide that isn't listed is refused,
   and one that's fed by a parent is taken to decay by itself.
+- **A slow relay** may take two minutes over its greeting, and over each later reply. One that's too
+  slow is tried again. Its TLS handshake gets only 25 s, which is the most that Stet allows.
 - **`SMTP=log`** counts as a relay. One start with it on real records marks the alerts that were
   owed as sent, and the officer never gets them.
 - **Old records** keep their figures. Those from earlier builds were corrected to the middle of the
@@ -281,4 +283,6 @@ Every save is checked against the rules on records above, and three more that ar
 - Who may call, that a repeated form is recorded once, and that an upload and its mail survive
   crashes, disk faults and relay outages.
 - That a withdrawal survives crashes and disk faults, causes no mail, and stops none that's owed.
+- That a relay which takes two minutes over each reply gets its mail, and that the wait holds up
+  neither a request nor a stop.
 - That `SMTP_LOGIN` is sent to a relay that needs it. The tests use only simulated relays and TLS.

@@ -26,11 +26,21 @@ fn address_in(name: Literal) -> smtp.Address {
     else fail settings.invalid(name, "it isn't set")
 }
 
+// A relay may take two minutes over each reply. The rest is for the network.
+const reply_time = 2m + 10s
+
+// `command_timeout` covers all the replies to what's sent at once, which may be the sender, the
+// recipient and DATA. `connect_timeout` covers the TLS handshake too, up to the library's 25 s.
+const relay_limits = mail.Options { connect_timeout: reply_time, command_timeout: reply_time * 3 }
+
+// A mail takes up to eleven replies, and three of them may be for the login.
+const try_timeout = reply_time * 11 + 1m
+
 // Sends the queued alerts until the server stops. None is ever given up, since the surfaces stay
 // contaminated however long the relay is down. That holds even if its upload is withdrawn in the
 // meantime, or any token's holder could keep a surface from the officer (rule 6 in NOTES.md).
 pub fn Mailer.run(self) {
-  options = jobs.Options { give_up: :not_ever }
+  options = jobs.Options { give_up: :not_ever, try_timeout }
   AlertQueue {}.run(database, :one_peer, job => @send(job), mark_sent, options)
 }
 
@@ -59,7 +69,7 @@ fn Mailer.send(self, job: jobs.Job<Text>) -> Receipt {
     text: text(job.value, upload),
   }
 
-  verdict = mail.try_send_smtp(@relay, job.idempotency_key, message)
+  verdict = mail.try_send_smtp(@relay, job.idempotency_key, message, relay_limits)
 
   // Try again even if the relay calls its refusal final, so that the alert goes out once a wrong
   // address has been corrected.

@@ -651,6 +651,20 @@ test "any relay that gives each reply within two minutes gets the mail, at the f
   })
 }
 
+test "a slow relay gets each mail once, though more are owed than are tried at a time" {
+  set_time_limit(2m)
+  with_server(() => {
+    set_peer("smtp", :slow(2m))
+    saved =
+      tasks.map_index(10, i => upload(signed_in("ann"), round, [:field("surface.W1", "S{i}")]))
+    wait(1m)
+    expect saved.all(reply => mail_status(reply) == "waiting")
+    wait(9m)
+    expect saved.all(reply => mail_status(reply) == "sent")
+    expect scenarios.Checkpoint {}.outgoing_calls("MAIL").size == saved.size
+  })
+}
+
 test "a relay that takes longer is tried again" {
   set_time_limit(2m)
   with_server(() => {
