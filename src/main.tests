@@ -1340,6 +1340,23 @@ test "an old record can be withdrawn, and keeps its findings" {
   })
 }
 
+test "a collection time needs its offset, but not its seconds" {
+  with_server(() => {
+    file = file_counting([115])
+    expect_bad_field(upload_january(file, "Tc-99m", "2027-01-05T08:00"), "collected_at must be")
+
+    saved = upload_january(file, "Tc-99m", "2027-01-05T08:00Z")
+    expect saved.status() == 201 and figure(saved, "wipes.0.corrected_net_counts") == "30.00"
+    for again in [
+      send_a(),
+      upload_january(file, "Tc-99m", "2027-01-05T09:00+01:00"),
+      upload_january(file, "Tc-99m", fields: [:field("collected_at.W1", "2027-01-05T08:00Z")]),
+    ] {
+      expect again.status() == 200 and record_in(again) == record_in(saved)
+    }
+  })
+}
+
 // Like `file_counting`, but B1 has these counts and seconds.
 fn file_against(background: Str, counts: [Int]) -> Text {
   file_counting(counts).replace("B1,background,100,60,", "B1,background,{background},")
