@@ -1,3 +1,4 @@
+import time
 import ./counter_file
 
 const eight = "2027-03-01T08:00:00.000Z"
@@ -70,6 +71,25 @@ test "a field that's wrong is refused by its name" {
     ("collected_at.W1=-30000-03-01T08:00:00Z", "collected_at.W1 must be a time"),
   )
   expect why_refused(["nuclide=H-3", "collected_at={eight}", field]).starts_with(message)
+}
+
+test "a collection time is read just as the file's times are, and any in RFC 3339 is taken" {
+  date = each("2027-01-05", "2016-12-31", "2027-02-29", "0000-01-01", "-000001-01-05")
+  clock = each("08", "08:00", "08:00:00", "23:59:60", "08:00:00.1234567891", "24:00:00")
+  offset = each("", "Z", "z", "+01", "-0130", "+01:00", " +01:00", " UTC", "Z[Europe/Paris]")
+  written = date + each("T", "t", " ") + clock + offset
+
+  file = "id,kind,counts,seconds,counted_at,background\nW1,wipe,1,60,{written},"
+  in_file: Moment? = some(counter_file.parse(file).wipes[0].counted_at) catch _ { none }
+  if time.parse(written) is some(standard) { expect in_file == standard }
+  for name in ["collected_at", "collected_at.W1"] {
+    fields: List<Text> = ["nuclide=H-3", "collected_at.W.2={eight}", "{name}={written}"]
+    if in_file is some(moment) {
+      expect read(fields)[0].collected_at == moment
+    } else {
+      expect why_refused(fields).starts_with("{name} must be a time")
+    }
+  }
 }
 
 test "a surface can't break a line of the officer's mail, or hide text in it" {
