@@ -44,7 +44,8 @@ counts and seconds. An upload whose wipes are all cleared sends none, unless one
 
 The file is UTF-8 CSV with those six columns, in any order, and others are ignored. `counts` is the
 total and not a rate, `counted_at` is when the count began, and `background` is the id of a wipe's
-background row. Times need an offset or a Z.
+background row. Times need an offset or a Z, and may leave out their seconds, as in
+`2027-01-05T08:00Z`.
 
 A background row may leave its `background` cell empty, or name itself. One that has any other id
 there may be a mislabeled wipe, so it gets 422 `bad_file` with its id.
@@ -55,6 +56,7 @@ such as ditto marks look the same, and could hide a wipe.
 
 The fields `nuclide` and `collected_at` are for every wipe. `nuclide.ID` and `collected_at.ID` take
 their place for one wipe, and `surface.ID` names its surface, which is otherwise called by its id.
+A collection time may be written in any way that `counted_at` may.
 
 A form with any of these fields is *measured*. Each is a plain decimal of at most six places, and
 may also be sent as `NAME.ID` for one wipe.
@@ -270,7 +272,8 @@ Every save is checked against the rules on records above, and three more that ar
 - An upload isn't marked as mailed while its mail is still queued.
 
 ## What's only tested
-- Reading the multipart form, and that a well-formed file and fields are accepted.
+- Reading the multipart form, that a well-formed file and fields are accepted, and that the two read
+  a time alike.
 - That the routes join the proved parts up, from the form to the stored file, the JSON and the mail.
   Generated uploads, measured and not, and runs of forms, withdrawals, outages and restarts, are
   compared with a plain model of the whole desk.

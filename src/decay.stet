@@ -30,7 +30,7 @@ fn half_lives_in(time: Duration, half_life: HalfLife) -> F64 {
   claim result >= 0.0
 
   // That many half-lives last that long, to within a microsecond. A Duration stops at 36,000 years,
-  // but the times that are read have years of four digits.
+  // but no Moment is over 18,000 years before 1970, and a wipe isn't counted in the future.
   claim {
     seconds = F64(time.micros()) / 1e6
     if seconds <= 1e12 {

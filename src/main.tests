@@ -1357,6 +1357,20 @@ test "a collection time needs its offset, but not its seconds" {
   })
 }
 
+test "a collection time from before the year 0 is kept and mailed, like any other" {
+  with_server(() => {
+    (since, long_ago) = (checkpoint(), "-016000-01-05T08:00:00.000Z")
+    saved = upload_january(file_counting([200]), "C-14", long_ago)
+    expect saved.text_at("wipes.0.collected_at") == long_ago
+    expect figure(saved, "wipes.0.decay_factor", places: 0) == "9"
+    expect only_mail_for(saved, since).contains("collected {long_ago}")
+
+    power_loss()
+    start([])
+    expect record_in(report_of(saved)) == record_in(saved)
+  })
+}
+
 // Like `file_counting`, but B1 has these counts and seconds.
 fn file_against(background: Str, counts: [Int]) -> Text {
   file_counting(counts).replace("B1,background,100,60,", "B1,background,{background},")
