@@ -6,6 +6,7 @@
 
 import settings
 import system
+import server/attachments
 import server/auth
 import server/config
 import server/http { SignedIn }
@@ -25,7 +26,10 @@ fn add_routes(edit router: http.Router<Text>, mailer: Mailer) {
   router.background(() => mailer.run())
 }
 
-fn main() {
+fn main() { serve(quota: attachments.Options {}) }
+
+// Tests pass a smaller quota.
+fn serve(quota: attachments.Options) {
   system.private_file_modes()  // so that this machine's other users can't read what it saves
   host = settings.host("HOST") else "127.0.0.1"
   port = settings.port("PORT") else 8080
@@ -35,7 +39,7 @@ fn main() {
 
   // Check the settings first, since opening the data may upgrade it, and that can't be undone.
   http_config.validate(host)
-  with saved_state.Store = database.open() {
+  with saved_state.Store = database.open(saved_state.Options { files: quota }) {
     http.serve(
       host,
       port,

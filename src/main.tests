@@ -15,15 +15,17 @@ with scenarios
 fn with_server(scene: fn()) { with_server_on([], scene) }
 
 fn with_server_on(files: [(Str, [u8])], scene: fn()) {
+  scenarios.run(main, settings: usual_settings(), files: files, scene)
+}
+
+fn usual_settings() -> List<Text> {
   technicians = ["ann", "bo", access_test.names[0], access_test.names[1]]
-  settings: List<Text> = [
+  [
     "TOKENS={technicians.map(name => "{name}:{token_of(name)}").join(",")}",
     "SMTP={mail_relay_address("smtp")}",
     "MAIL_FROM=desk@example.com",
     "OFFICER_EMAIL=officer@example.com",
   ]
-
-  scenarios.run(main, settings: settings, files: files, scene)
 }
 
 fn token_of(name: Str) -> Text { "{name}-0123456789abcdef" }
@@ -1455,6 +1457,35 @@ test "an old record whose background was too high stays cleared, until its form 
     saved = send_m(file)
     expect statuses(saved) == ["unpaired"]
     expect only_mail_for(saved, since).contains("- W1 (wipe W1, background_too_high)")
+  })
+}
+
+fn with_quota(quota: attachments.Options, scene: fn()) {
+  scenarios.run(() => {
+    serve(quota)
+    0
+  }, settings: usual_settings(), scene)
+}
+
+// test/quota.stet does this at the real quota, of 100,000 files.
+test "a holder past the quota of files gets 403, but can repeat a form, and others can upload" {
+  with_quota(attachments.Options { max_files_per_owner: 3 }, () => {
+    ann = signed_in("ann")
+    saved = [1, 2, 3].map(n => upload(ann, round.replace("W1", "X{n}")))
+    refused = upload(ann, round)
+    expect refused.status() == 403 and refused.text_at("error") == "over_quota"
+    expect stored_rows("uploads").size == 3 and stored_rows("kit_files").size == 3
+
+    again = upload(ann, round.replace("W1", "X2"))
+    expect again.status() == 200 and record_in(again) == record_in(saved[1])
+    expect upload(signed_in("bo"), round).status() == 201
+  })
+}
+
+test "a full disk gets 507" {
+  with_server(() => {
+    scenarios.set_disk_fault(:full)
+    expect send_a().status() == 507
   })
 }
 
