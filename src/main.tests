@@ -1482,6 +1482,39 @@ test "a holder past the quota of files gets 403, but can repeat a form, and othe
   })
 }
 
+data Sending { by: Holder, padding: Padding }
+type Padding = Int where 0 <= it <= 5  // in hundreds of empty lines, which make another form
+type Sendings = List<Sending> where it.size <= 10
+type FewFiles = Int where 1 <= it <= 4
+type FewBytes = Int where 700 <= it <= 2_000
+
+test "a new form gets 403 just when it's past either of its holder's quotas" (
+  sendings: Sendings,
+  max_files: FewFiles,
+  max_bytes: FewBytes,
+) {
+  set_time_limit(5m)
+  quota = attachments.Options { max_files_per_owner: max_files, max_bytes_per_owner: max_bytes }
+  with_quota(quota, () => {
+    var kept = List<(Holder, Text)>()
+    for sending in sendings {
+      file = round + "\n".repeat(100 * sending.padding)
+      reply = upload(signed_in(sending.by.name), file)
+      own = kept.filter(one => one.0 == sending.by)
+      if kept.any(one => one.1 == file) {
+        expect reply.status() == 200
+      } else if own.size < max_files and own.sum(one => one.1.size) + file.size <= max_bytes {
+        expect reply.status() == 201
+        kept.push((sending.by, file))
+      } else {
+        expect reply.status() == 403 and reply.text_at("error") == "over_quota"
+      }
+    }
+
+    expect stored_rows("uploads").size == kept.size
+  })
+}
+
 test "a full disk gets 507" {
   with_server(() => {
     scenarios.set_disk_fault(:full)
