@@ -84,7 +84,7 @@ These are all of the routes:
 
 | Route | |
 |-|-|
-| `POST /uploads` | 201 with the results, or 200 with its record if the form was sent before, and that wasn't withdrawn. A file or field that's wrong gets 422, a form that's malformed or too large 400 or 413, and one past the holder's quota 403. Each has an `error` and a `message`, and nothing is kept |
+| `POST /uploads` | 201 with the results, or 200 with its record if the form was sent before, and that wasn't withdrawn. A file or field that's wrong gets 422, a form that's malformed or too large 400 or 413, one past the holder's quota 403 `over_quota`, and one that the disk has no room for 507. Each has an `error` and a `message`, and nothing is kept |
 | `GET /uploads` | Summaries, newest first. Pass `limit`, and a page's `next` as `from`. Withdrawn uploads are listed only with `all=true` |
 | `GET /uploads/ID` | Each wipe's result, and whether the `mail` is `waiting`, `sent` or `not_needed` |
 | `GET /uploads/ID/file` | The raw file |
@@ -285,6 +285,7 @@ Every save is checked against the rules on records above, and three more that ar
   neither list was checked against a reference.
 - Who may call, that a repeated form is recorded once, and that an upload and its mail survive
   crashes, disk faults and relay outages.
+- That a new form gets 403 just when it's past its holder's quota of bytes or of files.
 - That a withdrawal survives crashes and disk faults, causes no mail, and stops none that's owed.
 - That a relay which takes two minutes over each reply gets its mail, and that the wait holds up
   neither a request nor a stop.

@@ -1515,6 +1515,13 @@ test "a new form gets 403 just when it's past either of its holder's quotas" (
   })
 }
 
+test "of two forms that are sent at once for a holder's last file, one gets 403" {
+  with_quota(attachments.Options { max_files_per_owner: 1 }, () => {
+    replies = simulate(only: [], () => tasks.map_index(2, i => send_b_as("S{i}")))
+    expect replies.map(reply => reply.status()).sorted() == [201, 403]
+  })
+}
+
 test "a full disk gets 507" {
   with_server(() => {
     scenarios.set_disk_fault(:full)

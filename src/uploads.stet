@@ -41,7 +41,11 @@ fn add(caller: SignedIn<Text>, request: Request, body: http.Body) -> Response {
     () => streams.next_from(form.file, edit at),
     database,
     (state, tx, file) => record(edit state, edit tx, form.file_name, file, assessed),
-  )
+  ) catch error.Error(e) {
+    // The library answers the quota of files as it does a full disk, and that of bytes like this.
+    if e.client_code() == "too_many_files" { fail error.forbidden(code: "over_quota") }
+    fail e
+  }
 }
 
 fn record(
