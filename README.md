@@ -285,7 +285,8 @@ Every save is checked against the rules on records above, and three more that ar
   neither list was checked against a reference.
 - Who may call, that a repeated form is recorded once, and that an upload and its mail survive
   crashes, disk faults and relay outages.
-- That a new form gets 403 just when it's past its holder's quota of bytes or of files.
+- That a new form gets 403 just when it's past its holder's quota of bytes or of files. Small
+  quotas stand in for the real ones, except in slow/quota.stet, which is run by hand.
 - That a withdrawal survives crashes and disk faults, causes no mail, and stops none that's owed.
 - That a relay which takes two minutes over each reply gets its mail, and that the wait holds up
   neither a request nor a stop.

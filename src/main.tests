@@ -1467,7 +1467,7 @@ fn with_quota(quota: attachments.Options, scene: fn()) {
   }, settings: usual_settings(), scene)
 }
 
-// test/quota.stet does this at the real quota, of 100,000 files.
+// slow/quota.stet does this at the real quota, of 100,000 files.
 test "a holder past the quota of files gets 403, but can repeat a form, and others can upload" {
   with_quota(attachments.Options { max_files_per_owner: 3 }, () => {
     ann = signed_in("ann")

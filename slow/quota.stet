@@ -1,5 +1,6 @@
-// Fills a holder's quota of 100,000 files on the built server. It runs in an empty folder, with
-// PROGRAM, PORT and URL set.
+// Fills a holder's quota of 100,000 files on the built server. That can take over a minute, and
+// 450 MB of disk, so it isn't in test/. Build it, and run it in an empty folder with PROGRAM, PORT
+// and URL set.
 import exec
 import json
 import multipart
