@@ -195,7 +195,7 @@ that try at a mail.
   background is a wipe. Finding the columns, reading each line's cells, and refusing a lone CR are
   only tested.
 - Each wipe gets its own surface, nuclide and collection time if they were sent. Otherwise its
-  surface is its id, and it gets the shared nuclide and time.
+  surface is its id, and it gets the shared nuclide and time. Reading a time's text is only tested.
 - No field is repeated, unknown or for a wipe that isn't there.
 - Every wipe is measured if any efficiency, area or action level was filled in, and otherwise none
   is. It gets its own values, or else the shared ones, or an area of 100. It never gets the shared

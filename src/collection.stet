@@ -1,6 +1,5 @@
 // Reads what the technician says about each wipe from the form's fields. A field such as `nuclide`
 // is for every wipe, and `nuclide.W1` takes its place for the wipe W1.
-import scalars
 import ./activity { ActionLevel, Amount, Area, Efficiency, Measure }
 import ./counter_file { WipeRow }
 import ./labels { Surface }
@@ -55,7 +54,7 @@ spec fn Collection.is_as_sent(self, sent: [(Text, Text)], id: Str) -> Bool {
     and nuclides.find(symbol) is some(nuclide)
     and identical(@nuclide, nuclide)
     and (filled_in(sent, "collected_at.{id}") else filled_in(sent, "collected_at")) is some(text)
-    and scalars.moment(text) == @collected_at
+    and counter_file.read_time(text) == @collected_at
     and if @measure is some(measure) { is_measure_sent(measure, sent, id, nuclide) }
 }
 
@@ -171,8 +170,7 @@ fn Fields.collection_of(self, id: Str) -> Collection {
       else fail bad_field("surface.{id}", "must be at most 200 bytes, on one line"),
     nuclide: nuclides.find(symbol)
       else fail bad_field(nuclide_field, "isn't a nuclide that /nuclides lists"),
-    // This is how csv reads the file's `counted_at`.
-    collected_at: scalars.moment(timestamp)
+    collected_at: counter_file.read_time(timestamp)
       else fail bad_field(time_field, "must be a time with its offset, as in 2027-03-01T08:00:00Z"),
     measure: none,
   }

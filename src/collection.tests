@@ -92,6 +92,12 @@ test "a collection time is read just as the file's times are, and any in RFC 333
   }
 }
 
+test "a collection time is the whole field, and not its first cell or line" {
+  written = each("{eight},", "{eight}\n{eight}", "\"{eight}\"", ",", "\"")
+  expect why_refused(["nuclide=H-3", "collected_at={written}"])
+    .starts_with("collected_at must be a time")
+}
+
 test "a surface can't break a line of the officer's mail, or hide text in it" {
   char = each("\r", "\t", "\u{0}", "\u{1b}", "\u{7f}", "\u{85}", "\u{2028}", "\u{2029}", "\u{202e}")
   expect why_refused(["nuclide=H-3", "collected_at={eight}", "surface.W1=Sink{char}Floor"])

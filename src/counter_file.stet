@@ -1,5 +1,6 @@
 // Reads a counter's output file, which is CSV with a line for each vial.
 import csv
+import time
 import ./counting { Count, CountingTime, Counts }
 import ./labels { SampleId }
 import ./refusal { Refusal }
@@ -220,6 +221,21 @@ fn Columns.decode(self, cells: [Text], line: Size) -> Row {
   reader.decode<Row>(csv.RecordOptions { trim_cells: true }) catch problem {
     fail csv.RecordError { ..problem, line }
   }
+}
+
+data TimeCell { at: Moment }
+TimeCell is csv.Csv
+
+// Reads a time that's written in any way that `counted_at` may be. Beyond RFC 3339, those are the
+// ways that csv knows, so it's given a file of one cell.
+pub fn read_time(text: Str) -> Moment? {
+  if time.parse(text) is some(moment) { return moment }
+
+  var out = csv.Writer.for_programs(',')
+  out.write_header<TimeCell>()
+  out.write_row([Text(text)])
+  cells = csv.decode<TimeCell>(out.take_text(), ',') catch _ { return none }
+  cells.first()?.at
 }
 
 fn bad_file(message: Str) -> Refusal { Refusal { reason: :bad_file, message } }
