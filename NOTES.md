@@ -1,11 +1,9 @@
 # Notes
 
 ## Open questions
-- **Should withdrawing an upload stop a mail that's still waiting?** The ticket on withdrawals says
-  that the officer gets no more mail about one, but it doesn't lift rule 6, or say what `mail` would
-  then read. So rule 6 holds: a mail that's owed still goes, unchanged, and its link shows the
-  withdrawal. Otherwise any token's holder could keep a contaminated surface from the officer by
-  withdrawing it while the relay is down. The cost is a mail about an upload that no longer counts.
+- **Does a TLS handshake count as a reply in rule 16?** Stet's mail library gives it at most 25 s,
+  so it's taken not to. A relay on port 465 that's slow before its handshake, and not after it, is
+  tried again for as long as it stays that slow, and its mail stays `waiting`.
 
 ## Rules that must always hold
 1. A surface is flagged when its wipe's decay-corrected net count exceeds the threshold from that
@@ -18,8 +16,8 @@
    background. Every row that names another row as its background is a wipe. Each wipe gets one
    result: flagged, cleared or unpaired.
 6. The safety officer is mailed every flagged, unpaired or inconclusive surface of a new upload,
-   also through a relay that needs a login, and even if the upload is withdrawn first. A mail shows
-   as sent only once the relay has accepted it.
+   also through a relay that needs a login, and even if the upload is withdrawn first, which
+   doesn't change the mail. A mail shows as sent only once the relay has accepted it.
 7. A result stays on record, unchanged, with the file that it came from.
 8. A result is saved only if it follows from the counts, times, half-life, and any efficiency, area
    and action level that are saved with it.

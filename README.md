@@ -157,6 +157,10 @@ like 3.69e55.
 - **A late wipe** is decided like any other. After many half-lives nothing is left to count, so it
   may be cleared however dirty the surface was. Its result shows the decay factor. If it's measured
   and its MDA exceeds its action level, it's never `within`.
+- **A very short count,** of a wipe or of its background, may clear a dirty surface, since there's
+  no least counting time.
+- **A file that's cut inside its last cell** may clear one too, as when 9000 counts are cut to 90.
+  It can't be told from a whole file that has no final line break.
 - **An efficiency or an action level** is taken as it's sent, if it's in range. A mail gives the
   level to two decimals, so one under 0.005 shows there as 0.00.
 - **A wipe that's labeled as a background,** and names none, can't be told from a spare background.
@@ -167,6 +171,7 @@ like 3.69e55.
 - **A corrected form** is a separate record, and nothing links the two. Both are listed until one
   is withdrawn. If it's corrected back, it gets its first record, unless that was withdrawn.
 - **A withdrawal** can't be undone if its form would now be refused, as an old record's may be.
+- **A damaged raw file** isn't mended by sending its form again, which only gets its record.
 - **One early wipe** refuses its whole file, so no other wipe in it is decided until that's mended.
 - **The format** is only the CSV above, so any other output has to be converted first.
 - **The half-lives** weren't checked against a reference. A nuclide that isn't listed is refused,
@@ -175,6 +180,8 @@ like 3.69e55.
   slow is tried again. Its TLS handshake gets only 25 s, which is the most that Stet allows.
 - **`SMTP=log`** counts as a relay. One start with it on real records marks the alerts that were
   owed as sent, and the officer never gets them.
+- **`/healthz`** says nothing about mail or saving. It gets 200 even while no mail can go, or no
+  upload can be saved.
 - **Old records** keep their figures. Those from earlier builds were corrected to the middle of the
   count, which is too high for a long one, and got no mail if none of their wipes was flagged. Such
   a build won't start on data that this one has added to, and no earlier build will once a measured
