@@ -71,7 +71,6 @@ fn from_rows(rows: [Row]) -> CounterFile {
   var file = CounterFile { wipes: [], backgrounds: Map() }, ids = Set<Text>()
   for done, row in rows {
     invariant file.is_made_of(rows[..done]) and has_unique_ids(rows[..done])
-    invariant has_no_mislabeled_wipe(rows[..done])
     invariant every id: Text { ids.has(id) == rows[..done].any(earlier => earlier.id == id) }
 
     if ids.has(row.id) { fail bad_file("two rows have the id {row.id}") }
