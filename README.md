@@ -177,7 +177,8 @@ like 3.69e55.
 - **The half-lives** weren't checked against a reference. A nuclide that isn't listed is refused,
   and one that's fed by a parent is taken to decay by itself.
 - **A slow relay** may take two minutes over its greeting, and over each later reply. One that's too
-  slow is tried again. Its TLS handshake gets only 25 s, which is the most that Stet allows.
+  slow is tried again. A TLS handshake isn't a reply, and gets only 25 s, which is the most that
+  Stet allows.
 - **`SMTP=log`** counts as a relay. One start with it on real records marks the alerts that were
   owed as sent, and the officer never gets them.
 - **`/healthz`** says nothing about mail or saving. It gets 200 even while no mail can go, or no
