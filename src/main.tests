@@ -71,11 +71,41 @@ const round = """
 
 const two_pm = "2027-01-05T14:00:00Z"
 
-// A file with a column of remarks. Line 2 is the background B1, and `rows` start on line 3.
-fn file_with(rows: [Text], seconds: Str = "60") -> Text {
-  "id,kind,counts,seconds,counted_at,background,remark\n"
-    + "B1,background,100,{seconds},{two_pm},,\n{rows.join("\n")}\n"
+// A row of a counter's file. Its cells are written as they're given, so a test can spoil one.
+data Vial { counts: Int, seconds: Text, counted_at: Text, background: Text, remark: Text? }
+
+fn wipe(
+  counts: Int,
+  seconds: Str = "60",
+  counted_at: Str = two_pm,
+  background: Str = "B1",
+  remark: Str? = none,
+) -> Vial {
+  Vial { counts, seconds, counted_at, background, remark }
 }
+
+fn background(counts: Int, seconds: Str = "60", counted_at: Str = two_pm) -> Vial {
+  Vial { counts, seconds, counted_at, background: "", remark: none }
+}
+
+// A file with the background B1 on line 2, and then the wipes W1, W2 and so on. It has a column of
+// remarks if any wipe has one, even an empty one.
+fn file_of(wipes: [Vial], b1: Vial = background(100)) -> Text {
+  has_remarks = wipes.any(vial => vial.remark is not none)
+  var file = "id,kind,counts,seconds,counted_at,background"
+  if has_remarks { file.add(",remark") }
+  for n, vial in [b1] + wipes {
+    file.add(if n == 0 { "\nB1,background" } else { "\nW{n},wipe" })
+    file.add(",{vial.counts},{vial.seconds},{vial.counted_at},{vial.background}")
+    if has_remarks { file.add(",{vial.remark else ""}") }
+  }
+
+  file + "\n"
+}
+
+// Its wipe is flagged if it's Tc-99m, and cleared if it's I-131.
+const one_wipe = file_of([wipe(115)])
+const five_wipes = file_of([wipe(115), wipe(350), wipe(349), wipe(90), wipe(100, background: "")])
 
 // Uploads wipes that were collected on 5 January.
 fn upload_january(
@@ -140,8 +170,8 @@ test "a wipe's own nuclide or collection time changes its correction" {
 
 // Two wipes that are just over their background, when all three are counted for `seconds`.
 fn upload_near_background(nuclide: Str, seconds: Str) -> Reply {
-  rows: List<Text> = ["W1,wipe,105,{seconds},{two_pm},B1,", "W2,wipe,107,{seconds},{two_pm},B1,"]
-  upload_january(file_with(rows, seconds), nuclide, collected_at: two_pm)
+  file = file_of([wipe(105, seconds), wipe(107, seconds)], background(100, seconds))
+  upload_january(file, nuclide, collected_at: two_pm)
 }
 
 test "a count that lasts several half-lives isn't over-corrected" {
@@ -180,14 +210,14 @@ fn set_clock_to_noon() { move_clock(1ms * (1_799_323_200_000 - checkpoint().at))
 test "a wipe may be counted up to 24 hours after the desk's clock" {
   with_server(() => {
     set_clock_to_noon()
-    saved = upload_january(file_with(["W1,wipe,100,60,2027-01-08T12:00:00Z,B1,"]))
+    saved = upload_january(file_of([wipe(100, counted_at: "2027-01-08T12:00:00Z")]))
     expect saved.status() == 201 and statuses(saved) == ["cleared"]
   })
 }
 
 test "one that's counted later is refused, paired or not, before any other fault in its times" {
   with_server(() => {
-    (counted_at, background, nuclide, collected_at) = each(
+    (counted_at, named, nuclide, collected_at) = each(
       ("2027-01-08T12:00:01Z", "B1", "H-3", "2027-01-05T08:00:00Z"),
       ("2027-01-08T12:00:01Z", "", "H-3", "2027-01-05T08:00:00Z"),
       ("2028-01-05T14:00:00Z", "B1", "I-131", "2027-01-05T08:00:00Z"),
@@ -195,7 +225,7 @@ test "one that's counted later is refused, paired or not, before any other fault
       ("2028-01-05T14:00:00Z", "B1", "H-3", "2029-01-05T08:00:00Z"),
     )
     set_clock_to_noon()
-    file = file_with(["W1,wipe,100,60,{counted_at},{background},"])
+    file = file_of([wipe(100, counted_at: counted_at, background: named)])
     reply = upload_january(file, nuclide, collected_at)
     expect reply.status() == 422 and reply.text_at("error") == "counted_in_future"
     expect reply.text_at("message").starts_with("the wipe W1 was counted at")
@@ -225,14 +255,15 @@ test "nor do they if the row that they take in is itself malformed" {
       "W2,wipe,9000,60,01/05/2027 14:00,B1,\"",
       "W2,wipe,9000,60,{two_pm},\"",
     )
-    expect_bad_file(upload_january(file_with(["W1,wipe,100,60,{two_pm},B1,\"", hidden])), line: 3)
+    file = file_of([wipe(100, remark: "\"")]) + "{hidden}\n"
+    expect_bad_file(upload_january(file), line: 3)
     expect stored_rows("uploads").is_empty()
   })
 }
 
 test "a remark may have commas and quotes, but not a line break" {
   with_server(() => {
-    file = file_with(["W1,wipe,100,60,{two_pm},B1,\"spill, 2\"\" wide\""])
+    file = file_of([wipe(100, remark: `"spill, 2"" wide"`)])
     saved = upload_january(file)
     expect saved.status() == 201 and statuses(saved) == ["cleared"]
     expect saved.text_at("mail") == "not_needed"
@@ -240,9 +271,9 @@ test "a remark may have commas and quotes, but not a line break" {
   })
 }
 
-// The file of form B, with a row W2 of 9,000 counts whose kind is `background`.
+// Adds a row W2 of 9,000 counts, whose kind is `background`, to `one_wipe`.
 fn with_second_background(naming: Str) -> Text {
-  file_counting([115]) + "W2,background,9000,60,{two_pm},{naming}\n"
+  one_wipe + "W2,background,9000,60,{two_pm},{naming}\n"
 }
 
 test "a wipe that's labeled as a background is refused, even if the one that it names is missing" {
@@ -256,7 +287,7 @@ test "a wipe that's labeled as a background is refused, even if the one that it 
 
 test "a background that no wipe uses, or that names itself, is taken" {
   with_server(() => {
-    filled_down = file_counting([115]).replace("{two_pm},\n", "{two_pm},B1\n")
+    filled_down = one_wipe.replace("{two_pm},\n", "{two_pm},B1\n")
     saved = upload_january(each(with_second_background(naming: ""), filled_down), "I-131")
     expect saved.status() == 201 and statuses(saved) == ["cleared"]
     expect saved.text_at("wipes.0.id") == "W1"
@@ -410,7 +441,7 @@ fn only_mail_for(saved: Reply, since: scenarios.Checkpoint) -> Reply {
 test "the officer is told of a wipe whose background is mistyped, but not that it's contaminated" {
   with_server(() => {
     since = checkpoint()
-    file = file_with(["W1,wipe,9000000,60,{two_pm},b1,"])
+    file = file_of([wipe(9_000_000, background: "b1")])
     saved = upload_january(file, fields: [:field("surface.W1", "Hot lab floor")])
     expect statuses(saved) == ["unpaired"] and saved.text_at("wipes.0.reason") == "no_background"
 
@@ -431,12 +462,8 @@ test "the officer is told of a wipe whose background is mistyped, but not that i
 test "unpaired wipes are mailed after the flagged ones, in the file's order" {
   with_server(() => {
     since = checkpoint()
-    saved = upload_january(file_with([
-      "W1,wipe,100,60,{two_pm},,",
-      "W2,wipe,200,60,{two_pm},B1,",
-      "W3,wipe,100,60,{two_pm},B1,",
-      "W4,wipe,100,0,{two_pm},B1,",
-    ]))
+    file = file_of([wipe(100, background: ""), wipe(200), wipe(100), wipe(100, seconds: "0")])
+    saved = upload_january(file)
     sent = only_mail_for(saved, since)
     expect sent.header("subject") == "Wipe tests: 1 surface flagged, 2 unpaired"
     expect sent.body.lines().join("\n") == """
@@ -462,8 +489,8 @@ test "unpaired wipes are mailed after the flagged ones, in the file's order" {
 test "a mail writes a figure of a billion or more with an exponent, but counts in full" {
   with_server(() => {
     since = checkpoint()
-    rows: List<Text> = ["W1,wipe,101,60,{two_pm},B1,", "W2,wipe,4294967295,60,{two_pm},,"]
-    sent = only_mail_for(upload_january(file_with(rows), "O-15"), since)
+    file = file_of([wipe(101), wipe(4_294_967_295, background: "")])
+    sent = only_mail_for(upload_january(file, "O-15"), since)
     expect sent.body.contains("  1.87e53 corrected net counts, over a threshold of 23.26")
     expect sent.body.contains("  4294967295 counts in 60 s")
   })
@@ -622,7 +649,7 @@ fn Relay.answer(self, step: Str, line: Str) -> Text {
 test "the officer is mailed through a relay that needs a login" {
   with_server(() => {
     use_played_relay()
-    saved = upload_january(file_with(["W1,wipe,200,60,{two_pm},B1,"]))
+    saved = upload_january(file_of([wipe(200)]))
     mails = Relay {}.play()
     expect mails.size == 1 and mails[0].contains("Subject: Wipe tests: 1 surface flagged\r\n")
     expect mails[0].contains("officer@example.com") and mails[0].contains("- W1 (wipe W1, ")
@@ -731,7 +758,7 @@ test "an old record that needed no mail gets none, even if its form is sent agai
     saved = signed_in("ann").get("/uploads/{old_unpaired}")
     expect statuses(saved) == ["unpaired"] and saved.text_at("mail") == "not_needed"
 
-    file = file_with(["W1,wipe,9000000,60,{two_pm},b1,"])
+    file = file_of([wipe(9_000_000, background: "b1", remark: "")])
     expect signed_in("ann").get("/uploads/{old_unpaired}/file").body == file
     again = upload_january(file, fields: [:field("surface.W1", "Hot lab floor")])
     expect again.status() == 200 and again.body == saved.body
@@ -746,7 +773,8 @@ test "an old record keeps its figures, and is the answer to its form" {
     expect statuses(saved) == ["flagged", "flagged"] and saved.text_at("mail") == "sent"
     expect figure(saved, "wipes.0.decay_factor", places: 9) == "5.481573505"
 
-    again = upload_near_background("O-15", "600")
+    file = file_of([wipe(105, "600", remark: ""), wipe(107, "600")], background(100, "600"))
+    again = upload_january(file, "O-15", collected_at: two_pm)
     expect again.status() == 200 and again.body == saved.body
     expect consistently(1m, () => since.outgoing_calls("MAIL").is_empty())
   })
@@ -754,21 +782,12 @@ test "an old record keeps its figures, and is the answer to its form" {
 
 test "an old record of a wipe from next year stays, though its form is now refused" {
   with_old_data(() => {
-    again = upload_january(file_with(["W1,wipe,100,60,2028-01-05T14:00:00Z,B1,"]))
+    file = file_of([wipe(100, counted_at: "2028-01-05T14:00:00Z", remark: "")])
+    again = upload_january(file)
     expect again.text_at("error") == "counted_in_future"
     expect statuses(signed_in("ann").get("/uploads/{old_next_year}")) == ["cleared"]
   })
 }
-
-// A file whose background B1 has 100 counts. Its wipes, from W1 on, have these counts and name B1.
-// Each count began at two o'clock, and took a minute.
-fn file_counting(counts: [Int]) -> Text {
-  var file = "id,kind,counts,seconds,counted_at,background\nB1,background,100,60,{two_pm},\n"
-  for n, count in counts { file.add("W{n + 1},wipe,{count},60,{two_pm},B1\n") }
-  file
-}
-
-const five_wipes = file_counting([115, 350, 349, 90]) + "W5,wipe,100,60,{two_pm},\n"
 
 // Uploads Tc-99m wipes at an efficiency of 0.25 and an action level of 2000, unless `changes`, such
 // as "nuclide=F-18", say otherwise.
@@ -827,7 +846,7 @@ const late_fluorine: List<Text> = ["nuclide=F-18", "collected_at=2027-01-04T20:0
 
 test "a late wipe is inconclusive, flagged or not, unless its count was over the threshold" {
   with_server(() => {
-    report = upload_measured(file_counting([100, 123, 124]), late_fluorine)
+    report = upload_measured(file_of([wipe(100), wipe(123), wipe(124)]), late_fluorine)
     expect [0, 1, 2].map(n => judged(report, n)) == [
       "cleared inconclusive 0.00 180920.41",
       "flagged inconclusive 84511.98 180920.41",
@@ -839,7 +858,7 @@ test "a late wipe is inconclusive, flagged or not, unless its count was over the
 
 test "an activity allows for the counting times and the area" {
   with_server(() => {
-    file = file_counting([400]).replace("100,60", "500,600").replace("400,60", "400,120")
+    file = file_of([wipe(400, seconds: "120")], background(500, seconds: "600"))
     report = upload_measured(file, ["area_cm2.W1=300"])
     expect figure(report, "wipes.0.net_counts") == "300.00"
     expect judged(report, 0) == "flagged within 400.45 51.72"
@@ -854,21 +873,21 @@ fn expect_bad_field(reply: Reply, message: Str) {
 
 test "a wipe of another nuclide needs its own efficiency and action level" {
   with_server(() => {
-    file = file_counting([130])
+    file = file_of([wipe(130)])
     var own: List<Text> = ["nuclide.W1=I-131"]
     expect_bad_field(upload_measured(file, own), "efficiency is needed for the wipe W1")
     own.push("efficiency.W1=0.2")
     expect_bad_field(upload_measured(file, own), "action_level is needed for the wipe W1")
     own.push("action_level.W1=200")
     expect judged(upload_measured(file, own), 0) == "flagged inconclusive 153.28 251.57"
-    expect judged(upload_measured(file_counting([160]), own), 0) == "flagged over 306.56 251.57"
+    expect judged(upload_measured(file_of([wipe(160)]), own), 0) == "flagged over 306.56 251.57"
     expect judged(upload_measured(file, ["nuclide.W1=Tc-99m"]), 0) == "flagged within 240.04 393.96"
   })
 }
 
 test "a bad or missing amount refuses the upload" {
   with_server(() => {
-    file = file_counting([130])
+    file = file_of([wipe(130)])
     for value in ["25", "0", "25%", "2.5e-1", "0.2500001"] {
       expect_bad_field(upload_measured(file, ["efficiency={value}"]), "efficiency must be")
     }
@@ -958,7 +977,10 @@ test "surfaces that are flagged but all within their level are mailed too" {
 test "inconclusive wipes follow those that are over, in the file's order, flagged or not" {
   with_server(() => {
     since = checkpoint()
-    sent = only_mail_for(upload_measured(file_counting([100, 123, 124]), late_fluorine), since)
+    sent = only_mail_for(
+      upload_measured(file_of([wipe(100), wipe(123), wipe(124)]), late_fluorine),
+      since,
+    )
     expect sent.header("subject")
       == "Wipe tests: 1 over the action level, 2 inconclusive; 2 surfaces flagged"
     expect surfaces_mailed(since) == ["- W3 (wipe W3", "- W1 (wipe W1", "- W2 (wipe W2"]
@@ -968,11 +990,11 @@ test "inconclusive wipes follow those that are over, in the file's order, flagge
 test "a cleared wipe is mailed if it's inconclusive, and not if it's within its level" {
   with_server(() => {
     since = checkpoint()
-    passed = upload_measured(file_counting([100]))
+    passed = upload_measured(file_of([wipe(100)]))
     expect judged(passed, 0) == "cleared within 0.00 393.96"
     expect passed.text_at("mail") == "not_needed"
 
-    saved = upload_measured(file_counting([100]), ["nuclide=O-15"])
+    saved = upload_measured(file_of([wipe(100)]), ["nuclide=O-15"])
     expect statuses(saved) == ["cleared"] and saved.text_at("wipes.0.finding") == "inconclusive"
     sent = only_mail_for(saved, since)
     expect sent.header("subject")
@@ -1044,9 +1066,9 @@ test "a measured form of that record's file is a new record, with the same resul
 }
 
 // W1 is flagged in form A, and cleared in form B. Form C is A, measured.
-fn send_a() -> Reply { upload_january(file_counting([115]), "Tc-99m") }
-fn send_b() -> Reply { upload_january(file_counting([115]), "I-131") }
-fn send_c() -> Reply { upload_measured(file_counting([115])) }
+fn send_a() -> Reply { upload_january(one_wipe, "Tc-99m") }
+fn send_b() -> Reply { upload_january(one_wipe, "I-131") }
+fn send_c() -> Reply { upload_measured(one_wipe) }
 
 // Waits until an upload's mail has gone, and returns its report from then.
 fn once_mailed(saved: Reply) -> Reply {
@@ -1086,7 +1108,7 @@ test "a withdrawn upload's report says who, when and why, and nothing else chang
 
     expect report_of(a).body == withdrawn.body and report_of(b).body == b.body
     expect not b.contains("withdrawn")
-    expect signed_in("ann").get("/uploads/{a.text_at("id")}/file").body == file_counting([115])
+    expect signed_in("ann").get("/uploads/{a.text_at("id")}/file").body == one_wipe
     expect consistently(1m, () => since.outgoing_calls("MAIL").size == 1)
   })
 }
@@ -1218,7 +1240,7 @@ test "a withdrawn upload is listed only with all=true, in its usual place" {
 }
 
 fn send_b_as(surface: Str) -> Reply {
-  upload_january(file_counting([115]), "I-131", fields: [:field("surface.W1", surface)])
+  upload_january(one_wipe, "I-131", fields: [:field("surface.W1", surface)])
 }
 
 test "pages are still full, and the last is the last that has an upload to list" {
@@ -1344,7 +1366,7 @@ test "an old record can be withdrawn, and keeps its findings" {
 
 test "a collection time needs its offset, but not its seconds" {
   with_server(() => {
-    file = file_counting([115])
+    file = one_wipe
     expect_bad_field(upload_january(file, "Tc-99m", "2027-01-05T08:00"), "collected_at must be")
 
     saved = upload_january(file, "Tc-99m", "2027-01-05T08:00Z")
@@ -1362,7 +1384,7 @@ test "a collection time needs its offset, but not its seconds" {
 test "a collection time from before the year 0 is kept and mailed, like any other" {
   with_server(() => {
     (since, long_ago) = (checkpoint(), "-016000-01-05T08:00:00.000Z")
-    saved = upload_january(file_counting([200]), "C-14", long_ago)
+    saved = upload_january(file_of([wipe(200)]), "C-14", long_ago)
     expect saved.text_at("wipes.0.collected_at") == long_ago
     expect figure(saved, "wipes.0.decay_factor", places: 0) == "9"
     expect only_mail_for(saved, since).contains("collected {long_ago}")
@@ -1373,18 +1395,13 @@ test "a collection time from before the year 0 is kept and mailed, like any othe
   })
 }
 
-// Like `file_counting`, but B1 has these counts and seconds.
-fn file_against(background: Str, counts: [Int]) -> Text {
-  file_counting(counts).replace("B1,background,100,60,", "B1,background,{background},")
-}
-
 // Form M is B, measured.
 fn send_m(file: Str) -> Reply { upload_measured(file, ["nuclide=I-131"]) }
 
 test "a wipe that counts far below its background is unpaired, and the others are still decided" {
   with_server(() => {
     since = checkpoint()
-    saved = send_m(file_against("9000,60", [5_000, 9_100, 20_000]))
+    saved = send_m(file_of([wipe(5_000), wipe(9_100), wipe(20_000)], background(9_000)))
     expect statuses(saved)[0] == "unpaired"
     expect saved.text_at("wipes.0.reason") == "background_too_high"
     expect not saved.json_at("wipes.0").contains("finding")
@@ -1413,14 +1430,15 @@ test "a wipe that counts far below its background is unpaired, and the others ar
 
 test "a wipe is cleared down to three thresholds below its background, and no further" {
   with_server(() => {
-    (background, least, threshold) = each(("100,60", 31, "23.26"), ("1000,600", 49, "17.25"))
+    (b1, least, threshold) =
+      each((background(100), 31, "23.26"), (background(1_000, seconds: "600"), 49, "17.25"))
     since = checkpoint()
-    cleared = upload_january(file_against(background, [least]), "I-131")
+    cleared = upload_january(file_of([wipe(least)], b1), "I-131")
     expect statuses(cleared) == ["cleared"] and figure(cleared, "wipes.0.threshold") == threshold
     expect cleared.text_at("mail") == "not_needed"
-    expect statuses(upload_january(file_against("0,60", [0]), "I-131")) == ["cleared"]
+    expect statuses(upload_january(file_of([wipe(0)], background(0)), "I-131")) == ["cleared"]
 
-    saved = upload_january(file_against(background, [least - 1]), "I-131")
+    saved = upload_january(file_of([wipe(least - 1)], b1), "I-131")
     expect statuses(saved) == ["unpaired"]
     expect only_mail_for(saved, since).contains("- W1 (wipe W1, background_too_high)")
   })
@@ -1428,7 +1446,8 @@ test "a wipe is cleared down to three thresholds below its background, and no fu
 
 test "a wipe that's too decayed is refused, however high its background is" {
   with_server(() => {
-    reply = upload_january(file_against("9000,60", [5_000]), "O-15", "2027-01-03T14:00:00Z")
+    reply =
+      upload_january(file_of([wipe(5_000)], background(9_000)), "O-15", "2027-01-03T14:00:00Z")
     expect reply.status() == 422 and reply.text_at("error") == "too_decayed"
   })
 }
@@ -1447,7 +1466,7 @@ test "an old record whose background was too high stays cleared, until its form 
     expect judged(earlier, 0) == "cleared within -16000.00 1815.27"
     expect earlier.text_at("mail") == "not_needed"
 
-    file = file_against("9000,60", [5_000])
+    file = file_of([wipe(5_000)], background(9_000))
     again = send_m(file)
     expect again.status() == 200 and again.bytes() == high_background_report
     expect consistently(1m, () => scenarios.Checkpoint {}.outgoing_calls("MAIL").is_empty())
@@ -1633,7 +1652,7 @@ fn Swab.verdict(self) -> (Text, F64, F64) {
   (if corrected > threshold { "flagged" } else { "cleared" }, corrected, threshold)
 }
 
-fn file_of(swabs: [Swab]) -> Text {
+fn swabs_file(swabs: [Swab]) -> Text {
   var file = "id,kind,counts,seconds,counted_at,background\n"
   for n, swab in swabs {
     named = swab.background?.name else ""
@@ -1648,7 +1667,7 @@ fn file_of(swabs: [Swab]) -> Text {
   file
 }
 
-fn fields_of(swabs: [Swab]) -> List<(Text, Text)> {
+fn swabs_fields(swabs: [Swab]) -> List<(Text, Text)> {
   var fields = List<(Text, Text)>()
   for n, swab in reverse swabs {
     if swab.isotope is some(isotope) { fields.push(("nuclide.W{n}", isotope.symbol)) }
@@ -1705,7 +1724,7 @@ test "what's reported, kept and mailed agrees with a plain model" (swabs: Swabs)
   set_time_limit(5m)
   with_server(() => {
     (ann, since) = (signed_in("ann"), checkpoint())
-    (file, fields) = (file_of(swabs), fields_of(swabs))
+    (file, fields) = (swabs_file(swabs), swabs_fields(swabs))
     reply = upload(ann, file, as_parts(fields))
     if swabs.find_where(swab => swab.refusal() is not none) is some(n) {
       expect reply.text_at("error") == swabs[n].refusal()
@@ -1758,7 +1777,7 @@ fn Gauged.verdict(self) -> (Text, F64, F64) {
 
 fn upload_gauged(wipes: [Gauged]) -> Reply {
   swabs = wipes.map(wipe => wipe.swab)
-  var fields = fields_of(swabs)
+  var fields = swabs_fields(swabs)
   fields.extend([("efficiency", "0.25"), ("area_cm2", "200"), ("action_level", "150")])
   for n, wipe in wipes {
     if wipe.percent is some(percent) { fields.push(("efficiency.W{n}", "0.{percent}")) }
@@ -1766,7 +1785,7 @@ fn upload_gauged(wipes: [Gauged]) -> Reply {
     if wipe.level is some(level) { fields.push(("action_level.W{n}", "{level}")) }
   }
 
-  upload(signed_in("ann"), file_of(swabs), as_parts(fields))
+  upload(signed_in("ann"), swabs_file(swabs), as_parts(fields))
 }
 
 fn expect_findings(report: Reply, wipes: [Gauged]) {
