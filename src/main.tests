@@ -34,39 +34,42 @@ fn signed_in(name: Str) -> TestClient {
   as_user(name).with_header("authorization", "Bearer {token_of(name)}")
 }
 
-fn send_form(client: TestClient, parts: [multipart.Part]) -> Reply {
-  form = multipart.encode(parts)
-  client.with_header("content-type", form.content_type)
-    .call_with_bytes("POST", "/uploads", form.body)
+const ann = signed_in("ann")
+const bo = signed_in("bo")
+
+fn send_form(parts: [multipart.Part], by: TestClient = ann) -> Reply {
+  form = multipart.encode(parts) catch _ { panic("a test's form can be encoded") }
+  by.with_header("content-type", form.content_type).call_with_bytes("POST", "/uploads", form.body)
 }
 
-// Uploads a file of Tc-99m wipes that were collected at 02:00, unless `fields` says otherwise.
-fn upload(client: TestClient, file: Str, fields: [multipart.Part] = []) -> Reply {
-  var parts: List<multipart.Part> = [
-    :field("nuclide", "Tc-99m"),
-    :file("file", "run.csv", "text/csv", file),
-    :field("collected_at", "2027-03-01T02:00:00Z"),
-  ]
+const usual_fields: List<Text> = ["nuclide=Tc-99m", "collected_at=2027-01-05T08:00:00Z"]
+const measured: List<Text> = ["efficiency=0.25", "action_level=2000"]
 
-  parts.extend(fields)
-  send_form(client, parts)
-}
+// Uploads the file with the usual fields and these, each written as "name=value". Of two with the
+// same name, only the later is sent.
+fn upload(file: Str, fields: [Text] = [], by: TestClient = ann) -> Reply {
+  var values = Map<Text, Text>()
+  for field in usual_fields + fields {
+    (name, value) = field.cut('=')
+    values[name] = value else panic("a field has a value")
+  }
 
-fn as_parts(fields: [(Text, Text)]) -> List<multipart.Part> {
+  // The file goes among the fields, since a client may send some on either side of it.
   var parts = List<multipart.Part>()
-  for (name, value) in fields { parts.push(:field(name, value)) }
-  parts
+  for name, value in values { parts.push(:field(name, value)) }
+  parts.insert(1, :file("file", "run.csv", "text/csv", file))
+  send_form(parts, by)
 }
 
 // W1 is over its threshold only once it's corrected. W2 counted more, but has a higher background.
-const round = """
+const four_wipes = """
   id,kind,counts,seconds,counted_at,background
-  B1,background,100,60,2027-03-01T07:50:00Z,
-  B2,background,1200,600,2027-03-01T07:51:00Z,
-  W1,wipe,115,60,2027-03-01T08:00:00Z,B1
-  W2,wipe,125,60,2027-03-01T08:01:00Z,B2
-  W3,wipe,9000,60,2027-03-01T08:02:00Z,B3
-  W4,wipe,9000,0,2027-03-01T08:03:00Z,B1
+  B1,background,100,60,2027-01-05T13:50:00Z,
+  B2,background,1200,600,2027-01-05T13:51:00Z,
+  W1,wipe,115,60,2027-01-05T14:00:00Z,B1
+  W2,wipe,125,60,2027-01-05T14:01:00Z,B2
+  W3,wipe,9000,60,2027-01-05T14:02:00Z,B3
+  W4,wipe,9000,0,2027-01-05T14:03:00Z,B1
   """
 
 const two_pm = "2027-01-05T14:00:00Z"
@@ -107,23 +110,6 @@ fn file_of(wipes: [Vial], b1: Vial = background(100)) -> Text {
 const one_wipe = file_of([wipe(115)])
 const five_wipes = file_of([wipe(115), wipe(350), wipe(349), wipe(90), wipe(100, background: "")])
 
-// Uploads wipes that were collected on 5 January.
-fn upload_january(
-  file: Str,
-  nuclide: Str = "H-3",
-  collected_at: Str = "2027-01-05T08:00:00Z",
-  fields: [multipart.Part] = [],
-) -> Reply {
-  var parts: List<multipart.Part> = [
-    :file("file", "run.csv", "text/csv", file),
-    :field("nuclide", nuclide),
-    :field("collected_at", collected_at),
-  ]
-
-  parts.extend(fields)
-  send_form(signed_in("ann"), parts)
-}
-
 fn expect_bad_file(reply: Reply, line: Int) {
   expect reply.status() == 422 and reply.text_at("error") == "bad_file"
   expect reply.text_at("message").contains("line {line}")
@@ -144,7 +130,7 @@ fn record_in(report: Reply) -> List<Text> {
 
 test "each wipe is flagged, cleared or unpaired, by its own background" {
   with_server(() => {
-    report = upload(signed_in("ann"), round, [:field("surface.W1", "Hot lab sink")])
+    report = upload(four_wipes, ["surface.W1=Hot lab sink"])
     expect statuses(report) == ["flagged", "cleared", "unpaired", "unpaired"]
     expect ["flagged", "cleared", "unpaired"].map(status => report.int_at(status)) == [1, 1, 2]
     expect report.text_at("wipes.0.surface") == "Hot lab sink"
@@ -160,18 +146,16 @@ test "each wipe is flagged, cleared or unpaired, by its own background" {
 
 test "a wipe's own nuclide or collection time changes its correction" {
   with_server(() => {
-    ann = signed_in("ann")
-    expect statuses(upload(ann, round, [:field("nuclide.W1", "H-3")]))[0] == "cleared"
-    expect statuses(upload(ann, round, [:field("collected_at.W1", "2027-03-01T08:00:00Z")]))[0]
-      == "cleared"
-    expect statuses(upload(ann, round, [:field("nuclide.W2", "F-18")]))[1] == "flagged"
+    expect statuses(upload(four_wipes, ["nuclide.W1=H-3"]))[0] == "cleared"
+    expect statuses(upload(four_wipes, ["collected_at.W1=2027-01-05T14:00:00Z"]))[0] == "cleared"
+    expect statuses(upload(four_wipes, ["nuclide.W2=F-18"]))[1] == "flagged"
   })
 }
 
 // Two wipes that are just over their background, when all three are counted for `seconds`.
 fn upload_near_background(nuclide: Str, seconds: Str) -> Reply {
   file = file_of([wipe(105, seconds), wipe(107, seconds)], background(100, seconds))
-  upload_january(file, nuclide, collected_at: two_pm)
+  upload(file, ["nuclide={nuclide}", "collected_at={two_pm}"])
 }
 
 test "a count that lasts several half-lives isn't over-corrected" {
@@ -192,14 +176,13 @@ test "a count that lasts several half-lives isn't over-corrected" {
 
 test "an upload that's refused says why, and nothing of it is kept" {
   with_server(() => {
-    ann = signed_in("ann")
-    early = upload(ann, round, [:field("collected_at.W3", "2027-03-01T08:02:01Z")])
+    early = upload(four_wipes, ["collected_at.W3=2027-01-05T14:02:01Z"])
     expect early.status() == 422 and early.text_at("error") == "counted_before_collected"
-    expect early.text_at("message").starts_with("the wipe W3 was counted at 2027-03-01T08:02:00")
-    late = upload(ann, round, [:field("collected_at.W1", "2026-03-01T02:00:00Z")])
+    expect early.text_at("message").starts_with("the wipe W3 was counted at 2027-01-05T14:02:00")
+    late = upload(four_wipes, ["collected_at.W1=2026-01-05T08:00:00Z"])
     expect late.text_at("error") == "too_decayed"
-    expect upload(ann, round, [:field("nuclide.W9", "H-3")]).text_at("error") == "bad_field"
-    expect upload(ann, round + "\nW5,wipe").text_at("error") == "bad_file"
+    expect upload(four_wipes, ["nuclide.W9=H-3"]).text_at("error") == "bad_field"
+    expect upload(four_wipes + "\nW5,wipe").text_at("error") == "bad_file"
     expect stored_rows("uploads").is_empty()
   })
 }
@@ -210,7 +193,7 @@ fn set_clock_to_noon() { move_clock(1ms * (1_799_323_200_000 - checkpoint().at))
 test "a wipe may be counted up to 24 hours after the desk's clock" {
   with_server(() => {
     set_clock_to_noon()
-    saved = upload_january(file_of([wipe(100, counted_at: "2027-01-08T12:00:00Z")]))
+    saved = upload(file_of([wipe(100, counted_at: "2027-01-08T12:00:00Z")]), ["nuclide=H-3"])
     expect saved.status() == 201 and statuses(saved) == ["cleared"]
   })
 }
@@ -226,7 +209,7 @@ test "one that's counted later is refused, paired or not, before any other fault
     )
     set_clock_to_noon()
     file = file_of([wipe(100, counted_at: counted_at, background: named)])
-    reply = upload_january(file, nuclide, collected_at)
+    reply = upload(file, ["nuclide={nuclide}", "collected_at={collected_at}"])
     expect reply.status() == 422 and reply.text_at("error") == "counted_in_future"
     expect reply.text_at("message").starts_with("the wipe W1 was counted at")
     expect stored_rows("uploads").is_empty()
@@ -237,11 +220,11 @@ test "ditto marks in a column that's ignored don't make a contaminated wipe vani
   with_server(() => {
     file = """
       id,kind,counts,seconds,counted_at,background,remark
-      B1,background,100,60,2027-03-01T07:50:00Z,,Hot lab
-      W1,wipe,100,60,2027-03-01T08:00:00Z,B1,"
-      W2,wipe,9000,60,2027-03-01T08:01:00Z,B1,"
+      B1,background,100,60,2027-01-05T13:50:00Z,,Hot lab
+      W1,wipe,100,60,2027-01-05T14:00:00Z,B1,"
+      W2,wipe,9000,60,2027-01-05T14:01:00Z,B1,"
       """
-    reply = upload(signed_in("ann"), file)
+    reply = upload(file)
     expect reply.status() == 422 and reply.text_at("error") == "bad_file"
     expect reply.text_at("message").contains("line 3")
     expect stored_rows("uploads").is_empty()
@@ -256,7 +239,7 @@ test "nor do they if the row that they take in is itself malformed" {
       "W2,wipe,9000,60,{two_pm},\"",
     )
     file = file_of([wipe(100, remark: "\"")]) + "{hidden}\n"
-    expect_bad_file(upload_january(file), line: 3)
+    expect_bad_file(upload(file, ["nuclide=H-3"]), line: 3)
     expect stored_rows("uploads").is_empty()
   })
 }
@@ -264,10 +247,10 @@ test "nor do they if the row that they take in is itself malformed" {
 test "a remark may have commas and quotes, but not a line break" {
   with_server(() => {
     file = file_of([wipe(100, remark: `"spill, 2"" wide"`)])
-    saved = upload_january(file)
+    saved = upload(file, ["nuclide=H-3"])
     expect saved.status() == 201 and statuses(saved) == ["cleared"]
     expect saved.text_at("mail") == "not_needed"
-    expect_bad_file(upload_january(file.replace("spill, ", "spill,\n")), line: 3)
+    expect_bad_file(upload(file.replace("spill, ", "spill,\n"), ["nuclide=H-3"]), line: 3)
   })
 }
 
@@ -278,7 +261,7 @@ fn with_second_background(naming: Str) -> Text {
 
 test "a wipe that's labeled as a background is refused, even if the one that it names is missing" {
   with_server(() => {
-    reply = upload_january(with_second_background(naming: each("B1", "B9")), "I-131")
+    reply = upload(with_second_background(naming: each("B1", "B9")), ["nuclide=I-131"])
     expect reply.status() == 422 and reply.text_at("error") == "bad_file"
     expect reply.text_at("message").contains("W2")
     expect stored_rows("uploads").is_empty()
@@ -288,7 +271,7 @@ test "a wipe that's labeled as a background is refused, even if the one that it 
 test "a background that no wipe uses, or that names itself, is taken" {
   with_server(() => {
     filled_down = one_wipe.replace("{two_pm},\n", "{two_pm},B1\n")
-    saved = upload_january(each(with_second_background(naming: ""), filled_down), "I-131")
+    saved = upload(each(with_second_background(naming: ""), filled_down), ["nuclide=I-131"])
     expect saved.status() == 201 and statuses(saved) == ["cleared"]
     expect saved.text_at("wipes.0.id") == "W1"
   })
@@ -296,23 +279,22 @@ test "a background that no wipe uses, or that names itself, is taken" {
 
 test "a flagged surface isn't named by a space that was pasted in" {
   with_server(() => {
-    ann = signed_in("ann")
-    expect upload(ann, round, [:field("surface.W1", "\u{3000}")]).text_at("wipes.0.surface") == "W1"
-    expect upload(ann, round.replace("W1", "\u{a0}")).status() == 422
+    expect upload(four_wipes, ["surface.W1=\u{3000}"]).text_at("wipes.0.surface") == "W1"
+    expect upload(four_wipes.replace("W1", "\u{a0}")).status() == 422
   })
 }
 
 test "an upload and its file outlast a power failure, and a colleague can read them" {
   with_server(() => {
-    saved = upload(signed_in("ann"), round)
+    saved = upload(four_wipes)
     expect saved.status() == 201
     power_loss()
     start([])
 
-    (bo, id) = (signed_in("bo"), saved.text_at("id"))
+    id = saved.text_at("id")
     expect record_in(bo.get("/uploads/{id}")) == record_in(saved)
     expect saved.text_at("uploaded_by") == "ann"
-    expect bo.get("/uploads/{id}/file").body == round
+    expect bo.get("/uploads/{id}/file").body == four_wipes
     expect bo.get("/uploads/other").status() == 404
     expect bo.get("/uploads/other/file").status() == 404
   })
@@ -320,35 +302,33 @@ test "an upload and its file outlast a power failure, and a colleague can read t
 
 test "a form that's sent again gets the first record, and a corrected one gets its own" {
   with_server(() => {
-    (ann, bo) = (signed_in("ann"), signed_in("bo"))
-    first = upload(ann, round)
-    again = upload(bo, round)
+    first = upload(four_wipes)
+    again = upload(four_wipes, by: bo)
     expect again.status() == 200 and record_in(again) == record_in(first)
 
-    corrected = upload(ann, round, [:field("nuclide.W1", "H-3")])
+    corrected = upload(four_wipes, ["nuclide.W1=H-3"])
     expect corrected.status() == 201
     expect ann.get("/uploads").int_at("uploads.size") == 2
     expect record_in(ann.get("/uploads/{first.text_at("id")}")) == record_in(first)
     for saved in [first, corrected] {
-      expect ann.get("/uploads/{saved.text_at("id")}/file").body == round
+      expect ann.get("/uploads/{saved.text_at("id")}/file").body == four_wipes
     }
   })
 }
 
 test "when two technicians send the same form at once, it's recorded once" {
   with_server(() => {
-    people = [signed_in("ann"), signed_in("bo")]
-    replies = simulate(only: [], () => tasks.map_index(2, i => upload(people[i], round)))
+    people = [ann, bo]
+    replies = simulate(only: [], () => tasks.map_index(2, i => upload(four_wipes, by: people[i])))
     expect replies.map(reply => reply.status()).sorted() == [200, 201]
     expect record_in(replies[0]) == record_in(replies[1])
-    expect people[0].get("/uploads/{replies[0].text_at("id")}/file").body == round
+    expect people[0].get("/uploads/{replies[0].text_at("id")}/file").body == four_wipes
   })
 }
 
 test "uploads are listed newest first, a page at a time" {
   with_server(() => {
-    ann = signed_in("ann")
-    ids = [1, 2, 3].map(n => upload(ann, round + "\n".repeat(n)).text_at("id"))
+    ids = [1, 2, 3].map(n => upload(four_wipes + "\n".repeat(n)).text_at("id"))
     first = ann.get("/uploads?limit=2")
     expect first.text_at("uploads.0.id") == ids[2] and first.text_at("uploads.1.id") == ids[1]
     second = ann.get("/uploads?limit=2&from={first.text_at("next")}")
@@ -359,9 +339,9 @@ test "uploads are listed newest first, a page at a time" {
 
 test "nothing can be uploaded, withdrawn or read without a token" {
   with_server(() => {
-    id = upload(signed_in("ann"), round).text_at("id")
+    id = upload(four_wipes).text_at("id")
     for stranger in [anonymous(), signed_in("eve")] {
-      expect upload(stranger, round).status() == 401
+      expect upload(four_wipes, by: stranger).status() == 401
       expect stranger.post("/uploads/{id}/withdraw", `{"reason":"Mine"}`).status() == 401
       for path in ["/uploads", "/uploads/{id}", "/uploads/{id}/file"] {
         expect stranger.get(path).status() == 401
@@ -372,13 +352,12 @@ test "nothing can be uploaded, withdrawn or read without a token" {
 
 test "a form needs one file, of a size that's allowed" {
   with_server(() => {
-    ann = signed_in("ann")
     file: multipart.Part = :file("file", "run.csv", "text/csv", "counts")
     expect ann.post("/uploads", `{}`).status() == 415
-    expect send_form(ann, [:field("nuclide", "H-3")]).text_at("error") == "no_file"
-    expect send_form(ann, [file, file]).status() == 413
-    expect upload(ann, "x".repeat((1 << 20) + 1)).text_at("error") == "file_too_large"
-    expect send_form(ann, [:file("file", "x".repeat(256), "", "counts")]).text_at("error")
+    expect send_form([:field("nuclide", "H-3")]).text_at("error") == "no_file"
+    expect send_form([file, file]).status() == 413
+    expect upload("x".repeat((1 << 20) + 1)).text_at("error") == "file_too_large"
+    expect send_form([:file("file", "x".repeat(256), "", "counts")]).text_at("error")
       == "bad_file_name"
     expect stored_rows("uploads").is_empty()
   })
@@ -386,23 +365,20 @@ test "a form needs one file, of a size that's allowed" {
 
 test "the nuclides are listed with their half-lives" {
   with_server(() => {
-    listed = signed_in("ann").get("/nuclides")
+    listed = ann.get("/nuclides")
     expect listed.json_at("nuclides.0") == `{"symbol":"H-3","half_life_seconds":388789632}`
   })
 }
 
 test "the officer gets one mail, which lists no surface that's cleared" {
   with_server(() => {
-    (ann, since) = (signed_in("ann"), checkpoint())
-    file = round + "\nW5,wipe,5100,60,2027-03-01T08:00:00Z,B1"
-    fields: List<multipart.Part> = [
-      :field("surface.W1", "Hot lab sink"),
-      :field("nuclide.W5", "C-14"),
-    ]
-    saved = upload(ann, file, fields)
+    since = checkpoint()
+    file = four_wipes + "\nW5,wipe,5100,60,2027-01-05T14:00:00Z,B1"
+    fields: List<Text> = ["surface.W1=Hot lab sink", "nuclide.W5=C-14"]
+    saved = upload(file, fields)
     expect saved.text_at("mail") == "waiting"
     expect becomes_true(10s, () => mail_status(saved) == "sent")
-    expect upload(ann, file, fields).status() == 200
+    expect upload(file, fields).status() == 200
     expect consistently(1m, () => since.outgoing_calls("MAIL").size == 1)
 
     sent = last_as_reply(since.outgoing_calls("MAIL officer@example.com"))
@@ -410,10 +386,10 @@ test "the officer gets one mail, which lists no surface that's cleared" {
     expect sent.body.lines().join("\n") == """
       These surfaces are flagged as contaminated.
 
-      - Hot lab sink (wipe W1, Tc-99m, collected 2027-03-01T02:00:00.000Z)
+      - Hot lab sink (wipe W1, Tc-99m, collected 2027-01-05T08:00:00.000Z)
         30.00 corrected net counts, over a threshold of 23.26
 
-      - W5 (wipe W5, C-14, collected 2027-03-01T02:00:00.000Z)
+      - W5 (wipe W5, C-14, collected 2027-01-05T08:00:00.000Z)
         5000.00 corrected net counts, over a threshold of 23.26
 
       These wipes are unpaired, so their surfaces are neither flagged nor cleared.
@@ -442,7 +418,7 @@ test "the officer is told of a wipe whose background is mistyped, but not that i
   with_server(() => {
     since = checkpoint()
     file = file_of([wipe(9_000_000, background: "b1")])
-    saved = upload_january(file, fields: [:field("surface.W1", "Hot lab floor")])
+    saved = upload(file, ["nuclide=H-3", "surface.W1=Hot lab floor"])
     expect statuses(saved) == ["unpaired"] and saved.text_at("wipes.0.reason") == "no_background"
 
     sent = only_mail_for(saved, since)
@@ -463,7 +439,7 @@ test "unpaired wipes are mailed after the flagged ones, in the file's order" {
   with_server(() => {
     since = checkpoint()
     file = file_of([wipe(100, background: ""), wipe(200), wipe(100), wipe(100, seconds: "0")])
-    saved = upload_january(file)
+    saved = upload(file, ["nuclide=H-3"])
     sent = only_mail_for(saved, since)
     expect sent.header("subject") == "Wipe tests: 1 surface flagged, 2 unpaired"
     expect sent.body.lines().join("\n") == """
@@ -490,7 +466,7 @@ test "a mail writes a figure of a billion or more with an exponent, but counts i
   with_server(() => {
     since = checkpoint()
     file = file_of([wipe(101), wipe(4_294_967_295, background: "")])
-    sent = only_mail_for(upload_january(file, "O-15"), since)
+    sent = only_mail_for(upload(file, ["nuclide=O-15"]), since)
     expect sent.body.contains("  1.87e53 corrected net counts, over a threshold of 23.26")
     expect sent.body.contains("  4294967295 counts in 60 s")
   })
@@ -505,22 +481,22 @@ fn surfaces_mailed(since: scenarios.Checkpoint) -> List<Text> {
 test "the mail lists each uncleared surface of a full file, in order, whatever it's called" {
   set_time_limit(2m)
   with_server(() => {
-    var file = "id,kind,counts,seconds,counted_at,background\n", fields = List<(Text, Text)>()
+    var file = "id,kind,counts,seconds,counted_at,background\n", fields = List<Text>()
     var flagged = List<Text>(), unpaired = List<Text>()
     for n in 0..1_999 {
       // Every tenth wipe is cleared, and the next is unpaired. Several share each surface.
       (counts, background) =
         (if n % 10 == 3 { 100 } else { 200 }, if n % 10 == 4 { "" } else { "B" })
       surface = ".Évier <b>流し</b> =41 {(n % 700).zero_pad(170)}"
-      file.add("W{n},wipe,{counts},60,2027-03-01T08:00:00Z,{background}\n")
-      fields.push(("surface.W{n}", surface))
+      file.add("W{n},wipe,{counts},60,2027-01-05T14:00:00Z,{background}\n")
+      fields.push("surface.W{n}={surface}")
       if n % 10 is not 3 | 4 { flagged.push("- {surface} (wipe W{n}") }
       if n % 10 == 4 { unpaired.push("- {surface} (wipe W{n}") }
     }
 
     since = checkpoint()
-    file.add("B,background,100,60,2027-03-01T08:00:00Z,")
-    saved = upload(signed_in("ann"), file, as_parts(fields))
+    file.add("B,background,100,60,2027-01-05T14:00:00Z,")
+    saved = upload(file, fields)
     expect becomes_true(10s, () => not since.outgoing_calls("MAIL").is_empty())
     expect saved.int_at("flagged") == flagged.size and surfaces_mailed(since) == flagged + unpaired
     sent = last_as_reply(since.outgoing_calls("MAIL"))
@@ -532,8 +508,7 @@ test "uploads that wait out an outage together each get their own mail" {
   with_server(() => {
     set_peer("smtp", :down)
     rooms = ["Room 1", "Room 2", "Room 3"]
-    saved =
-      tasks.map_index(3, i => upload(signed_in("ann"), round, [:field("surface.W1", rooms[i])]))
+    saved = tasks.map_index(3, i => upload(four_wipes, ["surface.W1={rooms[i]}"]))
     wait(1m)
     expect saved.all(reply => mail_status(reply) == "waiting")
 
@@ -551,15 +526,13 @@ test "uploads that wait out an outage together each get their own mail" {
   })
 }
 
-fn mail_status(saved: Reply) -> Text {
-  signed_in("ann").get("/uploads/{saved.text_at("id")}").text_at("mail")
-}
+fn mail_status(saved: Reply) -> Text { ann.get("/uploads/{saved.text_at("id")}").text_at("mail") }
 
 test "an upload whose wipes are all cleared sends no mail" {
   with_server(() => {
-    (ann, since) = (signed_in("ann"), checkpoint())
-    clean = upload(ann, round.cut_text("\nW3").0, [:field("nuclide.W1", "H-3")])
-    flagged = upload(ann, round)
+    since = checkpoint()
+    clean = upload(four_wipes.cut_text("\nW3").0, ["nuclide.W1=H-3"])
+    flagged = upload(four_wipes)
     expect becomes_true(10s, () => mail_status(flagged) == "sent")
     expect consistently(1m, () => since.outgoing_calls("MAIL").size == 1)
     expect mail_status(clean) == "not_needed"
@@ -569,7 +542,7 @@ test "an upload whose wipes are all cleared sends no mail" {
 test "an alert outlasts a week of refusals or an outage, and goes to the corrected address" {
   with_server(() => {
     set_peer("smtp", each(:down, :status(550), :status(400)))
-    saved = upload(signed_in("ann"), round)
+    saved = upload(four_wipes)
     wait(day * 7, jumps: 10)
     expect mail_status(saved) == "waiting"
 
@@ -649,7 +622,7 @@ fn Relay.answer(self, step: Str, line: Str) -> Text {
 test "the officer is mailed through a relay that needs a login" {
   with_server(() => {
     use_played_relay()
-    saved = upload_january(file_of([wipe(200)]))
+    saved = upload(file_of([wipe(200)]), ["nuclide=H-3"])
     mails = Relay {}.play()
     expect mails.size == 1 and mails[0].contains("Subject: Wipe tests: 1 surface flagged\r\n")
     expect mails[0].contains("officer@example.com") and mails[0].contains("- W1 (wipe W1, ")
@@ -662,7 +635,7 @@ test "the officer is mailed through a relay that's slow to greet, or to answer t
   with_server(() => {
     (step, delay) = each(("greeting", 25s), ("greeting", 110s), ("RCPT", 110s))
     use_played_relay()
-    saved = send_a()
+    saved = upload_flagged()
     mails = Relay { delay, slow_at: step }.play()
     expect mails.size == 1 and mails[0].contains("- W1 (wipe W1, ")
     expect becomes_true(10s, () => mail_status(saved) == "sent")
@@ -674,7 +647,7 @@ test "any relay that gives each reply within two minutes gets the mail, at the f
   with_server(() => {
     relay = Relay { pipelines: each(false, true), login: each(Login.all), delay: 2m }
     use_played_relay()
-    saved = send_a()
+    saved = upload_flagged()
     expect relay.play().size == 1
     expect becomes_true(10s, () => mail_status(saved) == "sent")
   })
@@ -684,8 +657,7 @@ test "a slow relay gets each mail once, though more are owed than are tried at a
   set_time_limit(2m)
   with_server(() => {
     set_peer("smtp", :slow(2m))
-    saved =
-      tasks.map_index(10, i => upload(signed_in("ann"), round, [:field("surface.W1", "S{i}")]))
+    saved = tasks.map_index(10, i => upload(four_wipes, ["surface.W1=S{i}"]))
     wait(1m)
     expect saved.all(reply => mail_status(reply) == "waiting")
     wait(9m)
@@ -698,7 +670,7 @@ test "a relay that takes longer is tried again" {
   set_time_limit(2m)
   with_server(() => {
     use_played_relay()
-    saved = send_a()
+    saved = upload_flagged()
     expect Relay { delay: 10m, slow_at: each("greeting", "RCPT") }.play().is_empty()
     expect mail_status(saved) == "waiting"
     expect Relay { delay: 5s, slow_at: "greeting" }.play().size == 1
@@ -709,13 +681,13 @@ test "a relay that takes longer is tried again" {
 test "waiting for a relay holds up no request, and a stop cuts it short and leaves the mail owed" {
   with_server(() => {
     use_played_relay()
-    (began, saved) = (checkpoint().at, send_a())
+    (began, saved) = (checkpoint().at, upload_flagged())
     step = each("greeting", "STARTTLS", "AUTH", "RCPT", "DATA", ".")
     _ = tasks.all(
       () => Relay { delay: 2m, slow_at: step }.play(),
       () => {
         wait(5s)
-        expect mail_status(saved) == "waiting" and send_b().status() == 201
+        expect mail_status(saved) == "waiting" and upload_cleared().status() == 201
         expect checkpoint().at - began < 5_500
 
         // A stop gives any job 5 s to finish, and a relay that has the whole mail 25 s to confirm
@@ -744,7 +716,7 @@ fn with_old_data(scene: fn()) {
   paths = old_data.map(file => "data/{file.0}")
   with_server_on(List.filled_by(paths.size, i => (paths[i][..], old_data[i].1)), () => {
     wait(1m)
-    expect signed_in("ann").get("/uploads/{old_unsent}").text_at("mail") == "sent"
+    expect ann.get("/uploads/{old_unsent}").text_at("mail") == "sent"
     mails = scenarios.Checkpoint {}.outgoing_calls("MAIL")
     expect mails.size == 1 and last_as_reply(mails).contains(old_unsent)
     expect last_as_reply(mails).header("subject") == "Wipe tests: 1 surface flagged, 1 unpaired"
@@ -755,12 +727,12 @@ fn with_old_data(scene: fn()) {
 test "an old record that needed no mail gets none, even if its form is sent again" {
   with_old_data(() => {
     since = checkpoint()
-    saved = signed_in("ann").get("/uploads/{old_unpaired}")
+    saved = ann.get("/uploads/{old_unpaired}")
     expect statuses(saved) == ["unpaired"] and saved.text_at("mail") == "not_needed"
 
     file = file_of([wipe(9_000_000, background: "b1", remark: "")])
-    expect signed_in("ann").get("/uploads/{old_unpaired}/file").body == file
-    again = upload_january(file, fields: [:field("surface.W1", "Hot lab floor")])
+    expect ann.get("/uploads/{old_unpaired}/file").body == file
+    again = upload(file, ["nuclide=H-3", "surface.W1=Hot lab floor"])
     expect again.status() == 200 and again.body == saved.body
     expect consistently(1m, () => since.outgoing_calls("MAIL").is_empty())
   })
@@ -769,12 +741,12 @@ test "an old record that needed no mail gets none, even if its form is sent agai
 test "an old record keeps its figures, and is the answer to its form" {
   with_old_data(() => {
     since = checkpoint()
-    saved = signed_in("ann").get("/uploads/{old_long_count}")
+    saved = ann.get("/uploads/{old_long_count}")
     expect statuses(saved) == ["flagged", "flagged"] and saved.text_at("mail") == "sent"
     expect figure(saved, "wipes.0.decay_factor", places: 9) == "5.481573505"
 
     file = file_of([wipe(105, "600", remark: ""), wipe(107, "600")], background(100, "600"))
-    again = upload_january(file, "O-15", collected_at: two_pm)
+    again = upload(file, ["nuclide=O-15", "collected_at={two_pm}"])
     expect again.status() == 200 and again.body == saved.body
     expect consistently(1m, () => since.outgoing_calls("MAIL").is_empty())
   })
@@ -783,27 +755,10 @@ test "an old record keeps its figures, and is the answer to its form" {
 test "an old record of a wipe from next year stays, though its form is now refused" {
   with_old_data(() => {
     file = file_of([wipe(100, counted_at: "2028-01-05T14:00:00Z", remark: "")])
-    again = upload_january(file)
+    again = upload(file, ["nuclide=H-3"])
     expect again.text_at("error") == "counted_in_future"
-    expect statuses(signed_in("ann").get("/uploads/{old_next_year}")) == ["cleared"]
+    expect statuses(ann.get("/uploads/{old_next_year}")) == ["cleared"]
   })
-}
-
-// Uploads Tc-99m wipes at an efficiency of 0.25 and an action level of 2000, unless `changes`, such
-// as "nuclide=F-18", say otherwise.
-fn upload_measured(file: Str, changes: [Text] = []) -> Reply {
-  usual: List<Text> = [
-    "nuclide=Tc-99m", "collected_at=2027-01-05T08:00:00Z", "efficiency=0.25", "action_level=2000",
-  ]
-  var fields = Map<Text, Text>()
-  for line in usual + changes {
-    (name, value) = line.cut('=')
-    fields[name] = value else panic("a field has a value")
-  }
-
-  var parts: List<multipart.Part> = [:file("file", "run.csv", "text/csv", file)]
-  for name, value in fields { parts.push(:field(name, value)) }
-  send_form(signed_in("ann"), parts)
 }
 
 // A paired wipe's status, finding, activity and MDA.
@@ -819,7 +774,7 @@ fn finding_totals(reply: Reply, prefix: Str = "") -> List<Int> {
 
 test "a measured report gives each paired wipe an activity and a finding, which stay on record" {
   with_server(() => {
-    (ann, report) = (signed_in("ann"), upload_measured(five_wipes))
+    report = upload(five_wipes, measured)
     expect [0, 1, 2, 3].map(n => judged(report, n)) == [
       "flagged within 120.02 393.96",
       "flagged over 2000.31 393.96",
@@ -846,7 +801,7 @@ const late_fluorine: List<Text> = ["nuclide=F-18", "collected_at=2027-01-04T20:0
 
 test "a late wipe is inconclusive, flagged or not, unless its count was over the threshold" {
   with_server(() => {
-    report = upload_measured(file_of([wipe(100), wipe(123), wipe(124)]), late_fluorine)
+    report = upload(file_of([wipe(100), wipe(123), wipe(124)]), measured + late_fluorine)
     expect [0, 1, 2].map(n => judged(report, n)) == [
       "cleared inconclusive 0.00 180920.41",
       "flagged inconclusive 84511.98 180920.41",
@@ -859,7 +814,7 @@ test "a late wipe is inconclusive, flagged or not, unless its count was over the
 test "an activity allows for the counting times and the area" {
   with_server(() => {
     file = file_of([wipe(400, seconds: "120")], background(500, seconds: "600"))
-    report = upload_measured(file, ["area_cm2.W1=300"])
+    report = upload(file, measured + ["area_cm2.W1=300"])
     expect figure(report, "wipes.0.net_counts") == "300.00"
     expect judged(report, 0) == "flagged within 400.45 51.72"
   })
@@ -875,13 +830,14 @@ test "a wipe of another nuclide needs its own efficiency and action level" {
   with_server(() => {
     file = file_of([wipe(130)])
     var own: List<Text> = ["nuclide.W1=I-131"]
-    expect_bad_field(upload_measured(file, own), "efficiency is needed for the wipe W1")
+    expect_bad_field(upload(file, measured + own), "efficiency is needed for the wipe W1")
     own.push("efficiency.W1=0.2")
-    expect_bad_field(upload_measured(file, own), "action_level is needed for the wipe W1")
+    expect_bad_field(upload(file, measured + own), "action_level is needed for the wipe W1")
     own.push("action_level.W1=200")
-    expect judged(upload_measured(file, own), 0) == "flagged inconclusive 153.28 251.57"
-    expect judged(upload_measured(file_of([wipe(160)]), own), 0) == "flagged over 306.56 251.57"
-    expect judged(upload_measured(file, ["nuclide.W1=Tc-99m"]), 0) == "flagged within 240.04 393.96"
+    expect judged(upload(file, measured + own), 0) == "flagged inconclusive 153.28 251.57"
+    expect judged(upload(file_of([wipe(160)]), measured + own), 0) == "flagged over 306.56 251.57"
+    expect judged(upload(file, measured + ["nuclide.W1=Tc-99m"]), 0)
+      == "flagged within 240.04 393.96"
   })
 }
 
@@ -889,21 +845,21 @@ test "a bad or missing amount refuses the upload" {
   with_server(() => {
     file = file_of([wipe(130)])
     for value in ["25", "0", "25%", "2.5e-1", "0.2500001"] {
-      expect_bad_field(upload_measured(file, ["efficiency={value}"]), "efficiency must be")
+      expect_bad_field(upload(file, measured + ["efficiency={value}"]), "efficiency must be")
     }
 
-    expect_bad_field(upload_measured(file, ["area_cm2=0.5"]), "area_cm2 must be")
-    expect_bad_field(upload_measured(file, ["action_level=0"]), "action_level must be")
-    unused = upload_measured(file, ["efficiency=25", "efficiency.W1=0.25"])
+    expect_bad_field(upload(file, measured + ["area_cm2=0.5"]), "area_cm2 must be")
+    expect_bad_field(upload(file, measured + ["action_level=0"]), "action_level must be")
+    unused = upload(file, measured + ["efficiency=25", "efficiency.W1=0.25"])
     expect_bad_field(unused, "efficiency must be")
-    only_area = upload_january(file, "Tc-99m", fields: [:field("area_cm2", "100")])
+    only_area = upload(file, ["area_cm2=100"])
     expect_bad_field(only_area, "efficiency is needed for the wipe W1")
   })
 }
 
 test "a form whose amounts are all blank is unmeasured, and its report has no new keys" {
   with_server(() => {
-    report = upload_measured(five_wipes, ["efficiency=", "area_cm2=", "action_level="])
+    report = upload(five_wipes, measured + ["efficiency=", "area_cm2=", "action_level="])
     expect report.body.contains(`"unpaired":1,"mail":`)
     expect unmeasured_report.ends_with(`"wipes":` + report.json_at("wipes") + "}")
   })
@@ -912,30 +868,30 @@ test "a form whose amounts are all blank is unmeasured, and its report has no ne
 test "a form is a repeat only if each wipe gets the same amounts, by value" {
   with_server(() => {
     since = checkpoint()
-    first = upload_measured(five_wipes)
+    first = upload(five_wipes, measured)
     same: List<List<Text>> = [["efficiency=0.250", "area_cm2=100"], ["action_level.W5=2000.0"]]
     for changes in same {
-      again = upload_measured(five_wipes, changes)
+      again = upload(five_wipes, measured + changes)
       expect again.status() == 200 and record_in(again) == record_in(first)
     }
 
     wait(1m)
     expect since.outgoing_calls("MAIL").size == 1
 
-    raised = upload_measured(five_wipes, ["action_level=2500"])
+    raised = upload(five_wipes, measured + ["action_level=2500"])
     expect raised.status() == 201 and raised.text_at("wipes.1.finding") == "within"
     for name in ["efficiency", "area_cm2", "action_level"] {
-      expect upload_measured(five_wipes, ["{name}.W5=1"]).status() == 201
+      expect upload(five_wipes, measured + ["{name}.W5=1"]).status() == 201
     }
 
-    expect upload_january(five_wipes, "Tc-99m").status() == 201
+    expect upload(five_wipes).status() == 201
   })
 }
 
 test "a measured upload's mail calls only the surfaces that are over their level contaminated" {
   with_server(() => {
     since = checkpoint()
-    saved = upload_measured(five_wipes, ["surface.W2=Hot lab sink"])
+    saved = upload(five_wipes, measured + ["surface.W2=Hot lab sink"])
     sent = only_mail_for(saved, since)
     expect sent.header("subject")
       == "Wipe tests: 1 over the action level, 0 inconclusive; 3 surfaces flagged, 1 unpaired"
@@ -967,7 +923,7 @@ test "a measured upload's mail calls only the surfaces that are over their level
 test "surfaces that are flagged but all within their level are mailed too" {
   with_server(() => {
     since = checkpoint()
-    sent = only_mail_for(upload_measured(five_wipes, ["action_level=2500"]), since)
+    sent = only_mail_for(upload(five_wipes, measured + ["action_level=2500"]), since)
     expect sent.header("subject")
       == "Wipe tests: 0 over the action level, 0 inconclusive; 3 surfaces flagged, 1 unpaired"
     expect not sent.body.contains("contaminated")
@@ -978,7 +934,7 @@ test "inconclusive wipes follow those that are over, in the file's order, flagge
   with_server(() => {
     since = checkpoint()
     sent = only_mail_for(
-      upload_measured(file_of([wipe(100), wipe(123), wipe(124)]), late_fluorine),
+      upload(file_of([wipe(100), wipe(123), wipe(124)]), measured + late_fluorine),
       since,
     )
     expect sent.header("subject")
@@ -990,11 +946,11 @@ test "inconclusive wipes follow those that are over, in the file's order, flagge
 test "a cleared wipe is mailed if it's inconclusive, and not if it's within its level" {
   with_server(() => {
     since = checkpoint()
-    passed = upload_measured(file_of([wipe(100)]))
+    passed = upload(file_of([wipe(100)]), measured)
     expect judged(passed, 0) == "cleared within 0.00 393.96"
     expect passed.text_at("mail") == "not_needed"
 
-    saved = upload_measured(file_of([wipe(100)]), ["nuclide=O-15"])
+    saved = upload(file_of([wipe(100)]), measured + ["nuclide=O-15"])
     expect statuses(saved) == ["cleared"] and saved.text_at("wipes.0.finding") == "inconclusive"
     sent = only_mail_for(saved, since)
     expect sent.header("subject")
@@ -1021,7 +977,7 @@ test "a file of 2,000 wipes may have all six fields for each, beside the five sh
       fields.extend(["efficiency.{n}=0.5", "area_cm2.{n}=50", "action_level.{n}=20"])
     }
 
-    saved = upload_measured(file, fields)
+    saved = upload(file, measured + fields)
     expect saved.status() == 201 and saved.int_at("unpaired") == 2_000
     expect finding_totals(saved) == [0, 0, 0]
   })
@@ -1041,10 +997,9 @@ fn with_unmeasured_data(scene: fn()) {
 
 test "a record from before wipes were measured reads just as it did, and answers its form" {
   with_unmeasured_data(() => {
-    ann = signed_in("ann")
     expect ann.get("/uploads/{unmeasured_id}").bytes() == unmeasured_report
     expect ann.get("/uploads").bytes() == unmeasured_list
-    again = upload_january(five_wipes, "Tc-99m")
+    again = upload(five_wipes)
     expect again.status() == 200 and again.bytes() == unmeasured_report
     expect consistently(1m, () => scenarios.Checkpoint {}.outgoing_calls("MAIL").is_empty())
   })
@@ -1053,22 +1008,19 @@ test "a record from before wipes were measured reads just as it did, and answers
 test "a measured form of that record's file is a new record, with the same results in counts" {
   with_unmeasured_data(() => {
     since = checkpoint()
-    (earlier, saved) =
-      (signed_in("ann").get("/uploads/{unmeasured_id}"), upload_measured(five_wipes))
+    (earlier, saved) = (ann.get("/uploads/{unmeasured_id}"), upload(five_wipes, measured))
     for n in 0..5 {
       expect saved.json_at("wipes.{n}")
         .starts_with(earlier.json_at("wipes.{n}").trim_suffix("}") + ",")
     }
 
     expect only_mail_for(saved, since).contains(saved.text_at("id"))
-    expect signed_in("ann").get("/uploads/{unmeasured_id}").bytes() == unmeasured_report
+    expect ann.get("/uploads/{unmeasured_id}").bytes() == unmeasured_report
   })
 }
 
-// W1 is flagged in form A, and cleared in form B. Form C is A, measured.
-fn send_a() -> Reply { upload_january(one_wipe, "Tc-99m") }
-fn send_b() -> Reply { upload_january(one_wipe, "I-131") }
-fn send_c() -> Reply { upload_measured(one_wipe) }
+fn upload_flagged(fields: [Text] = []) -> Reply { upload(one_wipe, fields) }
+fn upload_cleared(fields: [Text] = []) -> Reply { upload(one_wipe, fields + ["nuclide=I-131"]) }
 
 // Waits until an upload's mail has gone, and returns its report from then.
 fn once_mailed(saved: Reply) -> Reply {
@@ -1076,7 +1028,7 @@ fn once_mailed(saved: Reply) -> Reply {
   report_of(saved)
 }
 
-fn report_of(saved: Reply) -> Reply { signed_in("ann").get("/uploads/{saved.text_at("id")}") }
+fn report_of(saved: Reply) -> Reply { ann.get("/uploads/{saved.text_at("id")}") }
 fn withdrawal_path(saved: Reply) -> Text { "/uploads/{saved.text_at("id")}/withdraw" }
 
 fn withdraw(name: Str, saved: Reply, reason: Str) -> Reply {
@@ -1092,12 +1044,12 @@ fn with_withdrawal(report: Reply, name: Str, at: Str, reason: Str) -> Text {
 test "a withdrawn upload's report says who, when and why, and nothing else changes" {
   with_server(() => {
     since = checkpoint()
-    (a, b) = (once_mailed(send_a()), send_b())
+    (flagged, cleared) = (once_mailed(upload_flagged()), upload_cleared())
     wait(1h)
-    withdrawn = withdraw("bo", a, " Wrong nuclide ")
+    withdrawn = withdraw("bo", flagged, " Wrong nuclide ")
     expect withdrawn.status() == 200 and withdrawn.is_time_near("withdrawn_at", 0s)
     expect withdrawn.body
-      == with_withdrawal(a, "bo", withdrawn.text_at("withdrawn_at"), "Wrong nuclide")
+      == with_withdrawal(flagged, "bo", withdrawn.text_at("withdrawn_at"), "Wrong nuclide")
     expect withdrawn.text_at("uploaded_by") == "ann" and withdrawn.text_at("mail") == "sent"
     expect figure(withdrawn, "wipes.0.corrected_net_counts") == "30.00"
 
@@ -1106,9 +1058,9 @@ test "a withdrawn upload's report says who, when and why, and nothing else chang
       start([])
     }
 
-    expect report_of(a).body == withdrawn.body and report_of(b).body == b.body
-    expect not b.contains("withdrawn")
-    expect signed_in("ann").get("/uploads/{a.text_at("id")}/file").body == one_wipe
+    expect report_of(flagged).body == withdrawn.body and report_of(cleared).body == cleared.body
+    expect not cleared.contains("withdrawn")
+    expect ann.get("/uploads/{flagged.text_at("id")}/file").body == one_wipe
     expect consistently(1m, () => since.outgoing_calls("MAIL").size == 1)
   })
 }
@@ -1116,30 +1068,31 @@ test "a withdrawn upload's report says who, when and why, and nothing else chang
 test "a second withdrawal leaves the first as it is" {
   with_server(() => {
     since = checkpoint()
-    b = send_b()
-    first = withdraw("ann", b, "Wrong file")
-    expect first.body == with_withdrawal(b, "ann", first.text_at("withdrawn_at"), "Wrong file")
+    cleared = upload_cleared()
+    first = withdraw("ann", cleared, "Wrong file")
+    expect first.body
+      == with_withdrawal(cleared, "ann", first.text_at("withdrawn_at"), "Wrong file")
     wait(1m)
-    second = withdraw("bo", b, "Duplicate")
+    second = withdraw("bo", cleared, "Duplicate")
     expect second.status() == 200 and second.body == first.body
     expect second.text_at("mail") == "not_needed"
-    expect withdraw("bo", b, "").status() == 400
+    expect withdraw("bo", cleared, "").status() == 400
     expect consistently(1m, () => since.outgoing_calls("MAIL").is_empty())
   })
 }
 
 test "it does so under an idempotency key too, whatever its reason" {
   with_server(() => {
-    (bo, b) = (signed_in("bo").with_header("idempotency-key", "one"), send_b())
-    first = bo.post(withdrawal_path(b), `{"reason":"Wrong file"}`)
-    second = bo.post(withdrawal_path(b), `{"reason":"Duplicate"}`)
+    (with_key, cleared) = (bo.with_header("idempotency-key", "one"), upload_cleared())
+    first = with_key.post(withdrawal_path(cleared), `{"reason":"Wrong file"}`)
+    second = with_key.post(withdrawal_path(cleared), `{"reason":"Duplicate"}`)
     expect second.status() == 200 and second.body == first.body
   })
 }
 
 test "a withdrawal that's refused changes nothing" {
   with_server(() => {
-    (bo, b) = (signed_in("bo"), send_b())
+    cleared = upload_cleared()
     bodies = [
       `{}`,
       `{"reason": 5}`,
@@ -1166,20 +1119,21 @@ test "a withdrawal that's refused changes nothing" {
       "é".repeat(100) + "a",
     ]
 
-    var replies = bodies.map(body => bo.post(withdrawal_path(b), body))
-    replies.append(reasons.map(reason => withdraw("bo", b, reason)))
-    replies.push(bo.post(withdrawal_path(b), "reason=Wrong", :form))
+    var replies = bodies.map(body => bo.post(withdrawal_path(cleared), body))
+    replies.append(reasons.map(reason => withdraw("bo", cleared, reason)))
+    replies.push(bo.post(withdrawal_path(cleared), "reason=Wrong", :form))
     replies.push(bo.post("/uploads/abc/withdraw", `{}`))
     for reply in replies {
       expect reply.status() == 400 and reply.text_at("error") == "bad_request"
     }
 
-    expect anonymous().post(withdrawal_path(b), `{"reason":"Wrong"}`).status() == 401
+    expect anonymous().post(withdrawal_path(cleared), `{"reason":"Wrong"}`).status() == 401
     expect bo.post("/uploads/abc/withdraw", `{"reason":"Wrong"}`).status() == 404
-    expect withdraw("bo", b, "a".repeat(65_536)).status() == 413
-    expect report_of(b).body == b.body and stored_rows("withdrawals").is_empty()
+    expect withdraw("bo", cleared, "a".repeat(65_536)).status() == 413
+    expect report_of(cleared).body == cleared.body and stored_rows("withdrawals").is_empty()
     listed = bo.get("/uploads")
-    expect listed.text_at("uploads.0.id") == b.text_at("id") and not listed.contains("withdrawn")
+    expect listed.text_at("uploads.0.id") == cleared.text_at("id")
+      and not listed.contains("withdrawn")
   })
 }
 
@@ -1188,16 +1142,17 @@ test "a reason may have 1 to 200 bytes once it's trimmed, in a body of any conte
     reason: Text = each("a".repeat(200), "é".repeat(100), "x", `"流し" <b>\`)
     padding = each("", " \n\u{a0}")
     body = json.object().put("reason", padding + reason + padding).finish()
-    reply = signed_in("bo").post(withdrawal_path(send_b()), body, each(:json, :form))
+    reply = bo.post(withdrawal_path(upload_cleared()), body, each(:json, :form))
     expect reply.status() == 200 and reply.text_at("withdrawn_reason") == reason
   })
 }
 
 test "when two technicians withdraw an upload at once, both are shown the same withdrawal" {
   with_server(() => {
-    (names, b) = (["ann", "bo"], send_b())
-    replies = simulate(only: [], () => tasks.map_index(2, i => withdraw(names[i], b, names[i])))
-    expect replies.all(reply => reply.status() == 200 and reply.body == report_of(b).body)
+    (names, cleared) = (["ann", "bo"], upload_cleared())
+    replies =
+      simulate(only: [], () => tasks.map_index(2, i => withdraw(names[i], cleared, names[i])))
+    expect replies.all(reply => reply.status() == 200 and reply.body == report_of(cleared).body)
     expect replies[0].text_at("withdrawn_by") == replies[0].text_at("withdrawn_reason")
   })
 }
@@ -1210,7 +1165,7 @@ fn ids_in(page: Reply) -> List<Text> {
 fn pages_of(query: Str) -> List<List<Text>> {
   var pages = List<List<Text>>(), cursor = ""
   loop {
-    page = signed_in("bo").get("/uploads?{query}&from={cursor}")
+    page = bo.get("/uploads?{query}&from={cursor}")
     pages.push(ids_in(page))
     if page.json_at("next") == "null" { return pages }
     cursor = page.text_at("next")
@@ -1219,33 +1174,29 @@ fn pages_of(query: Str) -> List<List<Text>> {
 
 test "a withdrawn upload is listed only with all=true, in its usual place" {
   with_server(() => {
-    (ann, a, b) = (signed_in("ann"), once_mailed(send_a()), send_b())
-    withdrawn = withdraw("bo", a, " Wrong nuclide ")
+    (flagged, cleared) = (once_mailed(upload_flagged()), upload_cleared())
+    withdrawn = withdraw("bo", flagged, " Wrong nuclide ")
     if each(false, true) {
       power_loss()
       start([])
     }
 
     (ordinary, whole) = (ann.get("/uploads"), ann.get("/uploads?all=true"))
-    expect ids_in(ordinary) == [b.text_at("id")] and not ordinary.contains("withdrawn")
+    expect ids_in(ordinary) == [cleared.text_at("id")] and not ordinary.contains("withdrawn")
     expect ann.get("/uploads?all=false").body == ordinary.body
-    expect ids_in(whole) == [b.text_at("id"), a.text_at("id")]
+    expect ids_in(whole) == [cleared.text_at("id"), flagged.text_at("id")]
     expect whole.json_at("uploads.0") == ordinary.json_at("uploads.0")
     expect whole.json_at("uploads.1") == withdrawn.body.cut_text(`,"wipes":`).0 + "}"
     expect ann.get("/uploads?all=maybe").status() == 400
 
-    expect withdraw("ann", b, "Wrong file").status() == 200
+    expect withdraw("ann", cleared, "Wrong file").status() == 200
     expect ann.get("/uploads").body == `{"uploads":[],"next":null}`
   })
 }
 
-fn send_b_as(surface: Str) -> Reply {
-  upload_january(one_wipe, "I-131", fields: [:field("surface.W1", surface)])
-}
-
 test "pages are still full, and the last is the last that has an upload to list" {
   with_server(() => {
-    saved = List.filled_by(7, i => send_b_as("S{i + 1}"))
+    saved = List.filled_by(7, i => upload_cleared(["surface.W1=S{i + 1}"]))
     ids = saved.map(reply => reply.text_at("id"))
     for i in [2, 3, 4, 6] {
       expect withdraw("bo", saved[i], "Wrong file").status() == 200
@@ -1262,7 +1213,7 @@ test "pages are still full, and the last is the last that has an upload to list"
 
 test "a cursor keeps its place if the upload that it follows is withdrawn" {
   with_server(() => {
-    (ann, saved) = (signed_in("ann"), List.filled_by(3, i => send_b_as("S{i}")))
+    saved = List.filled_by(3, i => upload_cleared(["surface.W1=S{i}"]))
     next = ann.get("/uploads?limit=2").text_at("next")
     expect withdraw("bo", saved[1], "Wrong file").status() == 200
     expect ids_in(ann.get("/uploads?limit=2&from={next}")) == [saved[0].text_at("id")]
@@ -1272,14 +1223,14 @@ test "a cursor keeps its place if the upload that it follows is withdrawn" {
 test "a withdrawn form that's sent again is a new upload, which repeats then get" {
   with_server(() => {
     since = checkpoint()
-    first = withdraw("ann", once_mailed(send_a()), "Wrong nuclide")
-    second = send_a()
+    first = withdraw("ann", once_mailed(upload_flagged()), "Wrong nuclide")
+    second = upload_flagged()
     expect second.status() == 201 and second.text_at("id") != first.text_at("id")
     expect not second.contains("withdrawn")
     mailed = once_mailed(second)
     expect last_as_reply(since.outgoing_calls("MAIL")).body.contains(second.text_at("id"))
 
-    third = send_a()
+    third = upload_flagged()
     expect third.status() == 200 and third.body == mailed.body
     expect consistently(1m, () => since.outgoing_calls("MAIL").size == 2)
     expect report_of(first).body == first.body
@@ -1292,9 +1243,9 @@ test "a withdrawn form that's sent again is a new upload, which repeats then get
 
 test "a form that's sent while its record is being withdrawn is a repeat or new, and not both" {
   with_server(() => {
-    b = send_b()
+    cleared = upload_cleared()
     replies = simulate(only: [], () => tasks.map_index(3, i => {
-      if i == 0 { withdraw("bo", b, "Wrong file") } else { send_b() }
+      if i == 0 { withdraw("bo", cleared, "Wrong file") } else { upload_cleared() }
     }))
 
     expect replies[0].text_at("withdrawn_by") == "bo"
@@ -1307,20 +1258,20 @@ test "a form that's sent while its record is being withdrawn is a repeat or new,
 test "a mail that's still waiting when its upload is withdrawn goes all the same, once" {
   with_server(() => {
     set_peer("smtp", :down)
-    a = send_a()
-    withdrawn = withdraw("bo", a, "Wrong nuclide")
+    flagged = upload_flagged()
+    withdrawn = withdraw("bo", flagged, "Wrong nuclide")
     expect withdrawn.status() == 200 and withdrawn.text_at("mail") == "waiting"
     wait(1m)
 
     since = checkpoint()
     set_peer("smtp", :ok)
     wait(15m, jumps: 10)
-    expect mail_status(a) == "sent" and since.outgoing_calls("MAIL").size == 1
+    expect mail_status(flagged) == "sent" and since.outgoing_calls("MAIL").size == 1
     expect surfaces_mailed(since) == ["- W1 (wipe W1"]
     sent = last_as_reply(since.outgoing_calls("MAIL"))
     expect not sent.contains("Wrong nuclide") and not sent.contains("ithdraw")
     link = sent.body.cut_text("results are at ").1 else panic("a mail has a link")
-    expect signed_in("ann").get(link.trim()).text_at("withdrawn_reason") == "Wrong nuclide"
+    expect ann.get(link.trim()).text_at("withdrawn_reason") == "Wrong nuclide"
   })
 }
 
@@ -1340,18 +1291,17 @@ fn with_earlier_data(scene: fn()) {
 
 test "records from before withdrawals read just as they did, and answer their forms" {
   with_earlier_data(() => {
-    ann = signed_in("ann")
     expect ann.get("/uploads/{earlier_a}").bytes() == earlier_report_a
     expect ann.get("/uploads/{earlier_c}").bytes() == earlier_report_c
     expect ann.get("/uploads").bytes() == earlier_list
-    expect send_a().bytes() == earlier_report_a and send_c().bytes() == earlier_report_c
+    expect upload_flagged().bytes() == earlier_report_a
+      and upload_flagged(measured).bytes() == earlier_report_c
     expect consistently(1m, () => scenarios.Checkpoint {}.outgoing_calls("MAIL").is_empty())
   })
 }
 
 test "an old record can be withdrawn, and keeps its findings" {
   with_earlier_data(() => {
-    ann = signed_in("ann")
     c = ann.get("/uploads/{earlier_c}")
     withdrawn = withdraw("bo", c, "Wrong level")
     expect withdrawn.body
@@ -1359,7 +1309,7 @@ test "an old record can be withdrawn, and keeps its findings" {
     expect withdrawn.int_at("within") == 1
       and judged(withdrawn, 0) == "flagged within 120.02 393.96"
     expect ids_in(ann.get("/uploads")) == [earlier_a]
-    again = send_a()
+    again = upload_flagged()
     expect again.status() == 200 and again.bytes() == earlier_report_a
   })
 }
@@ -1367,14 +1317,14 @@ test "an old record can be withdrawn, and keeps its findings" {
 test "a collection time needs its offset, but not its seconds" {
   with_server(() => {
     file = one_wipe
-    expect_bad_field(upload_january(file, "Tc-99m", "2027-01-05T08:00"), "collected_at must be")
+    expect_bad_field(upload(file, ["collected_at=2027-01-05T08:00"]), "collected_at must be")
 
-    saved = upload_january(file, "Tc-99m", "2027-01-05T08:00Z")
+    saved = upload(file, ["collected_at=2027-01-05T08:00Z"])
     expect saved.status() == 201 and figure(saved, "wipes.0.corrected_net_counts") == "30.00"
     for again in [
-      send_a(),
-      upload_january(file, "Tc-99m", "2027-01-05T09:00+01:00"),
-      upload_january(file, "Tc-99m", fields: [:field("collected_at.W1", "2027-01-05T08:00Z")]),
+      upload_flagged(),
+      upload(file, ["collected_at=2027-01-05T09:00+01:00"]),
+      upload(file, ["collected_at.W1=2027-01-05T08:00Z"]),
     ] {
       expect again.status() == 200 and record_in(again) == record_in(saved)
     }
@@ -1384,7 +1334,7 @@ test "a collection time needs its offset, but not its seconds" {
 test "a collection time from before the year 0 is kept and mailed, like any other" {
   with_server(() => {
     (since, long_ago) = (checkpoint(), "-016000-01-05T08:00:00.000Z")
-    saved = upload_january(file_of([wipe(200)]), "C-14", long_ago)
+    saved = upload(file_of([wipe(200)]), ["nuclide=C-14", "collected_at={long_ago}"])
     expect saved.text_at("wipes.0.collected_at") == long_ago
     expect figure(saved, "wipes.0.decay_factor", places: 0) == "9"
     expect only_mail_for(saved, since).contains("collected {long_ago}")
@@ -1395,13 +1345,13 @@ test "a collection time from before the year 0 is kept and mailed, like any othe
   })
 }
 
-// Form M is B, measured.
-fn send_m(file: Str) -> Reply { upload_measured(file, ["nuclide=I-131"]) }
+const measured_iodine = measured + ["nuclide=I-131"]
 
 test "a wipe that counts far below its background is unpaired, and the others are still decided" {
   with_server(() => {
     since = checkpoint()
-    saved = send_m(file_of([wipe(5_000), wipe(9_100), wipe(20_000)], background(9_000)))
+    saved =
+      upload(file_of([wipe(5_000), wipe(9_100), wipe(20_000)], background(9_000)), measured_iodine)
     expect statuses(saved)[0] == "unpaired"
     expect saved.text_at("wipes.0.reason") == "background_too_high"
     expect not saved.json_at("wipes.0").contains("finding")
@@ -1433,12 +1383,12 @@ test "a wipe is cleared down to three thresholds below its background, and no fu
     (b1, least, threshold) =
       each((background(100), 31, "23.26"), (background(1_000, seconds: "600"), 49, "17.25"))
     since = checkpoint()
-    cleared = upload_january(file_of([wipe(least)], b1), "I-131")
+    cleared = upload(file_of([wipe(least)], b1), ["nuclide=I-131"])
     expect statuses(cleared) == ["cleared"] and figure(cleared, "wipes.0.threshold") == threshold
     expect cleared.text_at("mail") == "not_needed"
-    expect statuses(upload_january(file_of([wipe(0)], background(0)), "I-131")) == ["cleared"]
+    expect statuses(upload(file_of([wipe(0)], background(0)), ["nuclide=I-131"])) == ["cleared"]
 
-    saved = upload_january(file_of([wipe(least - 1)], b1), "I-131")
+    saved = upload(file_of([wipe(least - 1)], b1), ["nuclide=I-131"])
     expect statuses(saved) == ["unpaired"]
     expect only_mail_for(saved, since).contains("- W1 (wipe W1, background_too_high)")
   })
@@ -1446,8 +1396,9 @@ test "a wipe is cleared down to three thresholds below its background, and no fu
 
 test "a wipe that's too decayed is refused, however high its background is" {
   with_server(() => {
-    reply =
-      upload_january(file_of([wipe(5_000)], background(9_000)), "O-15", "2027-01-03T14:00:00Z")
+    reply = upload(file_of([wipe(5_000)], background(9_000)), [
+      "nuclide=O-15", "collected_at=2027-01-03T14:00:00Z",
+    ])
     expect reply.status() == 422 and reply.text_at("error") == "too_decayed"
   })
 }
@@ -1461,19 +1412,19 @@ const high_background_id = "06647e23266681ad9fdcbbad6f59a0c0"
 test "an old record whose background was too high stays cleared, until its form is sent anew" {
   paths = high_background_data.map(file => "data/{file.0}")
   with_server_on(List.filled_by(paths.size, i => (paths[i][..], high_background_data[i].1)), () => {
-    earlier = signed_in("ann").get("/uploads/{high_background_id}")
+    earlier = ann.get("/uploads/{high_background_id}")
     expect earlier.bytes() == high_background_report
     expect judged(earlier, 0) == "cleared within -16000.00 1815.27"
     expect earlier.text_at("mail") == "not_needed"
 
     file = file_of([wipe(5_000)], background(9_000))
-    again = send_m(file)
+    again = upload(file, measured_iodine)
     expect again.status() == 200 and again.bytes() == high_background_report
     expect consistently(1m, () => scenarios.Checkpoint {}.outgoing_calls("MAIL").is_empty())
 
     since = checkpoint()
     expect withdraw("ann", earlier, "Dirty background").status() == 200
-    saved = send_m(file)
+    saved = upload(file, measured_iodine)
     expect statuses(saved) == ["unpaired"]
     expect only_mail_for(saved, since).contains("- W1 (wipe W1, background_too_high)")
   })
@@ -1489,15 +1440,14 @@ fn with_quota(quota: attachments.Options, scene: fn()) {
 // slow/quota.stet does this at the real quota, of 100,000 files.
 test "a holder past the quota of files gets 403, but can repeat a form, and others can upload" {
   with_quota(attachments.Options { max_files_per_owner: 3 }, () => {
-    ann = signed_in("ann")
-    saved = [1, 2, 3].map(n => upload(ann, round.replace("W1", "X{n}")))
-    refused = upload(ann, round)
+    saved = [1, 2, 3].map(n => upload(four_wipes.replace("W1", "X{n}")))
+    refused = upload(four_wipes)
     expect refused.status() == 403 and refused.text_at("error") == "over_quota"
     expect stored_rows("uploads").size == 3 and stored_rows("kit_files").size == 3
 
-    again = upload(ann, round.replace("W1", "X2"))
+    again = upload(four_wipes.replace("W1", "X2"))
     expect again.status() == 200 and record_in(again) == record_in(saved[1])
-    expect upload(signed_in("bo"), round).status() == 201
+    expect upload(four_wipes, by: bo).status() == 201
   })
 }
 
@@ -1517,8 +1467,8 @@ test "a new form gets 403 just when it's past either of its holder's quotas" (
   with_quota(quota, () => {
     var kept = List<(Holder, Text)>()
     for sending in sendings {
-      file = round + "\n".repeat(100 * sending.padding)
-      reply = upload(signed_in(sending.by.name), file)
+      file = four_wipes + "\n".repeat(100 * sending.padding)
+      reply = upload(file, by: signed_in(sending.by.name))
       own = kept.filter(one => one.0 == sending.by)
       if kept.any(one => one.1 == file) {
         expect reply.status() == 200
@@ -1536,7 +1486,7 @@ test "a new form gets 403 just when it's past either of its holder's quotas" (
 
 test "of two forms that are sent at once for a holder's last file, one gets 403" {
   with_quota(attachments.Options { max_files_per_owner: 1 }, () => {
-    replies = simulate(only: [], () => tasks.map_index(2, i => send_b_as("S{i}")))
+    replies = simulate(only: [], () => tasks.map_index(2, i => upload_cleared(["surface.W1=S{i}"])))
     expect replies.map(reply => reply.status()).sorted() == [201, 403]
   })
 }
@@ -1544,7 +1494,7 @@ test "of two forms that are sent at once for a holder's last file, one gets 403"
 test "a full disk gets 507" {
   with_server(() => {
     scenarios.set_disk_fault(:full)
-    expect send_a().status() == 507
+    expect upload_flagged().status() == 507
   })
 }
 
@@ -1552,18 +1502,18 @@ test "a full disk gets 507" {
 test "whatever fails, an upload is recorded once with its file, and the officer is told" {
   set_time_limit(5m)
   with_server(() => {
-    (ann, since) = (signed_in("ann"), checkpoint())
+    since = checkpoint()
     first = simulate(() => {
-      reply = upload(ann, round)
+      reply = upload(four_wipes)
       wait(1s)  // The alert is sent in this time.
       reply
     })
 
     // A client that got no reply can't tell if its upload was saved, so it sends it again.
-    saved = upload(ann, round)
+    saved = upload(four_wipes)
     if first.end is :status(201) { expect record_in(saved) == record_in(first) }
     expect ann.get("/uploads").int_at("uploads.size") == 1
-    expect ann.get("/uploads/{saved.text_at("id")}/file").body == round
+    expect ann.get("/uploads/{saved.text_at("id")}/file").body == four_wipes
 
     // The mail may arrive twice, but then with one id, so that a mailbox can hide the second.
     expect becomes_true(30m, () => mail_status(saved) == "sent")
@@ -1575,7 +1525,7 @@ test "whatever fails, an upload is recorded once with its file, and the officer 
 test "whatever fails, a withdrawal that was confirmed is kept, and no other upload changes" {
   set_time_limit(5m)
   with_server(() => {
-    (mistake, other) = (send_b_as("S1"), send_b_as("S2"))
+    (mistake, other) = (upload_cleared(["surface.W1=S1"]), upload_cleared(["surface.W1=S2"]))
     first = simulate(() => withdraw("ann", mistake, "Wrong file"))
 
     second = withdraw("bo", mistake, "Duplicate")
@@ -1667,13 +1617,13 @@ fn swabs_file(swabs: [Swab]) -> Text {
   file
 }
 
-fn swabs_fields(swabs: [Swab]) -> List<(Text, Text)> {
-  var fields = List<(Text, Text)>()
+fn swabs_fields(swabs: [Swab]) -> List<Text> {
+  var fields: List<Text> = ["nuclide=Tc-99m", "collected_at=2027-03-01T02:00:00Z"]
   for n, swab in reverse swabs {
-    if swab.isotope is some(isotope) { fields.push(("nuclide.W{n}", isotope.symbol)) }
-    if swab.has_surface { fields.push(("surface.W{n}", swab.surface(n))) }
+    if swab.isotope is some(isotope) { fields.push("nuclide.W{n}={isotope.symbol}") }
+    if swab.has_surface { fields.push("surface.W{n}={swab.surface(n)}") }
     if swab.hour_collected is some(hour) {
-      fields.push(("collected_at.W{n}", "2027-03-01T0{hour}:00:00Z"))
+      fields.push("collected_at.W{n}=2027-03-01T0{hour}:00:00Z")
     }
   }
 
@@ -1723,9 +1673,9 @@ fn expect_mail(report: Reply, swabs: [Swab], since: scenarios.Checkpoint) {
 test "what's reported, kept and mailed agrees with a plain model" (swabs: Swabs) {
   set_time_limit(5m)
   with_server(() => {
-    (ann, since) = (signed_in("ann"), checkpoint())
+    since = checkpoint()
     (file, fields) = (swabs_file(swabs), swabs_fields(swabs))
-    reply = upload(ann, file, as_parts(fields))
+    reply = upload(file, fields)
     if swabs.find_where(swab => swab.refusal() is not none) is some(n) {
       expect reply.text_at("error") == swabs[n].refusal()
       expect reply.text_at("message").starts_with("the wipe W{n} ")
@@ -1743,7 +1693,7 @@ test "what's reported, kept and mailed agrees with a plain model" (swabs: Swabs)
     start([])
     expect_results(ann.get("/uploads/{reply.text_at("id")}"), swabs)
     expect ann.get("/uploads/{reply.text_at("id")}/file").body == file
-    expect upload(ann, file, as_parts(fields)).status() == 200
+    expect upload(file, fields).status() == 200
   })
 }
 
@@ -1778,14 +1728,14 @@ fn Gauged.verdict(self) -> (Text, F64, F64) {
 fn upload_gauged(wipes: [Gauged]) -> Reply {
   swabs = wipes.map(wipe => wipe.swab)
   var fields = swabs_fields(swabs)
-  fields.extend([("efficiency", "0.25"), ("area_cm2", "200"), ("action_level", "150")])
+  fields.extend(["efficiency=0.25", "area_cm2=200", "action_level=150"])
   for n, wipe in wipes {
-    if wipe.percent is some(percent) { fields.push(("efficiency.W{n}", "0.{percent}")) }
-    if wipe.area is some(area) { fields.push(("area_cm2.W{n}", "{area}")) }
-    if wipe.level is some(level) { fields.push(("action_level.W{n}", "{level}")) }
+    if wipe.percent is some(percent) { fields.push("efficiency.W{n}=0.{percent}") }
+    if wipe.area is some(area) { fields.push("area_cm2.W{n}={area}") }
+    if wipe.level is some(level) { fields.push("action_level.W{n}={level}") }
   }
 
-  upload(signed_in("ann"), swabs_file(swabs), as_parts(fields))
+  upload(swabs_file(swabs), fields)
 }
 
 fn expect_findings(report: Reply, wipes: [Gauged]) {
@@ -1881,7 +1831,7 @@ test "a measured upload agrees with the model too" (drawn: GaugedSwabs) {
 }
 
 // The model of a desk over time. With only three forms, steps often meet the same one.
-type Form = a | b | c
+type Form = flagged | cleared | measured
 type Holder = ann | bo
 type Step = send(Form) | withdraw(Holder, u8) | toggle_relay | restart
 type Steps = List<Step> where it.size <= 14
@@ -1891,9 +1841,9 @@ data Kept { form: Form, saved: Reply, withdrawal: List<Text> = [] }
 
 fn Form.send(self) -> Reply {
   match self {
-    :a => send_a()
-    :b => send_b()
-    :c => send_c()
+    :flagged => upload_flagged()
+    :cleared => upload_cleared()
+    :measured => upload_flagged(measured)
   }
 }
 
@@ -1960,7 +1910,7 @@ test "any run of forms and withdrawals agrees with the model" (steps: Steps) {
     // Each upload with a flagged wipe is mailed once, whether or not it was withdrawn.
     set_peer("smtp", :ok)
     wait(15m, jumps: 10)
-    owed = kept.filter(one => one.form != :b)
+    owed = kept.filter(one => one.form != :cleared)
     expect owed.all(one => mail_status(one.saved) == "sent")
     expect scenarios.Checkpoint {}.outgoing_calls("MAIL").size == owed.size
   })
@@ -1969,9 +1919,9 @@ test "any run of forms and withdrawals agrees with the model" (steps: Steps) {
 // The next two tests find each route by themselves, and copy these requests.
 fn set_up_technician(name: Str) -> Customer {
   technician = signed_in(name)
-  expect upload(technician, round, [:field("surface.W1", "The bench of {name}")]).status() == 201
-  mistaken: multipart.Part = :field("surface.W1", "The sink of {name}")
-  expect withdraw(name, upload(technician, round, [mistaken]), "Wrong room").status() == 200
+  expect upload(four_wipes, ["surface.W1=The bench of {name}"], by: technician).status() == 201
+  mistaken = upload(four_wipes, ["surface.W1=The sink of {name}"], by: technician)
+  expect withdraw(name, mistaken, "Wrong room").status() == 200
   Customer { people: [technician] }
 }
 
