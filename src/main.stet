@@ -29,7 +29,7 @@ fn add_routes(edit router: http.Router<Text>, mailer: Mailer) {
 fn main() { serve(quota: attachments.Options {}) }
 
 // Tests pass a smaller quota.
-fn serve(quota: attachments.Options) {
+pub fn serve(quota: attachments.Options) {
   system.private_file_modes()  // so that this machine's other users can't read what it saves
   host = settings.host("HOST") else "127.0.0.1"
   port = settings.port("PORT") else 8080

@@ -4,128 +4,25 @@ import json
 import multipart
 import tasks
 import server/access_test { Customer }
+import server/attachments
 import server/request_search
 import server/scenarios {
-  Reply, TestClient, anonymous, as_user, becomes_true, checkpoint, consistently, day, last_as_reply,
-  mail_relay_address, move_clock, power_loss, set_peer, start, stored_rows, wait,
+  Reply, anonymous, becomes_true, checkpoint, consistently, day, last_as_reply, move_clock,
+  power_loss, set_peer, start, stored_rows, wait,
+}
+import ./scenes/helpers {
+  ann, background, bo, expect_bad_field, figure, file_of, finding_totals, five_wipes, four_wipes,
+  ids_in, judged, late_fluorine, mail_status, measured, measured_iodine, once_mailed, one_wipe,
+  only_mail_for, pages_of, record_in, report_of, report_once_withdrawn, send_form, signed_in,
+  statuses, surfaces_mailed, two_pm, upload, upload_cleared, upload_flagged, wipe, with_quota,
+  with_server, with_server_on, withdraw, withdrawal_path,
 }
 
 with scenarios
 
-fn with_server(scene: fn()) { with_server_on([], scene) }
-
-fn with_server_on(files: [(Str, [u8])], scene: fn()) {
-  scenarios.run(main, settings: usual_settings(), files: files, scene)
-}
-
-fn usual_settings() -> List<Text> {
-  technicians = ["ann", "bo", access_test.names[0], access_test.names[1]]
-  [
-    "TOKENS={technicians.map(name => "{name}:{token_of(name)}").join(",")}",
-    "SMTP={mail_relay_address("smtp")}",
-    "MAIL_FROM=desk@example.com",
-    "OFFICER_EMAIL=officer@example.com",
-  ]
-}
-
-fn token_of(name: Str) -> Text { "{name}-0123456789abcdef" }
-
-fn signed_in(name: Str) -> TestClient {
-  as_user(name).with_header("authorization", "Bearer {token_of(name)}")
-}
-
-const ann = signed_in("ann")
-const bo = signed_in("bo")
-
-fn send_form(parts: [multipart.Part], by: TestClient = ann) -> Reply {
-  form = multipart.encode(parts) catch _ { panic("a test's form can be encoded") }
-  by.with_header("content-type", form.content_type).call_with_bytes("POST", "/uploads", form.body)
-}
-
-const usual_fields: List<Text> = ["nuclide=Tc-99m", "collected_at=2027-01-05T08:00:00Z"]
-const measured: List<Text> = ["efficiency=0.25", "action_level=2000"]
-
-// Uploads the file with the usual fields and these, each written as "name=value". Of two with the
-// same name, only the later is sent.
-fn upload(file: Str, fields: [Text] = [], by: TestClient = ann) -> Reply {
-  var values = Map<Text, Text>()
-  for field in usual_fields + fields {
-    (name, value) = field.cut('=')
-    values[name] = value else panic("a field has a value")
-  }
-
-  // The file goes among the fields, since a client may send some on either side of it.
-  var parts = List<multipart.Part>()
-  for name, value in values { parts.push(:field(name, value)) }
-  parts.insert(1, :file("file", "run.csv", "text/csv", file))
-  send_form(parts, by)
-}
-
-// W1 is over its threshold only once it's corrected. W2 counted more, but has a higher background.
-const four_wipes = """
-  id,kind,counts,seconds,counted_at,background
-  B1,background,100,60,2027-01-05T13:50:00Z,
-  B2,background,1200,600,2027-01-05T13:51:00Z,
-  W1,wipe,115,60,2027-01-05T14:00:00Z,B1
-  W2,wipe,125,60,2027-01-05T14:01:00Z,B2
-  W3,wipe,9000,60,2027-01-05T14:02:00Z,B3
-  W4,wipe,9000,0,2027-01-05T14:03:00Z,B1
-  """
-
-const two_pm = "2027-01-05T14:00:00Z"
-
-// A row of a counter's file. Its cells are written as they're given, so a test can spoil one.
-data Vial { counts: Int, seconds: Text, counted_at: Text, background: Text, remark: Text? }
-
-fn wipe(
-  counts: Int,
-  seconds: Str = "60",
-  counted_at: Str = two_pm,
-  background: Str = "B1",
-  remark: Str? = none,
-) -> Vial {
-  Vial { counts, seconds, counted_at, background, remark }
-}
-
-fn background(counts: Int, seconds: Str = "60", counted_at: Str = two_pm) -> Vial {
-  Vial { counts, seconds, counted_at, background: "", remark: none }
-}
-
-// A file with the background B1 on line 2, and then the wipes W1, W2 and so on. It has a column of
-// remarks if any wipe has one, even an empty one.
-fn file_of(wipes: [Vial], b1: Vial = background(100)) -> Text {
-  has_remarks = wipes.any(vial => vial.remark is not none)
-  var file = "id,kind,counts,seconds,counted_at,background"
-  if has_remarks { file.add(",remark") }
-  for n, vial in [b1] + wipes {
-    file.add(if n == 0 { "\nB1,background" } else { "\nW{n},wipe" })
-    file.add(",{vial.counts},{vial.seconds},{vial.counted_at},{vial.background}")
-    if has_remarks { file.add(",{vial.remark else ""}") }
-  }
-
-  file + "\n"
-}
-
-// Its wipe is flagged if it's Tc-99m, and cleared if it's I-131.
-const one_wipe = file_of([wipe(115)])
-const five_wipes = file_of([wipe(115), wipe(350), wipe(349), wipe(90), wipe(100, background: "")])
-
 fn expect_bad_file(reply: Reply, line: Int) {
   expect reply.status() == 422 and reply.text_at("error") == "bad_file"
   expect reply.text_at("message").contains("line {line}")
-}
-
-fn statuses(report: Reply) -> List<Text> {
-  List.filled_by(report.int_at("wipes.size"), i => report.text_at("wipes.{i}.status"))
-}
-
-fn figure(report: Reply, path: Str, places: Int = 2) -> Text {
-  (report.json_at(path).to_float() else panic("a figure is a number")).to_fixed(places)
-}
-
-// All of a report but the state of its mail, which moves on by itself.
-fn record_in(report: Reply) -> List<Text> {
-  ["id", "uploaded_by", "uploaded_at", "file", "wipes"].map(field => report.json_at(field))
 }
 
 test "each wipe is flagged, cleared or unpaired, by its own background" {
@@ -406,14 +303,6 @@ test "the officer gets one mail, which lists no surface that's cleared" {
   })
 }
 
-// Waits for the one mail that an upload is owed.
-fn only_mail_for(saved: Reply, since: scenarios.Checkpoint) -> Reply {
-  expect saved.status() == 201 and saved.text_at("mail") == "waiting"
-  expect becomes_true(10s, () => mail_status(saved) == "sent")
-  expect consistently(1m, () => since.outgoing_calls("MAIL").size == 1)
-  last_as_reply(since.outgoing_calls("MAIL officer@example.com"))
-}
-
 test "the officer is told of a wipe whose background is mistyped, but not that it's contaminated" {
   with_server(() => {
     since = checkpoint()
@@ -472,12 +361,6 @@ test "a mail writes a figure of a billion or more with an exponent, but counts i
   })
 }
 
-// The lines of the officer's latest mail that name a surface, up to the wipes' ids.
-fn surfaces_mailed(since: scenarios.Checkpoint) -> List<Text> {
-  sent = last_as_reply(since.outgoing_calls("MAIL officer@example.com"))
-  sent.body.lines().filter(line => line.starts_with("- ")).map(line => Text(line.cut(',').0))
-}
-
 test "the mail lists each uncleared surface of a full file, in order, whatever it's called" {
   set_time_limit(2m)
   with_server(() => {
@@ -525,8 +408,6 @@ test "uploads that wait out an outage together each get their own mail" {
     }
   })
 }
-
-fn mail_status(saved: Reply) -> Text { ann.get("/uploads/{saved.text_at("id")}").text_at("mail") }
 
 test "an upload whose wipes are all cleared sends no mail" {
   with_server(() => {
@@ -761,17 +642,6 @@ test "an old record of a wipe from next year stays, though its form is now refus
   })
 }
 
-// A paired wipe's status, finding, activity and MDA.
-fn judged(report: Reply, n: Int) -> Text {
-  words = ["status", "finding"].map(name => report.text_at("wipes.{n}.{name}"))
-  figures = ["dpm_per_100cm2", "mda_dpm_per_100cm2"].map(name => figure(report, "wipes.{n}.{name}"))
-  "{words.join(" ")} {figures.join(" ")}"
-}
-
-fn finding_totals(reply: Reply, prefix: Str = "") -> List<Int> {
-  List.filled_by(3, i => reply.int_at(prefix + ["over", "within", "inconclusive"][i]))
-}
-
 test "a measured report gives each paired wipe an activity and a finding, which stay on record" {
   with_server(() => {
     report = upload(five_wipes, measured)
@@ -797,8 +667,6 @@ test "a measured report gives each paired wipe an activity and a finding, which 
   })
 }
 
-const late_fluorine: List<Text> = ["nuclide=F-18", "collected_at=2027-01-04T20:00:00Z"]
-
 test "a late wipe is inconclusive, flagged or not, unless its count was over the threshold" {
   with_server(() => {
     report = upload(file_of([wipe(100), wipe(123), wipe(124)]), measured + late_fluorine)
@@ -818,12 +686,6 @@ test "an activity allows for the counting times and the area" {
     expect figure(report, "wipes.0.net_counts") == "300.00"
     expect judged(report, 0) == "flagged within 400.45 51.72"
   })
-}
-
-fn expect_bad_field(reply: Reply, message: Str) {
-  expect reply.status() == 422 and reply.text_at("error") == "bad_field"
-  expect reply.text_at("message").starts_with(message)
-  expect stored_rows("uploads").is_empty()
 }
 
 test "a wipe of another nuclide needs its own efficiency and action level" {
@@ -1019,28 +881,6 @@ test "a measured form of that record's file is a new record, with the same resul
   })
 }
 
-fn upload_flagged(fields: [Text] = []) -> Reply { upload(one_wipe, fields) }
-fn upload_cleared(fields: [Text] = []) -> Reply { upload(one_wipe, fields + ["nuclide=I-131"]) }
-
-// Waits until an upload's mail has gone, and returns its report from then.
-fn once_mailed(saved: Reply) -> Reply {
-  expect becomes_true(10s, () => mail_status(saved) == "sent")
-  report_of(saved)
-}
-
-fn report_of(saved: Reply) -> Reply { ann.get("/uploads/{saved.text_at("id")}") }
-fn withdrawal_path(saved: Reply) -> Text { "/uploads/{saved.text_at("id")}/withdraw" }
-
-fn withdraw(name: Str, saved: Reply, reason: Str) -> Reply {
-  signed_in(name).post(withdrawal_path(saved), json.object().put("reason", reason).finish())
-}
-
-// What a report has to read, once it has gained a withdrawal.
-fn with_withdrawal(report: Reply, name: Str, at: Str, reason: Str) -> Text {
-  keys = "\"withdrawn_by\":\"{name}\",\"withdrawn_at\":\"{at}\",\"withdrawn_reason\":\"{reason}\""
-  report.body.replace(`,"wipes":`, ",{keys},\"wipes\":")
-}
-
 test "a withdrawn upload's report says who, when and why, and nothing else changes" {
   with_server(() => {
     since = checkpoint()
@@ -1049,7 +889,7 @@ test "a withdrawn upload's report says who, when and why, and nothing else chang
     withdrawn = withdraw("bo", flagged, " Wrong nuclide ")
     expect withdrawn.status() == 200 and withdrawn.is_time_near("withdrawn_at", 0s)
     expect withdrawn.body
-      == with_withdrawal(flagged, "bo", withdrawn.text_at("withdrawn_at"), "Wrong nuclide")
+      == report_once_withdrawn(flagged, "bo", withdrawn.text_at("withdrawn_at"), "Wrong nuclide")
     expect withdrawn.text_at("uploaded_by") == "ann" and withdrawn.text_at("mail") == "sent"
     expect figure(withdrawn, "wipes.0.corrected_net_counts") == "30.00"
 
@@ -1071,7 +911,7 @@ test "a second withdrawal leaves the first as it is" {
     cleared = upload_cleared()
     first = withdraw("ann", cleared, "Wrong file")
     expect first.body
-      == with_withdrawal(cleared, "ann", first.text_at("withdrawn_at"), "Wrong file")
+      == report_once_withdrawn(cleared, "ann", first.text_at("withdrawn_at"), "Wrong file")
     wait(1m)
     second = withdraw("bo", cleared, "Duplicate")
     expect second.status() == 200 and second.body == first.body
@@ -1155,21 +995,6 @@ test "when two technicians withdraw an upload at once, both are shown the same w
     expect replies.all(reply => reply.status() == 200 and reply.body == report_of(cleared).body)
     expect replies[0].text_at("withdrawn_by") == replies[0].text_at("withdrawn_reason")
   })
-}
-
-fn ids_in(page: Reply) -> List<Text> {
-  List.filled_by(page.int_at("uploads.size"), i => page.text_at("uploads.{i}.id"))
-}
-
-// The ids on each page of the list, following `next` until it's null.
-fn pages_of(query: Str) -> List<List<Text>> {
-  var pages = List<List<Text>>(), cursor = ""
-  loop {
-    page = bo.get("/uploads?{query}&from={cursor}")
-    pages.push(ids_in(page))
-    if page.json_at("next") == "null" { return pages }
-    cursor = page.text_at("next")
-  }
 }
 
 test "a withdrawn upload is listed only with all=true, in its usual place" {
@@ -1305,7 +1130,7 @@ test "an old record can be withdrawn, and keeps its findings" {
     c = ann.get("/uploads/{earlier_c}")
     withdrawn = withdraw("bo", c, "Wrong level")
     expect withdrawn.body
-      == with_withdrawal(c, "bo", withdrawn.text_at("withdrawn_at"), "Wrong level")
+      == report_once_withdrawn(c, "bo", withdrawn.text_at("withdrawn_at"), "Wrong level")
     expect withdrawn.int_at("within") == 1
       and judged(withdrawn, 0) == "flagged within 120.02 393.96"
     expect ids_in(ann.get("/uploads")) == [earlier_a]
@@ -1344,8 +1169,6 @@ test "a collection time from before the year 0 is kept and mailed, like any othe
     expect record_in(report_of(saved)) == record_in(saved)
   })
 }
-
-const measured_iodine = measured + ["nuclide=I-131"]
 
 test "a wipe that counts far below its background is unpaired, and the others are still decided" {
   with_server(() => {
@@ -1428,13 +1251,6 @@ test "an old record whose background was too high stays cleared, until its form 
     expect statuses(saved) == ["unpaired"]
     expect only_mail_for(saved, since).contains("- W1 (wipe W1, background_too_high)")
   })
-}
-
-fn with_quota(quota: attachments.Options, scene: fn()) {
-  scenarios.run(() => {
-    serve(quota)
-    0
-  }, settings: usual_settings(), scene)
 }
 
 // slow/quota.stet does this at the real quota, of 100,000 files.
@@ -1532,7 +1348,8 @@ test "whatever fails, a withdrawal that was confirmed is kept, and no other uplo
     if first.end is :status(200) { expect second.body == first.body }
     (name, reason) = (second.text_at("withdrawn_by"), second.text_at("withdrawn_reason"))
     expect "{name}: {reason}" is "ann: Wrong file" | "bo: Duplicate"
-    expect second.body == with_withdrawal(mistake, name, second.text_at("withdrawn_at"), reason)
+    expect second.body
+      == report_once_withdrawn(mistake, name, second.text_at("withdrawn_at"), reason)
     expect report_of(other).body == other.body and pages_of("limit=2") == [[other.text_at("id")]]
   })
 }
