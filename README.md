@@ -287,8 +287,7 @@ Every save is checked against the rules on records above, and three more that ar
   compared with a plain model of the whole desk.
 - That a mail names no other surface, which heading each is under, the rest of its text, and a
   report's other fields.
-- That old records open unchanged, on data folders that earlier builds wrote (test/old-data,
-  test/unmeasured, test/before-withdrawals and test/high-background).
+- That old records open unchanged, on data folders that earlier builds wrote (test/before-*).
 - The half-lives, against a second list in seconds. That catches a wrong unit or a later slip, but
   neither list was checked against a reference.
 - Who may call, that a repeated form is recorded once, and that an upload and its mail survive

@@ -15,7 +15,7 @@ import ./scenes/helpers {
   ids_in, judged, late_fluorine, mail_status, measured, measured_iodine, once_mailed, one_wipe,
   only_mail_for, pages_of, record_in, report_of, report_once_withdrawn, send_form, signed_in,
   statuses, surfaces_mailed, two_pm, upload, upload_cleared, upload_flagged, wipe, with_quota,
-  with_server, with_server_on, withdraw, withdrawal_path,
+  with_server, withdraw, withdrawal_path,
 }
 
 with scenarios
@@ -585,63 +585,6 @@ test "waiting for a relay holds up no request, and a stop cuts it short and leav
   })
 }
 
-// The data folder of the program as it was before it mailed unpaired wipes. It has four uploads.
-const old_data = embed "../test/old-data/"
-const old_unpaired = "06647b3d1be42974304b15ac8fce2410"
-const old_long_count = "06647b3d1befe0c72a7c3bc2542c36d7"
-const old_next_year = "06647b3d3b10a0dc106c58f380f58eb9"
-const old_unsent = "06647b3d3b04e8bade9961e2a1c4491b"  // The relay was down.
-
-// Starts the scene once the server has sent what it's going to, which is the one mail that it owed.
-fn with_old_data(scene: fn()) {
-  paths = old_data.map(file => "data/{file.0}")
-  with_server_on(List.filled_by(paths.size, i => (paths[i][..], old_data[i].1)), () => {
-    wait(1m)
-    expect ann.get("/uploads/{old_unsent}").text_at("mail") == "sent"
-    mails = scenarios.Checkpoint {}.outgoing_calls("MAIL")
-    expect mails.size == 1 and last_as_reply(mails).contains(old_unsent)
-    expect last_as_reply(mails).header("subject") == "Wipe tests: 1 surface flagged, 1 unpaired"
-    scene()
-  })
-}
-
-test "an old record that needed no mail gets none, even if its form is sent again" {
-  with_old_data(() => {
-    since = checkpoint()
-    saved = ann.get("/uploads/{old_unpaired}")
-    expect statuses(saved) == ["unpaired"] and saved.text_at("mail") == "not_needed"
-
-    file = file_of([wipe(9_000_000, background: "b1", remark: "")])
-    expect ann.get("/uploads/{old_unpaired}/file").body == file
-    again = upload(file, ["nuclide=H-3", "surface.W1=Hot lab floor"])
-    expect again.status() == 200 and again.body == saved.body
-    expect consistently(1m, () => since.outgoing_calls("MAIL").is_empty())
-  })
-}
-
-test "an old record keeps its figures, and is the answer to its form" {
-  with_old_data(() => {
-    since = checkpoint()
-    saved = ann.get("/uploads/{old_long_count}")
-    expect statuses(saved) == ["flagged", "flagged"] and saved.text_at("mail") == "sent"
-    expect figure(saved, "wipes.0.decay_factor", places: 9) == "5.481573505"
-
-    file = file_of([wipe(105, "600", remark: ""), wipe(107, "600")], background(100, "600"))
-    again = upload(file, ["nuclide=O-15", "collected_at={two_pm}"])
-    expect again.status() == 200 and again.body == saved.body
-    expect consistently(1m, () => since.outgoing_calls("MAIL").is_empty())
-  })
-}
-
-test "an old record of a wipe from next year stays, though its form is now refused" {
-  with_old_data(() => {
-    file = file_of([wipe(100, counted_at: "2028-01-05T14:00:00Z", remark: "")])
-    again = upload(file, ["nuclide=H-3"])
-    expect again.text_at("error") == "counted_in_future"
-    expect statuses(ann.get("/uploads/{old_next_year}")) == ["cleared"]
-  })
-}
-
 test "a measured report gives each paired wipe an activity and a finding, which stay on record" {
   with_server(() => {
     report = upload(five_wipes, measured)
@@ -716,14 +659,6 @@ test "a bad or missing amount refuses the upload" {
     expect_bad_field(unused, "efficiency must be")
     only_area = upload(file, ["area_cm2=100"])
     expect_bad_field(only_area, "efficiency is needed for the wipe W1")
-  })
-}
-
-test "a form whose amounts are all blank is unmeasured, and its report has no new keys" {
-  with_server(() => {
-    report = upload(five_wipes, measured + ["efficiency=", "area_cm2=", "action_level="])
-    expect report.body.contains(`"unpaired":1,"mail":`)
-    expect unmeasured_report.ends_with(`"wipes":` + report.json_at("wipes") + "}")
   })
 }
 
@@ -842,42 +777,6 @@ test "a file of 2,000 wipes may have all six fields for each, beside the five sh
     saved = upload(file, measured + fields)
     expect saved.status() == 201 and saved.int_at("unpaired") == 2_000
     expect finding_totals(saved) == [0, 0, 0]
-  })
-}
-
-// The data folder of the program as it was before it measured activity, and what it answered. It
-// has one upload, of `five_wipes`, whose mail was sent.
-const unmeasured_data = embed "../test/unmeasured/data/"
-const unmeasured_report: [u8] = embed "../test/unmeasured/report.json"
-const unmeasured_list: [u8] = embed "../test/unmeasured/list.json"
-const unmeasured_id = "06647bd1165a51f8aca4248029482660"
-
-fn with_unmeasured_data(scene: fn()) {
-  paths = unmeasured_data.map(file => "data/{file.0}")
-  with_server_on(List.filled_by(paths.size, i => (paths[i][..], unmeasured_data[i].1)), scene)
-}
-
-test "a record from before wipes were measured reads just as it did, and answers its form" {
-  with_unmeasured_data(() => {
-    expect ann.get("/uploads/{unmeasured_id}").bytes() == unmeasured_report
-    expect ann.get("/uploads").bytes() == unmeasured_list
-    again = upload(five_wipes)
-    expect again.status() == 200 and again.bytes() == unmeasured_report
-    expect consistently(1m, () => scenarios.Checkpoint {}.outgoing_calls("MAIL").is_empty())
-  })
-}
-
-test "a measured form of that record's file is a new record, with the same results in counts" {
-  with_unmeasured_data(() => {
-    since = checkpoint()
-    (earlier, saved) = (ann.get("/uploads/{unmeasured_id}"), upload(five_wipes, measured))
-    for n in 0..5 {
-      expect saved.json_at("wipes.{n}")
-        .starts_with(earlier.json_at("wipes.{n}").trim_suffix("}") + ",")
-    }
-
-    expect only_mail_for(saved, since).contains(saved.text_at("id"))
-    expect ann.get("/uploads/{unmeasured_id}").bytes() == unmeasured_report
   })
 }
 
@@ -1100,45 +999,6 @@ test "a mail that's still waiting when its upload is withdrawn goes all the same
   })
 }
 
-// The data folder of the program as it was before uploads could be withdrawn, and what it answered.
-// It took forms A and C, and sent both mails.
-const earlier_data = embed "../test/before-withdrawals/data/"
-const earlier_report_a: [u8] = embed "../test/before-withdrawals/report-a.json"
-const earlier_report_c: [u8] = embed "../test/before-withdrawals/report-c.json"
-const earlier_list: [u8] = embed "../test/before-withdrawals/list.json"
-const earlier_a = "06647cdc8f83392478b25d11e7e27fce"
-const earlier_c = "06647cdc9f13984b794fee45db6ff984"
-
-fn with_earlier_data(scene: fn()) {
-  paths = earlier_data.map(file => "data/{file.0}")
-  with_server_on(List.filled_by(paths.size, i => (paths[i][..], earlier_data[i].1)), scene)
-}
-
-test "records from before withdrawals read just as they did, and answer their forms" {
-  with_earlier_data(() => {
-    expect ann.get("/uploads/{earlier_a}").bytes() == earlier_report_a
-    expect ann.get("/uploads/{earlier_c}").bytes() == earlier_report_c
-    expect ann.get("/uploads").bytes() == earlier_list
-    expect upload_flagged().bytes() == earlier_report_a
-      and upload_flagged(measured).bytes() == earlier_report_c
-    expect consistently(1m, () => scenarios.Checkpoint {}.outgoing_calls("MAIL").is_empty())
-  })
-}
-
-test "an old record can be withdrawn, and keeps its findings" {
-  with_earlier_data(() => {
-    c = ann.get("/uploads/{earlier_c}")
-    withdrawn = withdraw("bo", c, "Wrong level")
-    expect withdrawn.body
-      == report_once_withdrawn(c, "bo", withdrawn.text_at("withdrawn_at"), "Wrong level")
-    expect withdrawn.int_at("within") == 1
-      and judged(withdrawn, 0) == "flagged within 120.02 393.96"
-    expect ids_in(ann.get("/uploads")) == [earlier_a]
-    again = upload_flagged()
-    expect again.status() == 200 and again.bytes() == earlier_report_a
-  })
-}
-
 test "a collection time needs its offset, but not its seconds" {
   with_server(() => {
     file = one_wipe
@@ -1223,33 +1083,6 @@ test "a wipe that's too decayed is refused, however high its background is" {
       "nuclide=O-15", "collected_at=2027-01-03T14:00:00Z",
     ])
     expect reply.status() == 422 and reply.text_at("error") == "too_decayed"
-  })
-}
-
-// The data folder of the program as it was before a background could be too high, and what it
-// answered. It took form M, with B1 at 9,000 counts and W1 at 5,000.
-const high_background_data = embed "../test/high-background/data/"
-const high_background_report: [u8] = embed "../test/high-background/report.json"
-const high_background_id = "06647e23266681ad9fdcbbad6f59a0c0"
-
-test "an old record whose background was too high stays cleared, until its form is sent anew" {
-  paths = high_background_data.map(file => "data/{file.0}")
-  with_server_on(List.filled_by(paths.size, i => (paths[i][..], high_background_data[i].1)), () => {
-    earlier = ann.get("/uploads/{high_background_id}")
-    expect earlier.bytes() == high_background_report
-    expect judged(earlier, 0) == "cleared within -16000.00 1815.27"
-    expect earlier.text_at("mail") == "not_needed"
-
-    file = file_of([wipe(5_000)], background(9_000))
-    again = upload(file, measured_iodine)
-    expect again.status() == 200 and again.bytes() == high_background_report
-    expect consistently(1m, () => scenarios.Checkpoint {}.outgoing_calls("MAIL").is_empty())
-
-    since = checkpoint()
-    expect withdraw("ann", earlier, "Dirty background").status() == 200
-    saved = upload(file, measured_iodine)
-    expect statuses(saved) == ["unpaired"]
-    expect only_mail_for(saved, since).contains("- W1 (wipe W1, background_too_high)")
   })
 }
 

@@ -14,7 +14,10 @@ import ../main
 
 pub fn with_server(scene: fn()) { with_server_on([], scene) }
 
-pub fn with_server_on(files: [(Str, [u8])], scene: fn()) {
+// Starts the desk on a data folder that has these files.
+pub fn with_server_on(folder: [(Str, [u8])], scene: fn()) {
+  paths = folder.map(file => "data/{file.0}")
+  files = List.filled_by(paths.size, i => (paths[i][..], folder[i].1))
   scenarios.run(main.main, settings: usual_settings(), files: files, scene)
 }
 
