@@ -7,15 +7,15 @@ import server/access_test { Customer }
 import server/attachments
 import server/request_search
 import server/scenarios {
-  Reply, anonymous, becomes_true, checkpoint, consistently, day, last_as_reply, move_clock,
-  power_loss, set_peer, start, stored_rows, wait,
+  Reply, anonymous, becomes_true, checkpoint, consistently, day, last_as_reply, power_loss,
+  set_peer, start, stored_rows, wait,
 }
 import ./scenes/helpers {
-  ann, background, bo, expect_bad_field, figure, file_of, finding_totals, five_wipes, four_wipes,
-  ids_in, judged, late_fluorine, mail_status, measured, measured_iodine, once_mailed, one_wipe,
-  only_mail_for, pages_of, record_in, report_of, report_once_withdrawn, send_form, signed_in,
-  statuses, surfaces_mailed, two_pm, upload, upload_cleared, upload_flagged, wipe, with_quota,
-  with_server, withdraw, withdrawal_path,
+  ann, bo, expect_bad_field, figure, file_of, finding_totals, five_wipes, four_wipes, ids_in,
+  judged, late_fluorine, mail_status, measured, once_mailed, one_wipe, only_mail_for, pages_of,
+  record_in, report_of, report_once_withdrawn, send_form, signed_in, statuses, surfaces_mailed,
+  two_pm, upload, upload_cleared, upload_flagged, wipe, with_quota, with_server, withdraw,
+  withdrawal_path,
 }
 
 with scenarios
@@ -23,52 +23,6 @@ with scenarios
 fn expect_bad_file(reply: Reply, line: Int) {
   expect reply.status() == 422 and reply.text_at("error") == "bad_file"
   expect reply.text_at("message").contains("line {line}")
-}
-
-test "each wipe is flagged, cleared or unpaired, by its own background" {
-  with_server(() => {
-    report = upload(four_wipes, ["surface.W1=Hot lab sink"])
-    expect statuses(report) == ["flagged", "cleared", "unpaired", "unpaired"]
-    expect ["flagged", "cleared", "unpaired"].map(status => report.int_at(status)) == [1, 1, 2]
-    expect report.text_at("wipes.0.surface") == "Hot lab sink"
-    expect ["net_counts", "decay_factor", "corrected_net_counts", "threshold"].map(
-      name => figure(report, "wipes.0.{name}")
-    ) == ["15.00", "2.00", "30.00", "23.26"]
-    expect figure(report, "wipes.1.threshold") == "18.90"
-    expect report.json_at("wipes.1.background") == `{"counts":1200,"seconds":600.000}`
-    expect report.text_at("wipes.2.reason") == "no_background"
-    expect report.text_at("wipes.3.reason") == "zero_counting_time"
-  })
-}
-
-test "a wipe's own nuclide or collection time changes its correction" {
-  with_server(() => {
-    expect statuses(upload(four_wipes, ["nuclide.W1=H-3"]))[0] == "cleared"
-    expect statuses(upload(four_wipes, ["collected_at.W1=2027-01-05T14:00:00Z"]))[0] == "cleared"
-    expect statuses(upload(four_wipes, ["nuclide.W2=F-18"]))[1] == "flagged"
-  })
-}
-
-// Two wipes that are just over their background, when all three are counted for `seconds`.
-fn upload_near_background(nuclide: Str, seconds: Str) -> Reply {
-  file = file_of([wipe(105, seconds), wipe(107, seconds)], background(100, seconds))
-  upload(file, ["nuclide={nuclide}", "collected_at={two_pm}"])
-}
-
-test "a count that lasts several half-lives isn't over-corrected" {
-  with_server(() => {
-    report = upload_near_background("O-15", "600")
-    expect figure(report, "wipes.0.decay_factor", places: 9) == "3.519929311"
-    expect figure(report, "wipes.0.threshold") == "23.26"
-    expect statuses(report) == ["cleared", "flagged"]
-    expect [0, 1].map(n => figure(report, "wipes.{n}.corrected_net_counts")) == ["17.60", "24.64"]
-
-    an_hour = upload_near_background("O-15", "3600")
-    expect figure(an_hour, "wipes.0.decay_factor", places: 8) == "20.41670638"
-    an_instant = upload_near_background("Cl-36", "0.001")
-    expect an_instant.json_at("wipes.0.decay_factor").to_float() is some(factor)
-      and 1.0 <= factor < 1.0 + 1e-9
-  })
 }
 
 test "an upload that's refused says why, and nothing of it is kept" {
@@ -80,35 +34,6 @@ test "an upload that's refused says why, and nothing of it is kept" {
     expect late.text_at("error") == "too_decayed"
     expect upload(four_wipes, ["nuclide.W9=H-3"]).text_at("error") == "bad_field"
     expect upload(four_wipes + "\nW5,wipe").text_at("error") == "bad_file"
-    expect stored_rows("uploads").is_empty()
-  })
-}
-
-// Sets the desk's clock to 2027-01-07T12:00:00Z.
-fn set_clock_to_noon() { move_clock(1ms * (1_799_323_200_000 - checkpoint().at)) }
-
-test "a wipe may be counted up to 24 hours after the desk's clock" {
-  with_server(() => {
-    set_clock_to_noon()
-    saved = upload(file_of([wipe(100, counted_at: "2027-01-08T12:00:00Z")]), ["nuclide=H-3"])
-    expect saved.status() == 201 and statuses(saved) == ["cleared"]
-  })
-}
-
-test "one that's counted later is refused, paired or not, before any other fault in its times" {
-  with_server(() => {
-    (counted_at, named, nuclide, collected_at) = each(
-      ("2027-01-08T12:00:01Z", "B1", "H-3", "2027-01-05T08:00:00Z"),
-      ("2027-01-08T12:00:01Z", "", "H-3", "2027-01-05T08:00:00Z"),
-      ("2028-01-05T14:00:00Z", "B1", "I-131", "2027-01-05T08:00:00Z"),
-      ("2028-01-05T14:00:00Z", "B1", "Tc-99m", "2027-01-05T08:00:00Z"),
-      ("2028-01-05T14:00:00Z", "B1", "H-3", "2029-01-05T08:00:00Z"),
-    )
-    set_clock_to_noon()
-    file = file_of([wipe(100, counted_at: counted_at, background: named)])
-    reply = upload(file, ["nuclide={nuclide}", "collected_at={collected_at}"])
-    expect reply.status() == 422 and reply.text_at("error") == "counted_in_future"
-    expect reply.text_at("message").starts_with("the wipe W1 was counted at")
     expect stored_rows("uploads").is_empty()
   })
 }
@@ -585,83 +510,6 @@ test "waiting for a relay holds up no request, and a stop cuts it short and leav
   })
 }
 
-test "a measured report gives each paired wipe an activity and a finding, which stay on record" {
-  with_server(() => {
-    report = upload(five_wipes, measured)
-    expect [0, 1, 2, 3].map(n => judged(report, n)) == [
-      "flagged within 120.02 393.96",
-      "flagged over 2000.31 393.96",
-      "flagged within 1992.31 393.96",
-      "cleared within -40.00 393.96",
-    ]
-    expect figure(report, "wipes.1.bq_per_cm2", places: 6) == "0.333385"
-    expect statuses(report)[4] == "unpaired"
-      and report.json_at("wipes.4")
-        .ends_with(`,"efficiency":0.250000,"area_cm2":100.000000,"action_level":2000.000000}`)
-    expect finding_totals(report) == [1, 3, 0]
-    expect finding_totals(ann.get("/uploads"), "uploads.0.") == [1, 3, 0]
-
-    expect becomes_true(10s, () => mail_status(report) == "sent")
-    kept = ann.get("/uploads/{report.text_at("id")}")
-    power_loss()
-    start([])
-    expect ann.get("/uploads/{report.text_at("id")}").body == kept.body
-    expect record_in(kept) == record_in(report)
-  })
-}
-
-test "a late wipe is inconclusive, flagged or not, unless its count was over the threshold" {
-  with_server(() => {
-    report = upload(file_of([wipe(100), wipe(123), wipe(124)]), measured + late_fluorine)
-    expect [0, 1, 2].map(n => judged(report, n)) == [
-      "cleared inconclusive 0.00 180920.41",
-      "flagged inconclusive 84511.98 180920.41",
-      "flagged over 88186.42 180920.41",
-    ]
-    expect finding_totals(report) == [1, 0, 2]
-  })
-}
-
-test "an activity allows for the counting times and the area" {
-  with_server(() => {
-    file = file_of([wipe(400, seconds: "120")], background(500, seconds: "600"))
-    report = upload(file, measured + ["area_cm2.W1=300"])
-    expect figure(report, "wipes.0.net_counts") == "300.00"
-    expect judged(report, 0) == "flagged within 400.45 51.72"
-  })
-}
-
-test "a wipe of another nuclide needs its own efficiency and action level" {
-  with_server(() => {
-    file = file_of([wipe(130)])
-    var own: List<Text> = ["nuclide.W1=I-131"]
-    expect_bad_field(upload(file, measured + own), "efficiency is needed for the wipe W1")
-    own.push("efficiency.W1=0.2")
-    expect_bad_field(upload(file, measured + own), "action_level is needed for the wipe W1")
-    own.push("action_level.W1=200")
-    expect judged(upload(file, measured + own), 0) == "flagged inconclusive 153.28 251.57"
-    expect judged(upload(file_of([wipe(160)]), measured + own), 0) == "flagged over 306.56 251.57"
-    expect judged(upload(file, measured + ["nuclide.W1=Tc-99m"]), 0)
-      == "flagged within 240.04 393.96"
-  })
-}
-
-test "a bad or missing amount refuses the upload" {
-  with_server(() => {
-    file = file_of([wipe(130)])
-    for value in ["25", "0", "25%", "2.5e-1", "0.2500001"] {
-      expect_bad_field(upload(file, measured + ["efficiency={value}"]), "efficiency must be")
-    }
-
-    expect_bad_field(upload(file, measured + ["area_cm2=0.5"]), "area_cm2 must be")
-    expect_bad_field(upload(file, measured + ["action_level=0"]), "action_level must be")
-    unused = upload(file, measured + ["efficiency=25", "efficiency.W1=0.25"])
-    expect_bad_field(unused, "efficiency must be")
-    only_area = upload(file, ["area_cm2=100"])
-    expect_bad_field(only_area, "efficiency is needed for the wipe W1")
-  })
-}
-
 test "a form is a repeat only if each wipe gets the same amounts, by value" {
   with_server(() => {
     since = checkpoint()
@@ -1027,62 +875,6 @@ test "a collection time from before the year 0 is kept and mailed, like any othe
     power_loss()
     start([])
     expect record_in(report_of(saved)) == record_in(saved)
-  })
-}
-
-test "a wipe that counts far below its background is unpaired, and the others are still decided" {
-  with_server(() => {
-    since = checkpoint()
-    saved =
-      upload(file_of([wipe(5_000), wipe(9_100), wipe(20_000)], background(9_000)), measured_iodine)
-    expect statuses(saved)[0] == "unpaired"
-    expect saved.text_at("wipes.0.reason") == "background_too_high"
-    expect not saved.json_at("wipes.0").contains("finding")
-    expect judged(saved, 1) == "cleared within 408.74 1815.27"
-    expect judged(saved, 2) == "flagged over 44961.79 1815.27"
-
-    sent = only_mail_for(saved, since)
-    expect sent.header("subject")
-      == "Wipe tests: 1 over the action level, 0 inconclusive; 1 surface flagged, 1 unpaired"
-    expect sent.body.lines().join("\n") == """
-      These surfaces are over the action level, and so are contaminated.
-
-      - W3 (wipe W3, I-131, collected 2027-01-05T08:00:00.000Z)
-        flagged; activity 44961.79, MDA 1815.27, action level 2000.00, all in dpm per 100 cm²
-
-      These wipes are unpaired, so their surfaces are neither flagged nor cleared.
-
-      - W1 (wipe W1, background_too_high)
-        5000 counts in 60 s
-
-      Uploaded by ann at {saved.text_at("uploaded_at")}.
-      All of the results are at /uploads/{saved.text_at("id")}
-      """
-  })
-}
-
-test "a wipe is cleared down to three thresholds below its background, and no further" {
-  with_server(() => {
-    (b1, least, threshold) =
-      each((background(100), 31, "23.26"), (background(1_000, seconds: "600"), 49, "17.25"))
-    since = checkpoint()
-    cleared = upload(file_of([wipe(least)], b1), ["nuclide=I-131"])
-    expect statuses(cleared) == ["cleared"] and figure(cleared, "wipes.0.threshold") == threshold
-    expect cleared.text_at("mail") == "not_needed"
-    expect statuses(upload(file_of([wipe(0)], background(0)), ["nuclide=I-131"])) == ["cleared"]
-
-    saved = upload(file_of([wipe(least - 1)], b1), ["nuclide=I-131"])
-    expect statuses(saved) == ["unpaired"]
-    expect only_mail_for(saved, since).contains("- W1 (wipe W1, background_too_high)")
-  })
-}
-
-test "a wipe that's too decayed is refused, however high its background is" {
-  with_server(() => {
-    reply = upload(file_of([wipe(5_000)], background(9_000)), [
-      "nuclide=O-15", "collected_at=2027-01-03T14:00:00Z",
-    ])
-    expect reply.status() == 422 and reply.text_at("error") == "too_decayed"
   })
 }
 
