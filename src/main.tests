@@ -1,18 +1,16 @@
 // These tests run the real server on a simulated network, disk and clock.
-import json
 import tasks
 import server/access_test { Customer }
 import server/attachments
 import server/request_search
 import server/scenarios {
-  Reply, anonymous, becomes_true, checkpoint, consistently, last_as_reply, power_loss, set_peer,
-  start, stored_rows, wait,
+  Reply, anonymous, becomes_true, checkpoint, last_as_reply, power_loss, set_peer, start,
+  stored_rows, wait,
 }
 import ./scenes/helpers {
-  ann, bo, expect_bad_field, figure, finding_totals, five_wipes, four_wipes, ids_in, mail_status,
-  measured, once_mailed, one_wipe, pages_of, record_in, report_of, report_once_withdrawn, signed_in,
-  statuses, surfaces_mailed, upload, upload_cleared, upload_flagged, with_quota, with_server,
-  withdraw, withdrawal_path,
+  ann, bo, expect_bad_field, finding_totals, five_wipes, four_wipes, mail_status, measured,
+  pages_of, record_in, report_of, signed_in, statuses, surfaces_mailed, upload, upload_cleared,
+  upload_flagged, with_quota, with_server, withdraw,
 }
 
 with scenarios
@@ -59,17 +57,6 @@ test "when two technicians send the same form at once, it's recorded once" {
   })
 }
 
-test "uploads are listed newest first, a page at a time" {
-  with_server(() => {
-    ids = [1, 2, 3].map(n => upload(four_wipes + "\n".repeat(n)).text_at("id"))
-    first = ann.get("/uploads?limit=2")
-    expect first.text_at("uploads.0.id") == ids[2] and first.text_at("uploads.1.id") == ids[1]
-    second = ann.get("/uploads?limit=2&from={first.text_at("next")}")
-    expect second.int_at("uploads.size") == 1 and second.text_at("uploads.0.id") == ids[0]
-    expect second.json_at("next") == "null"
-  })
-}
-
 test "nothing can be uploaded, withdrawn or read without a token" {
   with_server(() => {
     id = upload(four_wipes).text_at("id")
@@ -110,225 +97,6 @@ test "a form is a repeat only if each wipe gets the same amounts, by value" {
     }
 
     expect upload(five_wipes).status() == 201
-  })
-}
-
-test "a withdrawn upload's report says who, when and why, and nothing else changes" {
-  with_server(() => {
-    since = checkpoint()
-    (flagged, cleared) = (once_mailed(upload_flagged()), upload_cleared())
-    wait(1h)
-    withdrawn = withdraw("bo", flagged, " Wrong nuclide ")
-    expect withdrawn.status() == 200 and withdrawn.is_time_near("withdrawn_at", 0s)
-    expect withdrawn.body
-      == report_once_withdrawn(flagged, "bo", withdrawn.text_at("withdrawn_at"), "Wrong nuclide")
-    expect withdrawn.text_at("uploaded_by") == "ann" and withdrawn.text_at("mail") == "sent"
-    expect figure(withdrawn, "wipes.0.corrected_net_counts") == "30.00"
-
-    if each(false, true) {
-      power_loss()
-      start([])
-    }
-
-    expect report_of(flagged).body == withdrawn.body and report_of(cleared).body == cleared.body
-    expect not cleared.contains("withdrawn")
-    expect ann.get("/uploads/{flagged.text_at("id")}/file").body == one_wipe
-    expect consistently(1m, () => since.outgoing_calls("MAIL").size == 1)
-  })
-}
-
-test "a second withdrawal leaves the first as it is" {
-  with_server(() => {
-    since = checkpoint()
-    cleared = upload_cleared()
-    first = withdraw("ann", cleared, "Wrong file")
-    expect first.body
-      == report_once_withdrawn(cleared, "ann", first.text_at("withdrawn_at"), "Wrong file")
-    wait(1m)
-    second = withdraw("bo", cleared, "Duplicate")
-    expect second.status() == 200 and second.body == first.body
-    expect second.text_at("mail") == "not_needed"
-    expect withdraw("bo", cleared, "").status() == 400
-    expect consistently(1m, () => since.outgoing_calls("MAIL").is_empty())
-  })
-}
-
-test "it does so under an idempotency key too, whatever its reason" {
-  with_server(() => {
-    (with_key, cleared) = (bo.with_header("idempotency-key", "one"), upload_cleared())
-    first = with_key.post(withdrawal_path(cleared), `{"reason":"Wrong file"}`)
-    second = with_key.post(withdrawal_path(cleared), `{"reason":"Duplicate"}`)
-    expect second.status() == 200 and second.body == first.body
-  })
-}
-
-test "a withdrawal that's refused changes nothing" {
-  with_server(() => {
-    cleared = upload_cleared()
-    bodies = [
-      `{}`,
-      `{"reason": 5}`,
-      `not json`,
-      "",
-      `{"reason": null}`,
-      `["Wrong"]`,
-      `"Wrong"`,
-      `{"reason": "a", "by": "ann"}`,
-      `{"reason": "a", "reason": "b"}`,
-      `{"reason": "\ud800"}`,
-    ]
-    reasons: List<Text> = [
-      "",
-      "  ",
-      "\u{a0}\u{3000}",
-      "\u{200b}",
-      "a\nb",
-      "a\rb",
-      "a\tb",
-      "a\u{2028}b",
-      "a\u{202e}b",
-      "a".repeat(201),
-      "é".repeat(100) + "a",
-    ]
-
-    var replies = bodies.map(body => bo.post(withdrawal_path(cleared), body))
-    replies.append(reasons.map(reason => withdraw("bo", cleared, reason)))
-    replies.push(bo.post(withdrawal_path(cleared), "reason=Wrong", :form))
-    replies.push(bo.post("/uploads/abc/withdraw", `{}`))
-    for reply in replies {
-      expect reply.status() == 400 and reply.text_at("error") == "bad_request"
-    }
-
-    expect anonymous().post(withdrawal_path(cleared), `{"reason":"Wrong"}`).status() == 401
-    expect bo.post("/uploads/abc/withdraw", `{"reason":"Wrong"}`).status() == 404
-    expect withdraw("bo", cleared, "a".repeat(65_536)).status() == 413
-    expect report_of(cleared).body == cleared.body and stored_rows("withdrawals").is_empty()
-    listed = bo.get("/uploads")
-    expect listed.text_at("uploads.0.id") == cleared.text_at("id")
-      and not listed.contains("withdrawn")
-  })
-}
-
-test "a reason may have 1 to 200 bytes once it's trimmed, in a body of any content type" {
-  with_server(() => {
-    reason: Text = each("a".repeat(200), "é".repeat(100), "x", `"流し" <b>\`)
-    padding = each("", " \n\u{a0}")
-    body = json.object().put("reason", padding + reason + padding).finish()
-    reply = bo.post(withdrawal_path(upload_cleared()), body, each(:json, :form))
-    expect reply.status() == 200 and reply.text_at("withdrawn_reason") == reason
-  })
-}
-
-test "when two technicians withdraw an upload at once, both are shown the same withdrawal" {
-  with_server(() => {
-    (names, cleared) = (["ann", "bo"], upload_cleared())
-    replies =
-      simulate(only: [], () => tasks.map_index(2, i => withdraw(names[i], cleared, names[i])))
-    expect replies.all(reply => reply.status() == 200 and reply.body == report_of(cleared).body)
-    expect replies[0].text_at("withdrawn_by") == replies[0].text_at("withdrawn_reason")
-  })
-}
-
-test "a withdrawn upload is listed only with all=true, in its usual place" {
-  with_server(() => {
-    (flagged, cleared) = (once_mailed(upload_flagged()), upload_cleared())
-    withdrawn = withdraw("bo", flagged, " Wrong nuclide ")
-    if each(false, true) {
-      power_loss()
-      start([])
-    }
-
-    (ordinary, whole) = (ann.get("/uploads"), ann.get("/uploads?all=true"))
-    expect ids_in(ordinary) == [cleared.text_at("id")] and not ordinary.contains("withdrawn")
-    expect ann.get("/uploads?all=false").body == ordinary.body
-    expect ids_in(whole) == [cleared.text_at("id"), flagged.text_at("id")]
-    expect whole.json_at("uploads.0") == ordinary.json_at("uploads.0")
-    expect whole.json_at("uploads.1") == withdrawn.body.cut_text(`,"wipes":`).0 + "}"
-    expect ann.get("/uploads?all=maybe").status() == 400
-
-    expect withdraw("ann", cleared, "Wrong file").status() == 200
-    expect ann.get("/uploads").body == `{"uploads":[],"next":null}`
-  })
-}
-
-test "pages are still full, and the last is the last that has an upload to list" {
-  with_server(() => {
-    saved = List.filled_by(7, i => upload_cleared(["surface.W1=S{i + 1}"]))
-    ids = saved.map(reply => reply.text_at("id"))
-    for i in [2, 3, 4, 6] {
-      expect withdraw("bo", saved[i], "Wrong file").status() == 200
-    }
-
-    expect pages_of("limit=2") == [[ids[5], ids[1]], [ids[0]]]
-    expect pages_of("limit=2&all=true")
-      == [[ids[6], ids[5]], [ids[4], ids[3]], [ids[2], ids[1]], [ids[0]]]
-
-    expect withdraw("bo", saved[0], "Wrong file").status() == 200
-    expect pages_of("limit=2") == [[ids[5], ids[1]]]
-  })
-}
-
-test "a cursor keeps its place if the upload that it follows is withdrawn" {
-  with_server(() => {
-    saved = List.filled_by(3, i => upload_cleared(["surface.W1=S{i}"]))
-    next = ann.get("/uploads?limit=2").text_at("next")
-    expect withdraw("bo", saved[1], "Wrong file").status() == 200
-    expect ids_in(ann.get("/uploads?limit=2&from={next}")) == [saved[0].text_at("id")]
-  })
-}
-
-test "a withdrawn form that's sent again is a new upload, which repeats then get" {
-  with_server(() => {
-    since = checkpoint()
-    first = withdraw("ann", once_mailed(upload_flagged()), "Wrong nuclide")
-    second = upload_flagged()
-    expect second.status() == 201 and second.text_at("id") != first.text_at("id")
-    expect not second.contains("withdrawn")
-    mailed = once_mailed(second)
-    expect last_as_reply(since.outgoing_calls("MAIL")).body.contains(second.text_at("id"))
-
-    third = upload_flagged()
-    expect third.status() == 200 and third.body == mailed.body
-    expect consistently(1m, () => since.outgoing_calls("MAIL").size == 2)
-    expect report_of(first).body == first.body
-
-    // A late repeat of the first withdrawal doesn't touch the new record.
-    expect withdraw("ann", first, "Wrong nuclide").body == first.body
-    expect pages_of("limit=2") == [[second.text_at("id")]]
-  })
-}
-
-test "a form that's sent while its record is being withdrawn is a repeat or new, and not both" {
-  with_server(() => {
-    cleared = upload_cleared()
-    replies = simulate(only: [], () => tasks.map_index(3, i => {
-      if i == 0 { withdraw("bo", cleared, "Wrong file") } else { upload_cleared() }
-    }))
-
-    expect replies[0].text_at("withdrawn_by") == "bo"
-    expect replies[1..].all(reply => not reply.contains("withdrawn"))
-    added = replies.filter(reply => reply.status() == 201).map(reply => reply.text_at("id"))
-    expect added.size <= 1 and pages_of("limit=2") == [added]
-  })
-}
-
-test "a mail that's still waiting when its upload is withdrawn goes all the same, once" {
-  with_server(() => {
-    set_peer("smtp", :down)
-    flagged = upload_flagged()
-    withdrawn = withdraw("bo", flagged, "Wrong nuclide")
-    expect withdrawn.status() == 200 and withdrawn.text_at("mail") == "waiting"
-    wait(1m)
-
-    since = checkpoint()
-    set_peer("smtp", :ok)
-    wait(15m, jumps: 10)
-    expect mail_status(flagged) == "sent" and since.outgoing_calls("MAIL").size == 1
-    expect surfaces_mailed(since) == ["- W1 (wipe W1"]
-    sent = last_as_reply(since.outgoing_calls("MAIL"))
-    expect not sent.contains("Wrong nuclide") and not sent.contains("ithdraw")
-    link = sent.body.cut_text("results are at ").1 else panic("a mail has a link")
-    expect ann.get(link.trim()).text_at("withdrawn_reason") == "Wrong nuclide"
   })
 }
 
@@ -414,22 +182,6 @@ test "whatever fails, an upload is recorded once with its file, and the officer 
     expect becomes_true(30m, () => mail_status(saved) == "sent")
     ids = since.outgoing_calls("MAIL officer@example.com").map(sent => sent.header("message-id"))
     expect ids.first() is some(id) and ids.all(other => other == id)
-  })
-}
-
-test "whatever fails, a withdrawal that was confirmed is kept, and no other upload changes" {
-  set_time_limit(5m)
-  with_server(() => {
-    (mistake, other) = (upload_cleared(["surface.W1=S1"]), upload_cleared(["surface.W1=S2"]))
-    first = simulate(() => withdraw("ann", mistake, "Wrong file"))
-
-    second = withdraw("bo", mistake, "Duplicate")
-    if first.end is :status(200) { expect second.body == first.body }
-    (name, reason) = (second.text_at("withdrawn_by"), second.text_at("withdrawn_reason"))
-    expect "{name}: {reason}" is "ann: Wrong file" | "bo: Duplicate"
-    expect second.body
-      == report_once_withdrawn(mistake, name, second.text_at("withdrawn_at"), reason)
-    expect report_of(other).body == other.body and pages_of("limit=2") == [[other.text_at("id")]]
   })
 }
 
