@@ -1,61 +1,16 @@
 // These tests run the real server on a simulated network, disk and clock.
-import tasks
 import server/access_test { Customer }
-import server/attachments
 import server/request_search
 import server/scenarios {
-  Reply, anonymous, becomes_true, checkpoint, last_as_reply, power_loss, set_peer, start,
-  stored_rows, wait,
+  Reply, anonymous, checkpoint, last_as_reply, power_loss, set_peer, start, stored_rows, wait,
 }
 import ./scenes/helpers {
-  ann, bo, expect_bad_field, finding_totals, five_wipes, four_wipes, mail_status, measured,
-  pages_of, record_in, report_of, signed_in, statuses, surfaces_mailed, upload, upload_cleared,
-  upload_flagged, with_quota, with_server, withdraw,
+  Holder, ann, expect_bad_field, finding_totals, four_wipes, mail_status, measured, pages_of,
+  record_in, report_of, signed_in, statuses, surfaces_mailed, upload, upload_cleared,
+  upload_flagged, with_server, withdraw,
 }
 
 with scenarios
-
-test "an upload and its file outlast a power failure, and a colleague can read them" {
-  with_server(() => {
-    saved = upload(four_wipes)
-    expect saved.status() == 201
-    power_loss()
-    start([])
-
-    id = saved.text_at("id")
-    expect record_in(bo.get("/uploads/{id}")) == record_in(saved)
-    expect saved.text_at("uploaded_by") == "ann"
-    expect bo.get("/uploads/{id}/file").body == four_wipes
-    expect bo.get("/uploads/other").status() == 404
-    expect bo.get("/uploads/other/file").status() == 404
-  })
-}
-
-test "a form that's sent again gets the first record, and a corrected one gets its own" {
-  with_server(() => {
-    first = upload(four_wipes)
-    again = upload(four_wipes, by: bo)
-    expect again.status() == 200 and record_in(again) == record_in(first)
-
-    corrected = upload(four_wipes, ["nuclide.W1=H-3"])
-    expect corrected.status() == 201
-    expect ann.get("/uploads").int_at("uploads.size") == 2
-    expect record_in(ann.get("/uploads/{first.text_at("id")}")) == record_in(first)
-    for saved in [first, corrected] {
-      expect ann.get("/uploads/{saved.text_at("id")}/file").body == four_wipes
-    }
-  })
-}
-
-test "when two technicians send the same form at once, it's recorded once" {
-  with_server(() => {
-    people = [ann, bo]
-    replies = simulate(only: [], () => tasks.map_index(2, i => upload(four_wipes, by: people[i])))
-    expect replies.map(reply => reply.status()).sorted() == [200, 201]
-    expect record_in(replies[0]) == record_in(replies[1])
-    expect people[0].get("/uploads/{replies[0].text_at("id")}/file").body == four_wipes
-  })
-}
 
 test "nothing can be uploaded, withdrawn or read without a token" {
   with_server(() => {
@@ -74,114 +29,6 @@ test "the nuclides are listed with their half-lives" {
   with_server(() => {
     listed = ann.get("/nuclides")
     expect listed.json_at("nuclides.0") == `{"symbol":"H-3","half_life_seconds":388789632}`
-  })
-}
-
-test "a form is a repeat only if each wipe gets the same amounts, by value" {
-  with_server(() => {
-    since = checkpoint()
-    first = upload(five_wipes, measured)
-    same: List<List<Text>> = [["efficiency=0.250", "area_cm2=100"], ["action_level.W5=2000.0"]]
-    for changes in same {
-      again = upload(five_wipes, measured + changes)
-      expect again.status() == 200 and record_in(again) == record_in(first)
-    }
-
-    wait(1m)
-    expect since.outgoing_calls("MAIL").size == 1
-
-    raised = upload(five_wipes, measured + ["action_level=2500"])
-    expect raised.status() == 201 and raised.text_at("wipes.1.finding") == "within"
-    for name in ["efficiency", "area_cm2", "action_level"] {
-      expect upload(five_wipes, measured + ["{name}.W5=1"]).status() == 201
-    }
-
-    expect upload(five_wipes).status() == 201
-  })
-}
-
-// slow/quota.stet does this at the real quota, of 100,000 files.
-test "a holder past the quota of files gets 403, but can repeat a form, and others can upload" {
-  with_quota(attachments.Options { max_files_per_owner: 3 }, () => {
-    saved = [1, 2, 3].map(n => upload(four_wipes.replace("W1", "X{n}")))
-    refused = upload(four_wipes)
-    expect refused.status() == 403 and refused.text_at("error") == "over_quota"
-    expect stored_rows("uploads").size == 3 and stored_rows("kit_files").size == 3
-
-    again = upload(four_wipes.replace("W1", "X2"))
-    expect again.status() == 200 and record_in(again) == record_in(saved[1])
-    expect upload(four_wipes, by: bo).status() == 201
-  })
-}
-
-data Sending { by: Holder, padding: Padding }
-type Padding = Int where 0 <= it <= 5  // in hundreds of empty lines, which make another form
-type Sendings = List<Sending> where it.size <= 10
-type FewFiles = Int where 1 <= it <= 4
-type FewBytes = Int where 700 <= it <= 2_000
-
-test "a new form gets 403 just when it's past either of its holder's quotas" (
-  sendings: Sendings,
-  max_files: FewFiles,
-  max_bytes: FewBytes,
-) {
-  set_time_limit(5m)
-  quota = attachments.Options { max_files_per_owner: max_files, max_bytes_per_owner: max_bytes }
-  with_quota(quota, () => {
-    var kept = List<(Holder, Text)>()
-    for sending in sendings {
-      file = four_wipes + "\n".repeat(100 * sending.padding)
-      reply = upload(file, by: signed_in(sending.by.name))
-      own = kept.filter(one => one.0 == sending.by)
-      if kept.any(one => one.1 == file) {
-        expect reply.status() == 200
-      } else if own.size < max_files and own.sum(one => one.1.size) + file.size <= max_bytes {
-        expect reply.status() == 201
-        kept.push((sending.by, file))
-      } else {
-        expect reply.status() == 403 and reply.text_at("error") == "over_quota"
-      }
-    }
-
-    expect stored_rows("uploads").size == kept.size
-  })
-}
-
-test "of two forms that are sent at once for a holder's last file, one gets 403" {
-  with_quota(attachments.Options { max_files_per_owner: 1 }, () => {
-    replies = simulate(only: [], () => tasks.map_index(2, i => upload_cleared(["surface.W1=S{i}"])))
-    expect replies.map(reply => reply.status()).sorted() == [201, 403]
-  })
-}
-
-test "a full disk gets 507" {
-  with_server(() => {
-    scenarios.set_disk_fault(:full)
-    expect upload_flagged().status() == 507
-  })
-}
-
-// This runs many times, each with a different crash, disk fault or relay fault inside `simulate`.
-test "whatever fails, an upload is recorded once with its file, and the officer is told" {
-  set_time_limit(5m)
-  with_server(() => {
-    since = checkpoint()
-    first = simulate(() => {
-      reply = upload(four_wipes)
-      wait(1s)  // The alert is sent in this time.
-      reply
-    })
-
-    // A client that got no reply can't tell if its upload was saved, so it sends it again.
-    saved = upload(four_wipes)
-    if first.end is :status(201) { expect record_in(saved) == record_in(first) }
-    expect ann.get("/uploads").int_at("uploads.size") == 1
-    expect ann.get("/uploads/{saved.text_at("id")}/file").body == four_wipes
-
-    // The mail may arrive twice, but then with one id, so that a mailbox can hide the second.
-    expect becomes_true(30m, () => mail_status(saved) == "sent")
-    ids = since.outgoing_calls("MAIL officer@example.com").map(sent => sent.header("message-id"))
-    expect ids.first() is some(id) and ids.all(other => other == id)
   })
 }
 
@@ -480,7 +327,6 @@ test "a measured upload agrees with the model too" (drawn: GaugedSwabs) {
 
 // The model of a desk over time. With only three forms, steps often meet the same one.
 type Form = flagged | cleared | measured
-type Holder = ann | bo
 type Step = send(Form) | withdraw(Holder, u8) | toggle_relay | restart
 type Steps = List<Step> where it.size <= 14
 

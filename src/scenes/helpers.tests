@@ -49,6 +49,9 @@ pub fn signed_in(name: Str) -> TestClient {
 pub const ann = signed_in("ann")
 pub const bo = signed_in("bo")
 
+// One of those two, for a test that generates its callers.
+pub type Holder = ann | bo
+
 // Counter files
 
 pub const two_pm = "2027-01-05T14:00:00Z"
