@@ -109,6 +109,15 @@ test "a wipe that's too decayed is refused, however high its background is" {
   })
 }
 
+test "a background is used whatever its date, even one that's far after the desk's clock" {
+  with_server(() => {
+    b1 = background(100, counted_at: each("2017-01-05T14:00:00Z", "2028-01-05T14:00:00Z"))
+    saved = upload(file_of([wipe(115)], b1))
+    expect saved.status() == 201 and statuses(saved) == ["flagged"]
+    expect figure(saved, "wipes.0.corrected_net_counts") == "30.00"
+  })
+}
+
 // Sets the desk's clock to 2027-01-07T12:00:00Z.
 fn set_clock_to_noon() { move_clock(1ms * (1_799_323_200_000 - checkpoint().at)) }
 

@@ -97,6 +97,10 @@ fn expect_bad_file(reply: Reply, line: Int) {
   expect reply.text_at("message").contains("line {line}")
 }
 
+test "a file whose lines end in a lone CR is refused at its first line" {
+  with_server(() => expect_bad_file(upload(one_wipe.replace("\n", "\r")), line: 1))
+}
+
 test "ditto marks in a column that's ignored don't make a contaminated wipe vanish" {
   with_server(() => {
     file = """

@@ -114,7 +114,12 @@ pub const late_fluorine: List<Text> = ["nuclide=F-18", "collected_at=2027-01-04T
 
 // Uploads the file with the usual fields and these, each written as "name=value". Of two with the
 // same name, only the later is sent.
-pub fn upload(file: Str, fields: [Text] = [], by: TestClient = ann) -> Reply {
+pub fn upload(
+  file: Str,
+  fields: [Text] = [],
+  by: TestClient = ann,
+  file_name: Str = "run.csv",
+) -> Reply {
   var values = Map<Text, Text>()
   for field in usual_fields + fields {
     (name, value) = field.cut('=')
@@ -124,7 +129,7 @@ pub fn upload(file: Str, fields: [Text] = [], by: TestClient = ann) -> Reply {
   // The file goes among the fields, since a client may send some on either side of it.
   var parts = List<multipart.Part>()
   for name, value in values { parts.push(:field(name, value)) }
-  parts.insert(1, :file("file", "run.csv", "text/csv", file))
+  parts.insert(1, :file("file", file_name, "text/csv", file))
   send_form(parts, by)
 }
 

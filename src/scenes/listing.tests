@@ -1,7 +1,7 @@
 // The list of uploads, and its pages.
 import server/scenarios { power_loss, start }
 import ./helpers {
-  ann, four_wipes, ids_in, once_mailed, pages_of, upload, upload_cleared, upload_flagged,
+  ann, four_wipes, ids_in, once_mailed, one_wipe, pages_of, upload, upload_cleared, upload_flagged,
   with_server, withdraw,
 }
 
@@ -15,6 +15,22 @@ test "uploads are listed newest first, a page at a time" {
     second = ann.get("/uploads?limit=2&from={first.text_at("next")}")
     expect second.int_at("uploads.size") == 1 and second.text_at("uploads.0.id") == ids[0]
     expect second.json_at("next") == "null"
+  })
+}
+
+test "a page has 50 uploads, unless `limit` asks for 1 to 200" {
+  with_server(() => {
+    ids = List.filled_by(51, i => upload(one_wipe, ["surface.W1=S{i}"]).text_at("id")).reversed()
+    first = ann.get("/uploads")
+    expect ids_in(first) == ids[..50]
+    last = ann.get("/uploads?from={first.text_at("next")}")
+    expect ids_in(last) == [ids[50]] and last.json_at("next") == "null"
+    expect ids_in(ann.get("/uploads?limit=200")) == ids
+
+    for limit in ["0", "201", "x"] {
+      refused = ann.get("/uploads?limit={limit}")
+      expect refused.status() == 400 and refused.text_at("error") == "bad_request"
+    }
   })
 }
 

@@ -1,8 +1,8 @@
 // Which uploads the officer is mailed about, and what the mail says. relay.tests has its delivery.
 import server/scenarios { becomes_true, checkpoint, consistently, last_as_reply }
 import ./helpers {
-  file_of, five_wipes, four_wipes, judged, late_fluorine, mail_status, measured, only_mail_for,
-  statuses, surfaces_mailed, upload, wipe, with_server,
+  background, file_of, five_wipes, four_wipes, judged, late_fluorine, mail_status, measured,
+  measured_iodine, only_mail_for, statuses, surfaces_mailed, upload, wipe, with_server,
 }
 
 with scenarios
@@ -218,5 +218,31 @@ test "a cleared wipe is mailed if it's inconclusive, and not if it's within its 
       Uploaded by ann at {saved.text_at("uploaded_at")}.
       All of the results are at /uploads/{saved.text_at("id")}
       """
+  })
+}
+
+test "a measured wipe whose background took no time is mailed as unpaired, with its own seconds" {
+  with_server(() => {
+    since = checkpoint()
+    file = file_of([wipe(115, seconds: "59.5")], background(100, seconds: "0"))
+    saved = upload(file, measured_iodine)
+    expect statuses(saved) == ["unpaired"]
+    expect saved.text_at("wipes.0.reason") == "zero_background_time"
+
+    sent = only_mail_for(saved, since)
+    expect sent.body.contains("- W1 (wipe W1, zero_background_time)")
+    expect sent.body.contains("115 counts in 59.5 s")
+  })
+}
+
+test "a mail gives an activity its sign, and an action level two decimals however small it is" {
+  with_server(() => {
+    (counts, level, results) = each(
+      (90, "100", "cleared; activity -40.00, MDA 201.26, action level 100.00"),
+      (200, "0.004", "flagged; activity 408.74, MDA 201.26, action level 0.00"),
+    )
+    since = checkpoint()
+    saved = upload(file_of([wipe(counts)]), measured_iodine + ["action_level={level}"])
+    expect only_mail_for(saved, since).body.contains(results)
   })
 }

@@ -1,8 +1,9 @@
 // The activity and the finding that each wipe of a measured form gets, and the amounts they need.
-import server/scenarios { becomes_true, power_loss, start }
+import server/scenarios { becomes_true, checkpoint, consistently, power_loss, start }
 import ./helpers {
   ann, background, expect_bad_field, figure, file_of, finding_totals, five_wipes, judged,
-  late_fluorine, mail_status, measured, record_in, statuses, upload, wipe, with_server,
+  late_fluorine, mail_status, measured, measured_iodine, only_mail_for, record_in, statuses, upload,
+  wipe, with_server,
 }
 
 with scenarios
@@ -50,6 +51,20 @@ test "an activity allows for the counting times and the area" {
     report = upload(file, measured + ["area_cm2.W1=300"])
     expect figure(report, "wipes.0.net_counts") == "300.00"
     expect judged(report, 0) == "flagged within 400.45 51.72"
+  })
+}
+
+test "a count of one second is within a level that it could detect, and otherwise inconclusive" {
+  with_server(() => {
+    (file, since) = (file_of([wipe(3, seconds: "1")]), checkpoint())
+    passed = upload(file, measured_iodine)
+    expect judged(passed, 0) == "cleared within 326.99 1714.86"
+    expect figure(passed, "wipes.0.threshold") == "2.14" and passed.text_at("mail") == "not_needed"
+    expect consistently(1m, () => since.outgoing_calls("MAIL").is_empty())
+
+    unsure = upload(file, measured_iodine + ["action_level=200"])
+    expect judged(unsure, 0) == "cleared inconclusive 326.99 1714.86"
+    expect only_mail_for(unsure, since).contains(unsure.text_at("id"))
   })
 }
 

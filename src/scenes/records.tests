@@ -2,8 +2,8 @@
 import tasks
 import server/scenarios { becomes_true, checkpoint, power_loss, start, wait }
 import ./helpers {
-  ann, bo, five_wipes, four_wipes, mail_status, measured, record_in, upload, upload_flagged,
-  with_server,
+  ann, bo, five_wipes, four_wipes, mail_status, measured, one_wipe, record_in, upload,
+  upload_flagged, with_server,
 }
 
 with scenarios
@@ -23,6 +23,21 @@ test "an upload and its file outlast a power failure, and a colleague can read t
     expect bo.get("/uploads/{id}/file").body == four_wipes
     expect bo.get("/uploads/other").status() == 404
     expect bo.get("/uploads/other/file").status() == 404
+  })
+}
+
+test "a report describes the raw file, which comes back as a CSV attachment" {
+  with_server(() => {
+    saved = upload(one_wipe)
+    expect saved.status() == 201
+    expect saved.text_at("file.name") == "run.csv" and saved.int_at("file.bytes") == 127
+    expect saved.text_at("file.sha256")
+      == "e8ebe863a8abe71db9ad6afae4208f31c62e1d53afec073f3edc2c4901f290d6"
+
+    raw = ann.get("/uploads/{saved.text_at("id")}/file")
+    expect raw.body == one_wipe and raw.header("content-type") == "text/csv"
+    expect raw.header("content-disposition")
+      == `attachment; filename="run.csv"; filename*=UTF-8''run.csv`
   })
 }
 
@@ -72,6 +87,21 @@ test "a form that's sent again gets the first record, and a corrected one gets i
     for saved in [first, corrected] {
       expect ann.get("/uploads/{saved.text_at("id")}/file").body == four_wipes
     }
+  })
+}
+
+test "a repeat may name its file and spell its fields another way, but not change the file's bytes" {
+  with_server(() => {
+    first = upload(one_wipe)
+    renamed = upload(one_wipe, by: bo, file_name: "other.csv")
+    respelled = upload(one_wipe, ["nuclide=tc-99m", "surface.W1=W1"], by: bo)
+    for again in [renamed, respelled] {
+      expect again.status() == 200 and record_in(again) == record_in(first)
+      expect again.text_at("uploaded_by") == "ann" and again.text_at("file.name") == "run.csv"
+    }
+
+    other = upload(one_wipe.replace("\n", "\r\n"))
+    expect other.status() == 201 and other.int_at("file.bytes") == 130
   })
 }
 
