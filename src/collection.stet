@@ -34,14 +34,10 @@ pub fn read_all(sent: [(Text, Text)], wipes: [WipeRow]) -> List<Collection> {
 
   fields = Fields.read(sent, Set.of(wipes.map(wipe => Text(wipe.id))))
   prove fields.is_measured() == is_measured(sent)
-  shared = if fields.is_measured() { fields.amounts("") } else { none }
+  shared_amounts = if fields.is_measured() { fields.amounts(:shared) } else { none }
   var collections = List<Collection>()
   for wipe in wipes {
-    var collected = fields.collection_of(wipe.id)
-    if shared is some(amounts) {
-      collected.measure = fields.measure_of(wipe.id, collected.nuclide, amounts)
-    }
-
+    collected = fields.collection_of(wipe.id, shared_amounts)
     prove collected.is_as_sent(sent, wipe.id)
     collections.push(collected)
   }
@@ -49,10 +45,29 @@ pub fn read_all(sent: [(Text, Text)], wipes: [WipeRow]) -> List<Collection> {
   collections
 }
 
+// The fields that a form may have. Filling in any amount makes the form measured.
+table Field    | may_be_shared: Bool | is_amount: Bool {
+  nuclide      | true                | false
+  collected_at | true                | false
+  surface      | false               | false
+  efficiency   | true                | true
+  area_cm2     | true                | true
+  action_level | true                | true
+}
+
+// Whether a field is sent for every wipe, or for the one with this id.
+type Scope = shared | wipe(Str)
+
+fn Field.name_in(self, scope: Scope) -> Text {
+  match scope {
+    :shared => @name
+    :wipe(id) => "{@name}.{id}"
+  }
+}
+
+// The values that were filled in, trimmed, by the names that they were sent under.
 type Fields { values: Map<Text, Text> }
 
-// A field that fits no wipe is refused. If it were skipped, a slip in its name would have a wipe
-// corrected for the wrong time or nuclide, and a wipe that was never counted would go unnoticed.
 fn Fields.read(sent: [(Text, Text)], wipe_ids: Set<Text>) -> Fields {
   claim if succeeds {
     every name: Text { result.values.get(name) == filled_in(sent, name) }
@@ -63,108 +78,124 @@ fn Fields.read(sent: [(Text, Text)], wipe_ids: Set<Text>) -> Fields {
     every field in sent { fits(field.0, wipe_ids) }
   }
 
-  var values = Map<Text, Text>()
+  var names = Set<Text>(), values = Map<Text, Text>()
   for done, (name, value) in sent {
     invariant every key: Text {
-      values.has(key) == any field in sent[..done] { field.0 == key }
+      names.has(key) == any field in sent[..done] { field.0 == key }
     }
 
-    invariant every key: Text {
-      filled_in(sent[..done], key)
-        == if values.get(key) is some(found) and found != "" { found } else { none }
-    }
+    invariant every key: Text { values.get(key) == filled_in(sent[..done], key) }
 
-    match name.cut('.') {
-      ("nuclide" | "collected_at" | "efficiency" | "area_cm2" | "action_level", none) => {}
-      ("nuclide" | "collected_at" | "surface", some(id))
-          | ("efficiency" | "area_cm2" | "action_level", some(id)) => {
-        if not wipe_ids.has(id) { fail bad_field(name, "names no wipe in the file") }
-        prove is_own_field(name, id)
-      }
-      else => fail bad_field(name, "isn't a field of this form")
-    }
+    check_name(name, wipe_ids)
+    if not names.add(name) { fail bad_field(name, "was sent twice") }
 
-    if values.has(name) { fail bad_field(name, "was sent twice") }
-    values[name] = if value.is_blank() { "" } else { value.trim() }
+    // A browser sends an input that was left blank, so a blank value counts as none.
+    if not value.is_blank() { values[name] = value.trim() }
   }
 
-  // A browser sends an input that was left blank.
-  values.retain((_, value) => not value.is_empty())
   Fields { values }
 }
 
-fn Fields.collection_of(self, id: Str) -> Collection {
-  (nuclide_field, symbol) = @required("nuclide", id)
-  (time_field, timestamp) = @required("collected_at", id)
-  Collection {
-    surface: Surface.of(@values.get("surface.{id}") else id)
-      else fail bad_field("surface.{id}", "must be at most 200 bytes, on one line"),
-    nuclide: nuclides.find(symbol)
-      else fail bad_field(nuclide_field, "isn't a nuclide that /nuclides lists"),
-    collected_at: counter_file.read_time(timestamp)
-      else fail bad_field(time_field, "must be a time with its offset, as in 2027-03-01T08:00:00Z"),
-    measure: none,
+// A field that fits no wipe is refused. If it were skipped, a slip in its name would have a wipe
+// corrected for the wrong time or nuclide, and a wipe that was never counted would go unnoticed.
+fn check_name(name: Str, wipe_ids: Set<Text>) {
+  claim if succeeds { fits(name, wipe_ids) }
+
+  (field_name, wipe_id) = name.cut('.')
+  match (Field.from_name(field_name), wipe_id) {
+    (some(field), none) if field.may_be_shared => {}
+    (some(_), some(id)) => {
+      if not wipe_ids.has(id) { fail bad_field(name, "names no wipe in the file") }
+      prove is_own_field(name, id)
+    }
+    else => fail bad_field(name, "isn't a field of this form")
   }
 }
 
-// The name and value of the wipe's own field, or else of the one for every wipe.
-fn Fields.required(self, name: Str, id: Str) -> (Text, Text) {
-  own_name = "{name}.{id}"
-  if @values.get(own_name) is some(value) { return (own_name, value) }
-  (name, @values.get(name) else fail bad_field(name, "is needed for the wipe {id}"))
+fn Fields.is_measured(self) -> Bool {
+  @values.any((name, _) => Field.from_name(name.cut('.').0) is some(field) and field.is_amount)
 }
 
-fn Fields.is_measured(self) -> Bool {
-  @values.any((name, _) => name.cut('.').0 is "efficiency" | "area_cm2" | "action_level")
+// `shared_amounts` is none unless the form is measured.
+fn Fields.collection_of(self, id: Str, shared_amounts: Amounts?) -> Collection {
+  (nuclide_name, symbol) = @required(:nuclide, id)
+  (time_name, timestamp) = @required(:collected_at, id)
+  surface_name = Field.surface.name_in(:wipe(id))
+  surface = Surface.of(@values.get(surface_name) else id)
+    else fail bad_field(surface_name, "must be at most 200 bytes, on one line")
+  nuclide =
+    nuclides.find(symbol) else fail bad_field(nuclide_name, "isn't a nuclide that /nuclides lists")
+  collected_at = counter_file.read_time(timestamp)
+    else fail bad_field(time_name, "must be a time with its offset, as in 2027-03-01T08:00:00Z")
+  measure = if shared_amounts is some(shared) { @measure_of(id, nuclide, shared) } else { none }
+  Collection { surface, nuclide, collected_at, measure }
 }
+
+// The name and value of the wipe's own field, or else of the shared one.
+fn Fields.required(self, field: Field, id: Str) -> (Text, Text) {
+  own_name = field.name_in(:wipe(id))
+  if @values.get(own_name) is some(value) { return (own_name, value) }
+  (
+    field.name,
+    @values.get(field.name) else fail bad_field(field.name, "is needed for the wipe {id}"),
+  )
+}
+
+// The amounts that were filled in for one scope.
+type Amounts { efficiency: Efficiency?, area: Area?, action_level: ActionLevel? }
 
 const default_area: Area = 100
 
-// `shared` is the amounts that were sent for every wipe.
 fn Fields.measure_of(self, id: Str, nuclide: Nuclide, shared: Amounts) -> Measure {
-  claim if succeeds and shared.are_in(self, "") {
+  claim if succeeds and shared.are_in(self, :shared) {
     every sent: List<(Text, Text)> {
       if @hold(sent) { is_measure_sent(result, sent, id, nuclide) }
     }
   }
 
-  var amounts = @amounts(".{id}")
+  var amounts = @amounts(:wipe(id))
 
   // Another nuclide's efficiency or action level could pass a surface that's contaminated.
-  if @values.get("nuclide") is some(symbol) and nuclides.find(symbol)?.symbol == nuclide.symbol {
+  if @is_shared_nuclide(nuclide) {
     amounts.efficiency = amounts.efficiency else shared.efficiency
     amounts.action_level = amounts.action_level else shared.action_level
   }
 
   Measure {
-    efficiency: amounts.efficiency else fail missing_amount("efficiency", id, nuclide),
+    efficiency: amounts.efficiency else fail missing_amount(:efficiency, id, nuclide),
     area: amounts.area else shared.area else default_area,
-    action_level: amounts.action_level else fail missing_amount("action_level", id, nuclide),
+    action_level: amounts.action_level else fail missing_amount(:action_level, id, nuclide),
   }
 }
 
-fn missing_amount(name: Str, id: Str, nuclide: Nuclide) -> Refusal {
-  bad_field(name, "is needed for the wipe {id}, and has to be for its nuclide, {nuclide.symbol}")
+fn Fields.is_shared_nuclide(self, nuclide: Nuclide) -> Bool {
+  @values.get(Field.nuclide.name) is some(symbol)
+    and nuclides.find(symbol)?.symbol == nuclide.symbol
 }
 
-type Amounts { efficiency: Efficiency?, area: Area?, action_level: ActionLevel? }
-
-// Reads the three fields whose names end in `suffix`, which is empty for the shared ones.
-fn Fields.amounts(self, suffix: Str) -> Amounts {
-  claim if succeeds { result.are_in(self, suffix) }
+fn Fields.amounts(self, scope: Scope) -> Amounts {
+  claim if succeeds { result.are_in(self, scope) }
 
   Amounts {
-    efficiency: @amount("efficiency{suffix}", it => Efficiency.of(it), "from 0.0001 to 1"),
-    area: @amount("area_cm2{suffix}", it => Area.of(it), "from 1 to 10000"),
+    efficiency: @amount(:efficiency, scope, it => Efficiency.of(it), "from 0.0001 to 1"),
+    area: @amount(:area_cm2, scope, it => Area.of(it), "from 1 to 10000"),
     action_level: @amount(
-      "action_level{suffix}",
+      :action_level,
+      scope,
       it => ActionLevel.of(it),
       "above 0 and at most 100000000",
     ),
   }
 }
 
-fn Fields.amount<T>(self, name: Str, in_range: fn(Amount) -> T?, range: Str) -> T? {
+fn Fields.amount<T>(
+  self,
+  field: Field,
+  scope: Scope,
+  in_range: fn(Amount) -> T?,
+  range: Str,
+) -> T? {
+  name = field.name_in(scope)
   text = try @values.get(name)
   if read_plain(text) is some(amount) and in_range(amount) is some(checked) { return checked }
   fail bad_field(name, "must be a plain decimal of at most six places, {range}")
@@ -175,6 +206,13 @@ fn read_plain(text: Str) -> Amount? {
   places = text.cut('.').1 else ""
   if places.size > 6 or not text.bytes.all(byte => byte.is_digit() or byte == '.') { return none }
   Amount.read(text)
+}
+
+fn missing_amount(field: Field, id: Str, nuclide: Nuclide) -> Refusal {
+  bad_field(
+    field.name,
+    "is needed for the wipe {id}, and has to be for its nuclide, {nuclide.symbol}",
+  )
 }
 
 fn bad_field(name: Str, problem: Str) -> Refusal {

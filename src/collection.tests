@@ -51,6 +51,11 @@ test "any field that's only spaces, of any kind, is read as if it weren't sent" 
     == describe(["nuclide=H-3", "collected_at={eight}"])
 }
 
+test "a field that's sent twice is refused, even if it's blank" {
+  (first, second) = each(("", "Sink"), ("Sink", ""), ("", ""))
+  expect why_refused(["surface.W1={first}", "surface.W1={second}"]) == "surface.W1 was sent twice"
+}
+
 test "each wipe needs a nuclide and a time" {
   expect why_refused(["collected_at={eight}"]) == "nuclide is needed for the wipe W1"
   expect why_refused(["nuclide=H-3", "collected_at.W1={eight}"])
@@ -127,7 +132,7 @@ test "a wipe's own efficiency, area or action level takes the place of the share
     == ["0.25 100 200", "0.25 100 2000"]
 }
 
-test "a form is measured if any of those fields is filled in" {
+test "a form is measured if any efficiency, area or action level is filled in" {
   expect measures(with_technetium(["efficiency=", "area_cm2= ", "action_level.W1=\u{a0}"]))
     == ["unmeasured", "unmeasured"]
   (field, missing) = each(
@@ -152,7 +157,7 @@ test "the shared efficiency and action level serve only the shared nuclide, and 
   expect measures(other + ["efficiency.W.2=0.2", "action_level.W.2=200"])[1] == "0.2 300 200"
 }
 
-test "they serve no wipe if the shared nuclide is missing or isn't listed" {
+test "a shared efficiency and action level serve no wipe without a listed shared nuclide" {
   own: List<Text> = ["nuclide.W1=H-3", "nuclide.W.2=H-3", "collected_at={eight}"]
   expect why_refused(own + ["nuclide={each("", "Xx-1")}", "efficiency=1", "action_level=5"])
     .starts_with("efficiency is needed for the wipe W1,")

@@ -73,7 +73,8 @@ spec fn fits(name: Str, wipe_ids: Set<Text>) -> Bool {
   is_shared_field(name) or any id: Text { wipe_ids.has(id) and is_own_field(name, id) }
 }
 
-spec fn Amounts.are_in(self, fields: Fields, suffix: Str) -> Bool {
+spec fn Amounts.are_in(self, fields: Fields, scope: Scope) -> Bool {
+  suffix = if scope is :wipe(id) { ".{id}" } else { "" }
   is_read(fields.values.get("efficiency{suffix}"), @efficiency)
     and is_read(fields.values.get("area_cm2{suffix}"), @area)
     and is_read(fields.values.get("action_level{suffix}"), @action_level)
