@@ -84,7 +84,7 @@ pub fn State.mark_mailed(edit self, tx: Tx, receipt: Receipt) {
 
 // Withdraws an upload in the caller's name, unless it already is withdrawn.
 pub fn State.withdraw(edit self, tx: Tx, id: Str, reason: WithdrawalReason) {
-  require @uploads.has(id)
+  proved require @uploads.has(id)
 
   claim @withdrawals.row(id) is some(saved) and match (old @withdrawals).row(id) {
     some(first) => saved == first
