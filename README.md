@@ -179,7 +179,7 @@ like 3.69e55.
 - **A slow relay** may take two minutes over its greeting, and over each later reply. One that's too
   slow is tried again. A TLS handshake isn't a reply, and gets only 25 s, which is the most that
   Stet allows.
-- **`SMTP=log`** counts as a relay. One start with it on real records marks the alerts that were
+- **`SMTP=log`** counts as a relay. One start with it on real records marks the mails that were
   owed as sent, and the officer never gets them.
 - **`/healthz`** says nothing about mail or saving. It gets 200 even while no mail can go, or no
   upload can be saved.
@@ -270,7 +270,7 @@ that try at a mail.
 - Sending a mail succeeds only if the relay, or `SMTP=log`, accepted it.
 
 ## What the compiler enforces
-Marking an upload as mailed takes a receipt, which only src/alerts.stet can make. No module may
+Marking an upload as mailed takes a receipt, which only src/mailing.stet can make. No module may
 cancel or remove a queued mail, or skip a rule's proof.
 
 ## What's checked at run time

@@ -7,8 +7,8 @@ limits src/main.stet
   // `including` lets an operator link a subfolder to another disk, which they name in MORE_DATA.
   may edit ($DATA or data) including $MORE_DATA
   may connect to $SMTP
-  // An alert leaves its queue only by being sent, and no change is let off the rules' proofs.
+  // A mail leaves its queue only by being sent, and no change is let off the rules' proofs.
   only src/recording may use jobs.Queue.add
-  only src/alerts may use jobs.Queue.run, server/mail
+  only src/mailing may use jobs.Queue.run, server/mail
   nobody may use jobs.Queue.remove_for, jobs.Queue.cancel, jobs.Queue.run_calls
   nobody may use saved_state.Tx.skip_proof

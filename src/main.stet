@@ -12,7 +12,7 @@ import server/config
 import server/http { SignedIn }
 import server/saved_state
 import server/verbs { Verbs }
-import ./alerts { Mailer }
+import ./mailing { Mailer }
 import ./state { database }
 import ./uploads
 import ./views

@@ -3,7 +3,7 @@ import server/attachments
 import server/jobs { Queue }
 import server/saved_state { Tx }
 import ./assessment { Assessment }
-import ./state { AlertQueue, State, Upload }
+import ./state { MailQueue, State, Upload }
 import ./survey { WipeResult }
 
 // A form's record. If the form is a repeat, that's the earlier upload, and nothing was saved.
@@ -46,7 +46,7 @@ pub fn record(
 
   id = tx.new_id()
   state.uploads.insert(id, upload)
-  if upload.needs_alert() { AlertQueue {}.add(edit tx, id, id) }
+  if upload.needs_mail() { MailQueue {}.add(edit tx, id, id) }
   Recorded { id, upload, is_repeat: false }
 }
 

@@ -3,8 +3,8 @@ import server/attachments
 import server/jobs
 import server/saved_state { Tx }
 import server/store
-import ./alerts { Receipt }
 import ./labels { WithdrawalReason }
+import ./mailing { Receipt }
 import ./survey { WipeResult }
 
 pub data Upload {
@@ -23,7 +23,7 @@ pub fn Upload.is_measured(self) -> Bool {
   @wipes.first() is some(wipe) and wipe.measure is not none
 }
 
-pub fn Upload.needs_alert(self) -> Bool {
+pub fn Upload.needs_mail(self) -> Bool {
   @wipes.any(wipe => {
     wipe.is_flagged() or wipe.has_finding(:inconclusive) or (@mails_unpaired and wipe.is_unpaired())
   })
@@ -34,8 +34,10 @@ pub data Withdrawal { by: Text, at: Moment, reason: Text }
   where not by.is_empty() and not reason.is_empty()
 
 // The mails that the safety officer is still owed. A job's owner and value are both an upload's id.
-pub data AlertQueue {}
-pub AlertQueue is jobs.Queue { name = "alerts" }
+pub data MailQueue {}
+
+// This name is saved with each job, so changing it would strand the mails that are waiting.
+pub MailQueue is jobs.Queue { name = "alerts" }
 
 pub data UploadIndexes { sha256: store.Index<Text> }
 
@@ -47,7 +49,7 @@ pub type State {
   // The key is the upload's id, and ids are in order of arrival.
   pub uploads: store.Table<Text, Upload, store.InMemory, UploadIndexes> = store.Table(),
 
-  // When the relay accepted each upload's alert, by the upload's id.
+  // When the relay accepted each upload's mail, by the upload's id.
   pub readonly mailed_at: store.Table<Text, Moment> = store.Table(),
 
   // The uploads that were withdrawn, by the upload's id.
@@ -72,13 +74,13 @@ pub fn State.find_same(self, upload: Upload) -> (Text, Upload)? {
   none
 }
 
-// Only src/alerts can make a Receipt, which it does once the relay has accepted the mail.
+// Only src/mailing can make a Receipt, which it does once the relay has accepted the mail.
 pub fn State.mark_mailed(edit self, tx: Tx, receipt: Receipt) {
   claim @mailed_at.row(receipt.upload_id) == tx.now
   claim @mailed_at.differs_only_at(old @mailed_at, receipt.upload_id)
 
   upload = @uploads.get(receipt.upload_id) else panic("an upload is never removed")
-  if not upload.needs_alert() { panic("only an upload that needs an alert has one") }
+  if not upload.needs_mail() { panic("only an upload that needs a mail has one") }
   @mailed_at.insert(receipt.upload_id, tx.now)
 }
 
@@ -138,41 +140,41 @@ pub State is saved_state.Stored {
 
     is_owed = uploads.all_changes(before.uploads, (_, _, saved) => {
       upload = saved else return true
-      upload.needs_alert() == not upload.wipes.all(wipe => {
+      upload.needs_mail() == not upload.wipes.all(wipe => {
         wipe.outcome is :cleared(_) and wipe.activity?.finding != :inconclusive
       })
     })
 
     officer_is_told =
-      tx.keeps_rule("a new upload needs an alert unless it's all conclusively cleared", is_owed)
+      tx.keeps_rule("a new upload needs a mail unless it's all conclusively cleared", is_owed)
     proved require officer_is_told
 
     is_queued = uploads.all_changes(before.uploads, (id, _, saved) => {
       upload = saved else return true
-      queued = AlertQueue {}.count_for(tx, id)
-      if not upload.needs_alert() { return queued == 0 }
-      job = AlertQueue {}.first_for(tx, id) catch _ { return false }
+      queued = MailQueue {}.count_for(tx, id)
+      if not upload.needs_mail() { return queued == 0 }
+      job = MailQueue {}.first_for(tx, id) catch _ { return false }
       queued == 1 and job?.value == id
     })
 
-    tx.guard_rule("an upload is saved with an alert just when it needs one", is_queued)
+    tx.guard_rule("an upload is saved with a mail just when it needs one", is_queued)
 
     is_marked_once = mailed_at.all_changes(before.mailed_at, (id, earlier, marked) => {
       earlier is none
         and marked == tx.now
         and uploads.get(id) is some(upload)
-        and upload.needs_alert()
+        and upload.needs_mail()
     })
 
     marks_are_fixed =
-      tx.keeps_rule("an alert that's needed is marked as sent once, and stays so", is_marked_once)
+      tx.keeps_rule("a mail that's needed is marked as sent once, and stays so", is_marked_once)
     proved require marks_are_fixed
 
     // The queue drops a job in the change that saves its answer, and package.stet allows no other
     // way to drop one.
     is_done =
-      mailed_at.all_changes(before.mailed_at, (id, _, _) => AlertQueue {}.count_for(tx, id) == 0)
-    tx.guard_rule("an alert that's still queued isn't marked as sent", is_done)
+      mailed_at.all_changes(before.mailed_at, (id, _, _) => MailQueue {}.count_for(tx, id) == 0)
+    tx.guard_rule("a mail that's still queued isn't marked as sent", is_done)
 
     is_withdrawn_once = withdrawals.all_changes(before.withdrawals, (id, earlier, saved) => {
       withdrawal = saved else return false

@@ -58,10 +58,10 @@ fn rule_broken_by(change: fn(edit State, edit Tx)) -> Text? {
 
 fn is_allowed(change: fn(edit State, edit Tx)) -> Bool { rule_broken_by(change) is none }
 
-// Adds an upload as the route does, with an alert if it needs one.
+// Adds an upload as the route does, with a mail if it needs one.
 fn add(edit state: State, edit tx: Tx, upload: Upload) {
   state.uploads.insert("second", upload)
-  if upload.needs_alert() { AlertQueue {}.add(edit tx, "second", "second") }
+  if upload.needs_mail() { MailQueue {}.add(edit tx, "second", "second") }
 }
 
 test "an upload is never edited or removed" {
@@ -178,8 +178,8 @@ test "an upload with no wipes isn't saved" {
   }))
 }
 
-test "an upload is saved with an alert just when it has a flagged, unpaired or inconclusive wipe" {
-  (upload, is_owed) = each(
+test "an upload is saved with a mail just when it has a flagged, unpaired or inconclusive wipe" {
+  (upload, needs_mail) = each(
     (upload_of("b", 50), true),
     (unpaired_upload(), true),
     (upload_of("b"), false),
@@ -187,30 +187,30 @@ test "an upload is saved with an alert just when it has a flagged, unpaired or i
     (measured_upload(0, "2"), true),
     (measured_upload(0, "10"), false),
   )
-  has_alert = each(true, false)
+  has_mail = each(true, false)
   allowed = is_allowed((state, tx) => {
     state.uploads.insert("second", upload)
-    if has_alert { AlertQueue {}.add(edit tx, "second", "second") }
+    if has_mail { MailQueue {}.add(edit tx, "second", "second") }
   })
 
-  expect allowed == (is_owed == has_alert)
+  expect allowed == (needs_mail == has_mail)
 }
 
 test "a new upload can't pass for an old one, whose unpaired wipes needed no mail" {
   upload = Upload { ..unpaired_upload(), mails_unpaired: false }
   expect rule_broken_by((state, tx) => add(edit state, edit tx, upload))
-    == "a new upload needs an alert unless it's all conclusively cleared"
+    == "a new upload needs a mail unless it's all conclusively cleared"
 }
 
-test "an upload has one alert, which is about that upload" {
+test "an upload has one mail, which is about that upload" {
   about: List<Text> = each(["waiting"], ["second", "second"])
   expect rule_broken_by((state, tx) => {
     state.uploads.insert("second", upload_of("b", 50))
-    for id in about { AlertQueue {}.add(edit tx, "second", id) }
-  }) == "an upload is saved with an alert just when it needs one"
+    for id in about { MailQueue {}.add(edit tx, "second", id) }
+  }) == "an upload is saved with a mail just when it needs one"
 }
 
-test "an alert that's needed is marked as sent once, and stays so" {
+test "a mail that's needed is marked as sent once, and stays so" {
   expect is_allowed((state, tx) => state.mailed_at.put("waiting", tx.now))
   expect not is_allowed((state, tx) => state.mailed_at.put("waiting", tx.now - 1s))
   expect not is_allowed((state, tx) => state.mailed_at.put("first", tx.now))
@@ -219,11 +219,11 @@ test "an alert that's needed is marked as sent once, and stays so" {
   expect not is_allowed((state, _) => state.mailed_at.remove("sent"))
 }
 
-test "an alert that's still queued isn't marked as sent" {
+test "a mail that's still queued isn't marked as sent" {
   expect rule_broken_by((state, tx) => {
     add(edit state, edit tx, upload_of("b", 50))
     state.mailed_at.put("second", tx.now)
-  }) == "an alert that's still queued isn't marked as sent"
+  }) == "a mail that's still queued isn't marked as sent"
 }
 
 test "a withdrawal says who made it and when, and stays so" {

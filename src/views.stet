@@ -93,7 +93,7 @@ pub fn summary(state: State, id: Str, upload: Upload) -> Summary {
     inconclusive: total(upload, :inconclusive),
     mail: if mailed_at is not none {
       :sent
-    } else if upload.needs_alert() {
+    } else if upload.needs_mail() {
       :waiting
     } else {
       :not_needed

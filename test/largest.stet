@@ -118,7 +118,7 @@ fn send_and_read_back(is_measured: Bool) {
 
   deadline = Clock.monotonic() + 30s
   while api.get_json<Report>("/uploads/{saved.id}").mail != "sent" {
-    if Clock.monotonic() > deadline { panic("the alert wasn't sent") }
+    if Clock.monotonic() > deadline { panic("the mail wasn't sent") }
     _ = tasks.sleep(100ms)
   }
 

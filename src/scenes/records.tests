@@ -55,7 +55,7 @@ test "whatever fails, an upload is recorded once with its file, and the officer 
     since = checkpoint()
     first = simulate(() => {
       reply = upload(four_wipes)
-      wait(1s)  // The alert is sent in this time.
+      wait(1s)  // The mail is sent in this time.
       reply
     })
 

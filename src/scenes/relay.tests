@@ -34,7 +34,7 @@ test "uploads that wait out an outage together each get their own mail" {
   })
 }
 
-test "an alert outlasts a week of refusals or an outage, and goes to the corrected address" {
+test "a mail outlasts a week of refusals or an outage, and goes to the corrected address" {
   with_server(() => {
     set_peer("smtp", each(:down, :status(550), :status(400)))
     saved = upload(four_wipes)

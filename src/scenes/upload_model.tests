@@ -126,10 +126,10 @@ fn expect_mail(report: Reply, swabs: [Swab], since: scenarios.Checkpoint) {
     if swab.verdict().0 == "unpaired" { unpaired.push(line) }
   }
 
-  is_owed = flagged.size + unpaired.size > 0
-  expect mail_status(report) == if is_owed { "sent" } else { "not_needed" }
-  expect since.outgoing_calls("MAIL").size == Int(is_owed)
-  if not is_owed { return }
+  needs_mail = flagged.size + unpaired.size > 0
+  expect mail_status(report) == if needs_mail { "sent" } else { "not_needed" }
+  expect since.outgoing_calls("MAIL").size == Int(needs_mail)
+  if not needs_mail { return }
 
   sent = last_as_reply(since.outgoing_calls("MAIL"))
   expect surfaces_mailed(since) == flagged + unpaired

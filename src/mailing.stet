@@ -7,7 +7,7 @@ import server/jobs { Queue }
 import server/mail
 import server/saved_state { Tx }
 import ./decision { Figures, WhyUnpaired }
-import ./state { AlertQueue, State, Upload, database }
+import ./state { MailQueue, State, Upload, database }
 import ./survey { WipeResult }
 
 pub type Mailer { relay: mail.Relay, sender: smtp.Address, officer: smtp.Address }
@@ -36,15 +36,15 @@ const relay_limits = mail.Options { connect_timeout: reply_time, command_timeout
 // A mail takes up to eleven replies, and three of them may be for the login.
 const try_timeout = reply_time * 11 + 1m
 
-// Sends the queued alerts until the server stops. None is ever given up, since the surfaces stay
+// Sends the queued mails until the server stops. None is ever given up, since the surfaces stay
 // contaminated however long the relay is down. That holds even if its upload is withdrawn in the
 // meantime, or any token's holder could keep a surface from the officer (rule 6 in NOTES.md).
 pub fn Mailer.run(self) {
   options = jobs.Options { give_up: :not_ever, try_timeout }
-  AlertQueue {}.run(database, :one_peer, job => @send(job), mark_sent, options)
+  MailQueue {}.run(database, :one_peer, job => @send(job), mark_sent, options)
 }
 
-// Shows that the relay has accepted an upload's alert.
+// Shows that the relay has accepted an upload's mail.
 pub type Receipt { pub readonly upload_id: Text }
 
 fn Mailer.send(self, job: jobs.Job<Text>) -> Receipt {
@@ -71,8 +71,8 @@ fn Mailer.send(self, job: jobs.Job<Text>) -> Receipt {
 
   verdict = mail.try_send_smtp(@relay, job.idempotency_key, message, relay_limits)
 
-  // Try again even if the relay calls its refusal final, so that the alert goes out once a wrong
-  // address has been corrected.
+  // Try again even if the relay calls its refusal final, so that the mail goes out once a wrong
+  // address has been corrected. The failure's text is saved with the job, so it still says "alert".
   if verdict is :give_up(refusal, _) { fail error.other("the relay refused an alert: {refusal}") }
   jobs.require_sent(verdict)
   Receipt { upload_id: job.value }
