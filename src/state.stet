@@ -1,4 +1,6 @@
-// The stored data, and the rules that every change to it has to pass.
+// The stored data. state_rules.stet has the rules that every change to it has to pass.
+part state_rules
+
 import server/attachments
 import server/jobs
 import server/saved_state { Tx }
@@ -99,93 +101,4 @@ pub fn State.withdraw(edit self, tx: Tx, id: Str, reason: WithdrawalReason) {
 
   if @withdrawals.has(id) { return }
   @withdrawals.insert(id, Withdrawal { by: tx.user_id, at: tx.now, reason })
-}
-
-pub State is saved_state.Stored {
-  keeps_files = true
-  keeps_jobs = true
-
-  fn rules(before: State, after: State, edit tx: Tx) {
-    // A new table won't compile until it's listed here.
-    State { uploads, mailed_at, withdrawals } = after
-
-    is_untouched = uploads.all_old_rows(before.uploads, _ => false)
-    stays_on_record = tx.keeps_rule("an upload is never edited or removed", is_untouched)
-    proved require stays_on_record
-
-    // Only a new upload is checked, so older ones may stay if a half-life or a formula is revised.
-    is_sound = uploads.all_changes(before.uploads, (_, _, saved) => {
-      upload = saved else return true
-      upload.wipes.size > 0 and upload.wipes.all(wipe => wipe.is_sound())
-    })
-
-    has_sound_results = tx.keeps_rule("an upload has wipes, which deserve their outcomes", is_sound)
-    proved require has_sound_results
-
-    is_uniform = uploads.all_changes(before.uploads, (_, _, saved) => {
-      upload = saved else return true
-      upload.wipes.all(wipe => (wipe.measure is not none) == upload.is_measured())
-    })
-
-    is_all_measured = tx.keeps_rule("every wipe of a measured upload is measured", is_uniform)
-    proved require is_all_measured
-
-    // This isn't proved, since the clock may be set back after a route has read it.
-    is_timely = uploads.all_changes(before.uploads, (_, _, saved) => {
-      upload = saved else return true
-      upload.wipes.all(result => result.wipe.counted_at <= tx.now + 24h)
-    })
-
-    tx.guard_rule("no wipe is counted over 24 hours after it's saved", is_timely)
-
-    is_owed = uploads.all_changes(before.uploads, (_, _, saved) => {
-      upload = saved else return true
-      upload.needs_mail() == not upload.wipes.all(wipe => {
-        wipe.outcome is :cleared(_) and wipe.activity?.finding != :inconclusive
-      })
-    })
-
-    officer_is_told =
-      tx.keeps_rule("a new upload needs a mail unless it's all conclusively cleared", is_owed)
-    proved require officer_is_told
-
-    is_queued = uploads.all_changes(before.uploads, (id, _, saved) => {
-      upload = saved else return true
-      queued = MailQueue {}.count_for(tx, id)
-      if not upload.needs_mail() { return queued == 0 }
-      job = MailQueue {}.first_for(tx, id) catch _ { return false }
-      queued == 1 and job?.value == id
-    })
-
-    tx.guard_rule("an upload is saved with a mail just when it needs one", is_queued)
-
-    is_marked_once = mailed_at.all_changes(before.mailed_at, (id, earlier, marked) => {
-      earlier is none
-        and marked == tx.now
-        and uploads.get(id) is some(upload)
-        and upload.needs_mail()
-    })
-
-    marks_are_fixed =
-      tx.keeps_rule("a mail that's needed is marked as sent once, and stays so", is_marked_once)
-    proved require marks_are_fixed
-
-    // The queue drops a job in the change that saves its answer, and package.stet allows no other
-    // way to drop one.
-    is_done =
-      mailed_at.all_changes(before.mailed_at, (id, _, _) => MailQueue {}.count_for(tx, id) == 0)
-    tx.guard_rule("a mail that's still queued isn't marked as sent", is_done)
-
-    is_withdrawn_once = withdrawals.all_changes(before.withdrawals, (id, earlier, saved) => {
-      withdrawal = saved else return false
-      earlier is none
-        and uploads.has(id)
-        and withdrawal.by == tx.user_id
-        and withdrawal.at == tx.now
-    })
-
-    withdrawals_are_fixed =
-      tx.keeps_rule("a withdrawal says who made it and when, and stays so", is_withdrawn_once)
-    proved require withdrawals_are_fixed
-  }
 }
