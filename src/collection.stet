@@ -2,8 +2,11 @@
 // is for every wipe, and `nuclide.W1` takes its place for the wipe W1.
 part collection_spec
 
+import csv
+import time
 import ./activity { ActionLevel, Amount, Area, Efficiency, Measure }
 import ./counter_file { WipeRow }
+import ./csv_record
 import ./labels { Surface }
 import ./nuclides { Nuclide }
 import ./refusal { Refusal }
@@ -125,7 +128,7 @@ fn Fields.collection_of(self, id: Str, shared_amounts: Amounts?) -> Collection {
     else fail bad_field(surface_name, "must be at most 200 bytes, on one line")
   nuclide =
     nuclides.find(symbol) else fail bad_field(nuclide_name, "isn't a nuclide that /nuclides lists")
-  collected_at = counter_file.read_time(timestamp)
+  collected_at = read_time(timestamp)
     else fail bad_field(time_name, "must be a time with its offset, as in 2027-03-01T08:00:00Z")
   measure = if shared_amounts is some(shared) { @measure_of(id, nuclide, shared) } else { none }
   Collection { surface, nuclide, collected_at, measure }
@@ -139,6 +142,17 @@ fn Fields.required(self, field: Field, id: Str) -> (Text, Text) {
     field.name,
     @values.get(field.name) else fail bad_field(field.name, "is needed for the wipe {id}"),
   )
+}
+
+data TimeCell is csv.Csv { at: Moment }
+
+// Reads a time that's written in any way that the file's `counted_at` may be. Only the csv library
+// knows all of those ways. `time.parse` is tried first just for speed: it gives the same answer for
+// the usual RFC 3339, and this runs for every wipe.
+fn read_time(text: Str) -> Moment? {
+  if time.parse(text) is some(moment) { return moment }
+  cell = csv_record.decode<TimeCell>(["at"], [text]) catch _ { return none }
+  cell.at
 }
 
 // The amounts that were filled in for one scope.

@@ -1,4 +1,3 @@
-import time
 import ./counter_file
 
 const eight = "2027-03-01T08:00:00.000Z"

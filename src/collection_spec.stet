@@ -9,7 +9,7 @@ spec fn Collection.is_as_sent(self, sent: [(Text, Text)], id: Str) -> Bool {
     and nuclides.find(symbol) is some(nuclide)
     and identical(@nuclide, nuclide)
     and (filled_in(sent, "collected_at.{id}") else filled_in(sent, "collected_at")) is some(text)
-    and counter_file.read_time(text) == @collected_at
+    and read_time(text) == @collected_at
     and if @measure is some(measure) { is_measure_sent(measure, sent, id, nuclide) }
 }
 

@@ -1,7 +1,7 @@
 // Reads a counter's output file, which is CSV with a line for each vial.
 import csv
-import time
 import ./counting { Count, CountingTime, Counts }
+import ./csv_record
 import ./labels { SampleId }
 import ./refusal { Refusal }
 
@@ -207,34 +207,11 @@ fn Columns.find(header: [Text]) -> Columns {
 fn Columns.decode(self, cells: [Text], line: Size) -> Row {
   if cells.size != @count { fail csv.ParseError { line, kind: :wrong_cell_count } }
 
-  // The library decodes only what it has parsed, so give it a file of just the cells that are read.
-  var out = csv.Writer.for_programs(',')
-  out.write_row(column_names)
-  for position in @positions {
-    out.write_cell(if cells[position].is_blank() { "" } else { cells[position] })
-  }
-
-  text = out.take_text()
-  var reader = csv.named_reader(text, ',')
-  if not reader.next() { panic("a row was written") }
-  reader.decode<Row>(csv.RecordOptions { trim_cells: true }) catch problem {
+  wanted =
+    @positions.map(position => if cells[position].is_blank() { "" } else { cells[position][..] })
+  csv_record.decode<Row>(column_names, wanted) catch csv.RecordError(problem) {
     fail csv.RecordError { ..problem, line }
   }
-}
-
-data TimeCell { at: Moment }
-TimeCell is csv.Csv
-
-// Reads a time that's written in any way that `counted_at` may be. Beyond RFC 3339, those are the
-// ways that csv knows, so it's given a file of one cell.
-pub fn read_time(text: Str) -> Moment? {
-  if time.parse(text) is some(moment) { return moment }
-
-  var out = csv.Writer.for_programs(',')
-  out.write_header<TimeCell>()
-  out.write_row([Text(text)])
-  cells = csv.decode<TimeCell>(out.take_text(), ',') catch _ { return none }
-  cells.first()?.at
 }
 
 fn bad_file(message: Str) -> Refusal { Refusal { reason: :bad_file, message } }
