@@ -1,4 +1,7 @@
+// These go through `parse`, so they test counter_rows.stet too.
+import csv
 import random
+import ./refusal { Refusal }
 
 const header = "id,kind,counts,seconds,counted_at,background\n"
 const at = "2027-03-01T08:00:00Z"

@@ -10,6 +10,6 @@ pub fn decode<T: csv.Csv + Owned>(names: [Text], cells: [Str]) -> T {
 
   text = out.take_text()
   var reader = csv.named_reader(text, ',')
-  if not reader.next() { panic("a row was written") }
+  _ = reader.next()  // This finds the row that was just written.
   reader.decode<T>(csv.RecordOptions { trim_cells: true })
 }

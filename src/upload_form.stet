@@ -2,7 +2,7 @@
 import error
 import multipart
 import streams
-import ./counter_file
+import ./counter_rows
 
 pub const max_form_bytes = 6 << 20
 pub const max_file_bytes = 1 << 20
@@ -10,7 +10,7 @@ const max_file_name_bytes = 255
 
 // There's room for six fields for each wipe, the five for every wipe, and the file. With the
 // longest ids and surfaces, those fields come to 1.4 MiB, and their parts' headers to over 2 MiB.
-const max_parts = 6 * counter_file.max_rows + 6
+const max_parts = 6 * counter_rows.max_rows + 6
 const max_field_bytes = 2 << 20
 
 pub data UploadForm { file_name: Text, file: List<u8>, fields: List<(Text, Text)> }
