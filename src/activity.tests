@@ -79,5 +79,5 @@ test "the most extreme wipes get figures that JSON can hold" {
 
 test "any wipe that's judged gets figures that JSON can hold" (wipe: Wipe, measure: Measure) {
   found = activity_of(wipe, measure) catch _ { return }
-  expect (found is some(activity) and activity.is_finite()) == wipe.is_paired()
+  expect (found is some(activity) and activity.is_finite()) == wipe.deserves_figures()
 }

@@ -35,7 +35,8 @@ pub fn WipeResult.fields(self) -> (Text, Text, Moment, Measure?) {
 // Whether this result follows from what it records, and from today's half-lives.
 pub fn WipeResult.is_sound(self) -> Bool {
   // No surface passes on a background that counted far more than its wipe did. Only sound results
-  // are saved, so this holds for every route.
+  // are saved, so this holds for every route. The limit is written out here on purpose, so that a
+  // slip in the decision's own can't change it.
   claim if result and (@outcome is :cleared(_) or @has_finding(:within)) {
     @wipe.background is some(background)
       and background.seconds > 0
