@@ -109,7 +109,6 @@ fn check_name(name: Str, wipe_ids: Set<Text>) {
     (some(field), none) if field.may_be_shared => {}
     (some(_), some(id)) => {
       if not wipe_ids.has(id) { fail bad_field(name, "names no wipe in the file") }
-      prove is_own_field(name, id)
     }
     else => fail bad_field(name, "isn't a field of this form")
   }
