@@ -81,7 +81,7 @@ fn Fields.read(sent: [(Text, Text)], wipe_ids: Set<Text>) -> Fields {
     every field in sent { fits(field.0, wipe_ids) }
   }
 
-  var names = Set<Text>(), values = Map<Text, Text>()
+  var names = Set<Str>(), values = Map<Text, Text>()
   for done, (name, value) in sent {
     invariant every key: Text {
       names.has(key) == any field in sent[..done] { field.0 == key }
