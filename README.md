@@ -1,20 +1,90 @@
 # Wipe Test Upload Desk
 
-An HTTP service for radiation wipe tests. A technician uploads the counter's output file, with when
-the wipes were taken and which nuclide was in use. Each wipe is paired with its background,
-decay-corrected to its collection time, and **flagged**, **cleared** or reported as **unpaired**.
-The safety officer is mailed the flagged and unpaired surfaces, and the results stay on record with
-the raw file. If the form also gives an efficiency and an action level, each paired wipe gets an
-activity and a finding too: **over**, **within** or **inconclusive**. An upload that was sent by
+This is an HTTP service that tells a radiation safety officer which surfaces are contaminated.
+
+A technician wipes benches and floors, and counts the wipes later. They then upload the counter's
+output file, and say when the wipes were taken and which nuclide was in use. The desk pairs each
+wipe with its background count, corrects it for the decay since it was collected, and reports it as
+**flagged**, **cleared** or **unpaired**. It mails the officer the flagged and unpaired surfaces,
+and keeps the results on record with the raw file.
+
+If the form also gives an efficiency and an action level, each paired wipe gets an activity, and is
+found to be **over** that level, **within** it or **inconclusive**. An upload that was sent by
 mistake can be **withdrawn**.
 
-## Running it
+## Trying it
+Build the desk and start it. This prints mail instead of sending it, and printed mail counts as
+sent, so it has a data folder of its own.
 
     stet build
-    TOKENS=ann:[REDACTED] SMTP=log MAIL_FROM=desk@example.com \
-      OFFICER_EMAIL=officer@example.com tmp/main
+    DATA=tmp/trial SMTP=log TOKENS=ann:[REDACTED] \
+      MAIL_FROM=desk@example.com OFFICER_EMAIL=officer@example.com tmp/main
 
-That's a build to try. `stet release` writes one to ship, in out/.
+In another terminal, upload a file with one background and three wipes.
+
+    cat > tmp/run.csv <<END
+    id,kind,counts,seconds,counted_at,background
+    B1,background,100,60,2027-01-05T13:58:00Z,
+    W1,wipe,115,60,2027-01-05T14:00:00Z,B1
+    W2,wipe,104,60,2027-01-05T14:02:00Z,B1
+    W3,wipe,131,60,2027-01-05T14:04:00Z,
+    END
+    curl 127.0.0.1:8080/uploads -H 'Authorization: Bearer [REDACTED]' \
+      -F file=@tmp/run.csv -F nuclide=Tc-99m -F collected_at=2027-01-05T08:00:00Z \
+      -F 'surface.W1=Hot lab sink' -F nuclide.W2=I-131
+
+The reply is 201, with the report below. Its `id` and `uploaded_at` will differ, and each `…` stands
+for the nuclide, times and counts that the wipe was decided from.
+
+    {"id":"06647f3d2dc1a987bd16d21238488eb8","uploaded_by":"ann",
+     "uploaded_at":"2027-01-07T18:45:10.297Z",
+     "file":{"name":"run.csv","bytes":203,
+       "sha256":"fecd25778836425594c88b37a81f78755a198fed2ba769e21bfdb0989e9037ba"},
+     "flagged":1,"cleared":1,"unpaired":1,"mail":"waiting","wipes":[
+      {"id":"W1","surface":"Hot lab sink","status":"flagged","net_counts":15,
+       "decay_factor":2.00030742183371,"corrected_net_counts":30.00461132750565,
+       "threshold":23.263813101037414,…},
+      {"id":"W2","surface":"W2","status":"cleared","net_counts":4,
+       "decay_factor":1.0219814326142989,"corrected_net_counts":4.087925730457195,
+       "threshold":23.263813101037414,…},
+      {"id":"W3","surface":"W3","status":"unpaired","reason":"no_background",…}]}
+
+W1 is flagged because half of its activity had decayed before it was counted, so its 15 net counts
+stand for 30. The first terminal logs the officer's mail, whose subject is "Wipe tests: 1 surface
+flagged, 1 unpaired".
+
+    These surfaces are flagged as contaminated.
+
+    - Hot lab sink (wipe W1, Tc-99m, collected 2027-01-05T08:00:00.000Z)
+      30.00 corrected net counts, over a threshold of 23.26
+
+    These wipes are unpaired, so their surfaces are neither flagged nor cleared.
+
+    - W3 (wipe W3, no_background)
+      131 counts in 60 s
+
+    Uploaded by ann at 2027-01-07T18:45:10.297Z.
+    All of the results are at /uploads/06647f3d2dc1a987bd16d21238488eb8
+
+An upload whose wipes are all cleared sends no mail, unless one of them is inconclusive.
+
+## How far to trust it
+**It's proved** that each wipe is decided and judged by the rules on this page, given its decay
+factor, and that no route saves a result that breaks them. It's also proved that a record is never
+edited or removed, and that a mail names every flagged, unpaired or inconclusive surface of its
+upload.
+
+**It's only tested** that the decay factor has the right value, that the file's cells and the times
+are read correctly, that the routes join the proved steps up, that only a token's holder may call,
+and that records and mail get through crashes and outages.
+
+**Nobody has checked** the half-lives against a reference. A correct decision can also mislead, as
+it does for a very late or very short count, so read the [limits](#limits) before relying on one.
+[Proofs and tests](#proofs-and-tests) has the whole account.
+
+## Running it for real
+`stet release` writes a build to ship, in out/. It takes these settings from its environment, and
+won't start without the first four.
 
 | Setting | |
 |-|-|
@@ -25,26 +95,33 @@ That's a build to try. `stet release` writes one to ship, in out/.
 | `HOST`, `PORT`, `HOSTS` | Where it listens (127.0.0.1:8080), and the names that it answers to |
 | `DATA` | The folder for its records (data). Results are held in memory too, at under 1 KB a wipe |
 
+### Upgrading
+**Take a backup first.** This build opens the data of every earlier one, but an earlier build may
+not start on that data afterward.
+
+| A build from before | Won't start once this one has saved |
+|-|-|
+| Unpaired wipes were mailed | Anything |
+| Wipes were measured | A measured upload |
+| Uploads could be withdrawn | A withdrawal |
+| A background could be too high | A wipe with the reason `background_too_high` |
+
+Old records keep their figures and results:
+- Those from before unpaired wipes were mailed got no mail if none of their wipes was flagged. They
+  were also corrected to the middle of the count, which is too high for a long one.
+- A wipe that an earlier build cleared against too high a background stays cleared, and isn't
+  mailed.
+
+To have an old record decided again, withdraw it and send its form again.
+
 ## Uploading
+A form has the counter's file, and fields that describe its wipes.
 
-    cat > /tmp/run.csv <<END
-    id,kind,counts,seconds,counted_at,background
-    B1,background,100,60,2027-01-05T13:58:00Z,
-    W1,wipe,115,60,2027-01-05T14:00:00Z,B1
-    W2,wipe,104,60,2027-01-05T14:02:00Z,B1
-    W3,wipe,131,60,2027-01-05T14:04:00Z,
-    END
-    curl 127.0.0.1:8080/uploads -H 'Authorization: Bearer [REDACTED]' \
-      -F file=@/tmp/run.csv -F nuclide=Tc-99m -F collected_at=2027-01-05T08:00:00Z \
-      -F 'surface.W1=Hot lab sink' -F nuclide.W2=I-131
-
-That flags W1, clears W2, and reports W3 as unpaired. The officer gets one mail, "Wipe tests: 1
-surface flagged, 1 unpaired", which lists W1, and then W3 under its own heading, with its reason,
-counts and seconds. An upload whose wipes are all cleared sends none, unless one is inconclusive.
-
-The file is UTF-8 CSV with those six columns, in any order, and others are ignored. `counts` is the
-total and not a rate, `counted_at` is when the count began, and `background` is the id of a wipe's
-background row. Times need an offset or a Z, and may leave out their seconds, as in
+### The file
+The file is UTF-8 CSV with the columns `id`, `kind`, `counts`, `seconds`, `counted_at` and
+`background`, in any order, and others are ignored. `kind` is `wipe` or `background`, `counts` is
+the total and not a rate, `counted_at` is when the count began, and `background` is the id of a
+wipe's background row. Times need an offset or a Z, and may leave out their seconds, as in
 `2027-01-05T08:00Z`.
 
 A background row may leave its `background` cell empty, or name itself. One that has any other id
@@ -54,6 +131,7 @@ A row is one line. A cell with a line break, in any column or the header, gets 4
 the line where its row starts. That refuses an honest remark of two lines too, since stray quotes
 such as ditto marks look the same, and could hide a wipe.
 
+### The fields
 The fields `nuclide` and `collected_at` are for every wipe. `nuclide.ID` and `collected_at.ID` take
 their place for one wipe, and `surface.ID` names its surface, which is otherwise called by its id.
 A collection time may be written in any way that `counted_at` may.
@@ -72,6 +150,7 @@ on the nuclide, so the shared ones serve only wipes whose nuclide is the one in 
 field. In the example, W2 would need `efficiency.W2` and `action_level.W2`. A value that's missing
 gets 422 `bad_field`, and so does one that's bad, even if no wipe uses it.
 
+### Times that are refused
 One wipe's times can refuse the whole upload, with 422 and a message that names the wipe:
 
 | `error` | The wipe was counted |
@@ -80,12 +159,12 @@ One wipe's times can refuse the whole upload, with 422 and a message that names 
 | `counted_before_collected` | Before it was collected |
 | `too_decayed` | Over 900 half-lives after it was collected, and it's paired or its background is too high |
 
-These are all of the routes:
+## Routes
 
 | Route | |
 |-|-|
 | `POST /uploads` | 201 with the results, or 200 with its record if the form was sent before, and that wasn't withdrawn. A file or field that's wrong gets 422, a form that's malformed or too large 400 or 413, one past the holder's quota 403 `over_quota`, and one that the disk has no room for 507. Each has an `error` and a `message`, and nothing is kept |
-| `GET /uploads` | Summaries, newest first. Pass `limit`, and a page's `next` as `from`. Withdrawn uploads are listed only with `all=true` |
+| `GET /uploads` | Summaries, newest first. A page has 50, or a `limit` of 1 to 200. To go on, pass its `next` as `from`. Withdrawn uploads are listed only with `all=true` |
 | `GET /uploads/ID` | Each wipe's result, and whether the `mail` is `waiting`, `sent` or `not_needed` |
 | `GET /uploads/ID/file` | The raw file |
 | `POST /uploads/ID/withdraw` | 200 with the report. A bad body or reason gets 400 `bad_request`, and an unknown upload 404 |
@@ -93,6 +172,7 @@ These are all of the routes:
 | `GET /healthz` | Whether it's up. Only this needs no token |
 
 ## Withdrawing
+To withdraw an upload, put its `id` in place of ID, and give a reason.
 
     curl 127.0.0.1:8080/uploads/ID/withdraw -H 'Authorization: Bearer [REDACTED]' \
       -H 'Content-Type: application/json' -d '{"reason": "Wrong nuclide"}'
@@ -183,52 +263,46 @@ like 3.69e55.
   owed as sent, and the officer never gets them.
 - **`/healthz`** says nothing about mail or saving. It gets 200 even while no mail can go, or no
   upload can be saved.
-- **Old records** keep their figures. Those from earlier builds were corrected to the middle of the
-  count, which is too high for a long one, and got no mail if none of their wipes was flagged. Such
-  a build won't start on data that this one has added to, and no earlier build will once a measured
-  upload is saved, so take a backup before upgrading. Nor will a build from before withdrawals, once
-  one is saved, or one from before `background_too_high`, once a wipe has that reason. A wipe that
-  such a build cleared against too high a background stays cleared, and isn't mailed. To have it
-  decided again, withdraw its upload and send the form again.
+- **Old records** aren't decided again when the rules change. See [Upgrading](#upgrading).
 
-## What's proved
-Each proof covers one step, such as reading the file, deciding a wipe or saving a change. That the
-routes join those steps up, and reply with the right record, is only tested. The proofs take Stet's
-libraries on trust, including the store. They don't rule out a panic, which fails that request or
-that try at a mail.
+## Proofs and tests
+`stet prove --thorough` checks the proofs, and `stet test --thorough --scripts` runs the tests. A
+module's tests are beside it, and those of the whole desk are in src/scenes/, by subject.
+
+### What's proved
+Each proof covers one step, such as reading the file, deciding a wipe or saving a change. The proofs
+take Stet's libraries on trust, including the store. They don't rule out a panic, which fails that
+request or that try at a mail.
 
 **Reading an upload that's accepted**
 - The file gives as many wipes and backgrounds as it has lines after the header, not counting blank
   rows. Each row that's read becomes its own wipe or background, and one that names another as its
-  background is a wipe. Finding the columns, reading each line's cells, and refusing a lone CR are
-  only tested.
+  background is a wipe.
 - Each wipe gets its own surface, nuclide and collection time if they were sent. Otherwise its
-  surface is its id, and it gets the shared nuclide and time. Reading a time's text is only tested.
+  surface is its id, and it gets the shared nuclide and time.
 - No field is repeated, unknown or for a wipe that isn't there.
 - Every wipe is measured if any efficiency, area or action level was filled in, and otherwise none
   is. It gets its own values, or else the shared ones, or an area of 100. It never gets the shared
-  efficiency or action level unless it has the shared nuclide. The ranges, and refusing a bad value
-  even if no wipe uses it, are only tested.
+  efficiency or action level unless it has the shared nuclide.
 
 **Deciding**
 - Each wipe gets exactly one result, from its own count, times, nuclide and named background.
 - It's unpaired just when it has no background, one of the two counting times is zero, or its net
   count is more than three thresholds below zero, and the reason that's given is true. Otherwise
   it's flagged just when its corrected net count exceeds the threshold.
-- The net count, the corrected count and the threshold follow the formulas above, apart from
-  rounding. The decay factor is worked out from the wipe's own times and half-life, but **its value
-  is only tested,** to eleven digits. The corrected count, the activity and the MDA depend on it.
+- Given the decay factor, the net count, the corrected count and the threshold follow the formulas
+  above, apart from rounding. The factor is worked out from the wipe's own times and half-life.
 - Decay correction never lowers a count, and never clears a wipe that was over the threshold as it
   was counted. This rests on the factor being at least 1, which is checked on every call.
 - A wipe that counted no faster than its background is never flagged.
 - Deciding refuses an upload just when a wipe was counted over 24 hours after the desk's clock, or
   before it was collected, or over 900 half-lives after it was collected, with a background and
-  neither counting time zero. Which `error` the last two get is only tested. An upload that passes
-  may still be refused when it's saved, as it is past the holder's quota.
+  neither counting time zero. An upload that passes may still be refused when it's saved, as it is
+  past the holder's quota.
 
 **Judging**
-- Just the paired wipes of a measured form get an activity, an MDA and a finding, which follow the
-  formulas and the table above, apart from rounding. That the figures are finite is only tested.
+- Just the paired wipes of a measured form get an activity, an MDA and a finding. Given the decay
+  factor, those follow the formulas and the table above, apart from rounding.
 - A wipe is `within` only if its activity and its MDA are at or under its action level. A surface at
   that level would then be expected to give a net count of at least the threshold.
 - Every `over` wipe is flagged, and was over the threshold before it was corrected.
@@ -236,26 +310,22 @@ that try at a mail.
 
 **The records, for every route and job, including those added later**
 - A new upload has at least one wipe, and none was counted before it was collected. Each result
-  follows from the counts and times that are saved with it, and its nuclide's listed half-life. That
-  those counts and times are the ones that were sent is only tested.
+  follows from the counts and times that are saved with it, and its nuclide's listed half-life.
 - None of its wipes is cleared or `within` with a net count more than three thresholds below zero.
 - Either all of its wipes are measured or none is. Each activity and finding follows from the
   figures, efficiency, area and action level that are saved with it.
-- No upload's record is edited or removed. That its raw file is kept is only tested.
-- A new upload needs a mail just when it has a flagged, unpaired or inconclusive wipe. That the mail
-  is queued is checked on every save, and that it goes out in the end is only tested.
+- No upload's record is edited or removed.
+- A new upload needs a mail just when it has a flagged, unpaired or inconclusive wipe.
 - Only an upload that needs a mail is marked as mailed, and that mark is never changed or removed.
 - A withdrawal is of an upload that's on record, says who made it and when, and is never changed or
-  removed. That its name and reason aren't empty is checked on every save.
+  removed.
 
-**Withdrawing**
-- Withdrawing saves the reason that it's given, unless the upload already has a withdrawal, which
-  then stays. It changes no other withdrawal, no upload's results, and no mark of a mail. Reading,
-  trimming and refusing the reason are only tested.
+**Saving and withdrawing**
 - A form that's accepted is saved as a new upload, unless it already has a record that isn't
-  withdrawn. That a repeat is answered with that record, and never a withdrawn one, is only tested.
-- The list's filter leaves an upload out just when it's withdrawn and `all` isn't asked for. That
-  the pages are full, and give each of the others once, is only tested.
+  withdrawn.
+- Withdrawing saves the reason that it's given, unless the upload already has a withdrawal, which
+  then stays. It changes no other withdrawal, no upload's results, and no mark of a mail.
+- The list's filter leaves an upload out just when it's withdrawn and `all` isn't asked for.
 
 **Reports and mail**
 - A report or a summary shows who withdrew its upload, when and why, just if it's withdrawn.
@@ -266,35 +336,58 @@ that try at a mail.
   wipe is flagged or inconclusive. Nor does it if one is unpaired, except in a record from before
   those were mailed.
 - A mail is addressed to the officer, and names every flagged, unpaired or inconclusive surface of
-  its upload. That nobody else gets a copy is only tested.
+  its upload.
 - Sending a mail succeeds only if the relay, or `SMTP=log`, accepted it.
 
-## What the compiler enforces
+### What the compiler enforces
 Marking an upload as mailed takes a receipt, which only src/mailing.stet can make. No module may
 cancel or remove a queued mail, or skip a rule's proof.
 
-## What's checked at run time
-Every save is checked against the rules on records above, and three more that aren't proved:
+### What's checked at run time
+Every save is checked against the rules on records above, and these four, which aren't proved:
 - No wipe in a new upload is counted over 24 hours after it's saved.
 - A new upload has one mail queued, about itself, if it needs one, and otherwise none.
 - An upload isn't marked as mailed while its mail is still queued.
+- A withdrawal's name and reason aren't empty.
 
-## What's only tested
-- Reading the multipart form, that a well-formed file and fields are accepted, and that the two read
-  a time alike.
-- That the routes join the proved parts up, from the form to the stored file, the JSON and the mail.
+### What's only tested
+**The whole desk**
+- The routes join the proved steps up, from the form to the stored file, the JSON and the mail. So
+  the counts and times that are saved are the ones that were sent, and a reply has the right record.
   Generated uploads, measured and not, and runs of forms, withdrawals, outages and restarts, are
-  compared with a plain model of the whole desk.
-- That a mail names no other surface, which heading each is under, the rest of its text, and a
-  report's other fields.
-- That old records open unchanged, on data folders that earlier builds wrote (test/before-*).
-- The half-lives, against a second list in seconds. That catches a wrong unit or a later slip, but
+  compared with a plain model of the desk.
+- Only a token's holder may call, and the desk won't start without its tokens and addresses.
+
+**Reading**
+- The multipart form, the file's columns and each line's cells are read correctly. A well-formed
+  file and fields are accepted, and a lone CR is refused.
+- A time's text is read correctly, and alike in the file and in a field.
+- An efficiency, area or action level that's bad or out of range is refused, even if no wipe uses
+  it.
+- A withdrawal's reason is read, trimmed and refused as described above.
+
+**Deciding and judging**
+- **The decay factor has the right value,** to eleven digits. The corrected count, the activity and
+  the MDA all depend on it.
+- The half-lives match a second list in seconds. That catches a wrong unit or a later slip, but
   neither list was checked against a reference.
-- Who may call, that a repeated form is recorded once, and that an upload and its mail survive
-  crashes, disk faults and relay outages.
-- That a new form gets 403 just when it's past its holder's quota of bytes or of files. Small
-  quotas stand in for the real ones, except in slow/quota.stet, which is run by hand.
-- That a withdrawal survives crashes and disk faults, causes no mail, and stops none that's owed.
-- That a relay which takes two minutes over each reply gets its mail, and that the wait holds up
-  neither a request nor a stop.
-- That `SMTP_LOGIN` is sent to a relay that needs it. The tests use only simulated relays and TLS.
+- A wipe that's counted too early or too late gets the right `error`.
+- An activity and an MDA are finite.
+
+**Records**
+- An upload's raw file is kept, and an upload, its mail and a withdrawal survive crashes and disk
+  faults.
+- A repeated form is recorded once, and is answered with that record, and never a withdrawn one.
+- The list's pages are full, and give each upload that isn't left out once.
+- A new form gets 403 just when it's past its holder's quota of bytes or of files. Small quotas
+  stand in for the real ones, except in slow/quota.stet, which is run by hand.
+- Old records open unchanged, on data folders that earlier builds wrote (test/before-*).
+
+**Reports and mail**
+- A report's other fields are right. So are a mail's headings and the rest of its text. It names no
+  other surface, and nobody else gets a copy.
+- A mail that's owed goes out in the end, even after the relay's outage. A withdrawal causes no
+  mail, and stops none that's owed.
+- A relay that takes two minutes over each reply gets its mail, and the wait holds up neither a
+  request nor a stop.
+- `SMTP_LOGIN` is sent to a relay that needs it. The tests use only simulated relays and TLS.
